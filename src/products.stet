@@ -1,0 +1,148 @@
+// What a product is made of. Nothing here depends on a market.
+import json { Json }
+import ./amounts { Grams }
+
+pub type Weight = Grams where it > 0, "must be more than 0"
+pub type Count = Int where it >= 1, "must be at least 1"
+pub type Materials = Map<Text, Weight> where not it.is_empty(), "must name a material"
+
+// Labels that a fee table can react to, such as "reusable" or "carbon_black".
+pub type Features = Set<Text>
+
+pub data Product is Json {
+  items: List<Item>,            // One unit, as it's sold.
+  shipping: List<Carton> = [],  // Innermost first.
+}
+
+// A layer of shipping packaging, which `holds` that many of the layer before it. The first layer
+// holds units. Its items are what it's made of, such as a box and its tape.
+pub data Carton { holds: Count, level: Level = :transport, items: List<Item> }
+
+pub type Level = sales | grouped | transport
+
+pub type Item = packaging(Packaging) | device(Device) | battery(Battery) | other(Other)
+
+pub Item is Json { tag = :member("type") }
+
+// Packaging that has several materials is bonded, unless they can be separated by hand.
+pub data Packaging {
+  name: Text,
+  count: Count = 1,
+  materials: Materials,
+  is_separable: Bool = false,
+  features: Features = Set(),
+  contents: List<Item> = [],  // What each one holds.
+}
+
+// `grams` is what the device weighs on a scale, with its built-in batteries.
+pub data Device {
+  name: Text,
+  count: Count = 1,
+  kind: Text,
+  grams: Weight,
+  features: Features = Set(),
+  batteries: List<Battery> = [],
+} where is_heavier(grams, batteries), "must weigh more than its built-in batteries"
+
+pub data Battery {
+  name: Text,
+  count: Count = 1,
+  chemistry: Text,
+  grams: Weight,
+  features: Features = Set(),
+}
+
+// Anything else in the box, such as a manual.
+pub data Other {
+  name: Text,
+  count: Count = 1,
+  kind: Text,
+  grams: Weight,
+  features: Features = Set(),
+}
+
+fn is_heavier(grams: Grams, batteries: [Battery]) -> Bool {
+  total = battery_weight(batteries) catch _ { return false }
+  grams > total
+}
+
+pub fn battery_weight(batteries: [Battery]) -> Grams {
+  claim if succeeds {
+    result.units == batteries.sum(battery => battery.count * battery.grams.units)
+  }
+
+  var total = Grams(0)
+  for battery in batteries {
+    total = amounts.add(total, amounts.scale(Grams(battery.grams), battery.count))
+  }
+
+  total
+}
+
+fn Item.name(self) -> Str {
+  match self {
+    :packaging(packaging) => packaging.name
+    :device(device) => device.name
+    :battery(battery) => battery.name
+    :other(other) => other.name
+  }
+}
+
+fn Item.count(self) -> Count {
+  match self {
+    :packaging(packaging) => packaging.count
+    :device(device) => device.count
+    :battery(battery) => battery.count
+    :other(other) => other.count
+  }
+}
+
+pub spec fn total_milligrams(materials: Map<Text, Weight>) -> Int {
+  materials.values().sum(grams => grams.units)
+}
+
+// What one of an item weighs without its contents. A device's batteries are already in its weight.
+pub spec fn own_milligrams(item: Item) -> Int {
+  match item {
+    :packaging(packaging) => total_milligrams(packaging.materials)
+    :device(device) => device.grams.units
+    :battery(battery) => battery.grams.units
+    :other(other) => other.grams.units
+  }
+}
+
+// What a scale would show for all of an item, with all that's inside it.
+pub spec fn gross_milligrams(item: Item) -> Int {
+  match item {
+    :packaging(packaging) => packaging.count
+      * (own_milligrams(item) + packaging.contents.sum(inner => gross_milligrams(inner)))
+    :device(device) => device.count * own_milligrams(item)
+    :battery(battery) => battery.count * own_milligrams(item)
+    :other(other) => other.count * own_milligrams(item)
+  }
+}
+
+// An item apart from its contents. `count` takes in the counts of the packaging around it, and
+// `path` their names, as in "box/blister/AA cell".
+pub data Part { path: Text, count: Count, item: read Item }
+
+// Takes nested items apart, outermost first.
+pub fn unpack(items: [Item], prefix: Str = "", copies: Count = 1) -> List<Part> {
+  claim if succeeds {
+    result.sum(part => part.count * own_milligrams(part.item))
+      == copies * items.sum(item => gross_milligrams(item))
+  }
+
+  var parts = List<Part>()
+  for at, item in items {
+    invariant parts.sum(part => part.count * own_milligrams(part.item))
+      == copies * items[..at].sum(done => gross_milligrams(done))
+
+    path = "{prefix}{item.name()}"
+    count = amounts.multiply(copies, item.count())
+    parts.push(Part { path, count, item })
+    if item is :packaging(packaging) { parts.append(unpack(packaging.contents, "{path}/", count)) }
+  }
+
+  parts
+}
