@@ -1,0 +1,126 @@
+// One market's fee table: its schemes, its categories and the rules that sort things into them.
+import json { Json }
+import ./amounts { Grams }
+import ./bonded { Percent }
+import ./products { Features, Level, Weight }
+
+// An amount in the market's currency. Three places are enough for every currency.
+pub type Money = Decimal(3)
+pub type CurrencyDecimals = Int where 0 <= it <= 3
+
+// A price in the market's currency, which can be finer than its smallest coin.
+pub type Price = Decimal(6)
+pub type Rate = Price where it >= 0, "can't be negative"
+pub type Minimum = Money where it >= 0, "can't be negative"
+pub type Adjustment = Percent where it >= -100, "can't take off more than 100%"
+
+pub data FeeTable is Json {
+  market: Text,
+  currency: Text,
+  currency_decimals: CurrencyDecimals = 2,
+  counts_as: Map<Text, Text> = Map(),  // The market's name for a material, if it has its own.
+  bonded: bonded.Policy,
+  built_in_batteries: BuiltInBatteries,
+  schemes: Map<Text, Scheme>,
+  categories: Map<Text, Category>,
+  rules: List<Rule>,  // The first that matches decides.
+}
+
+// Whether a built-in battery is taken out of its device's weight, or paid for as a part of it.
+pub type BuiltInBatteries = as_batteries | with_device
+
+pub data Scheme { minimum: Minimum = 0 }
+
+pub data Category {
+  scheme: Text,
+  per_kg: Rate = 0,
+  per_piece: Rate = 0,
+  adjustments: Map<Text, Adjustment> = Map(),  // The percentage that each feature adds to the fee.
+}
+
+pub data Rule { when: Condition, then: Destination }
+
+pub type Destination = category(Text) | exempt(reason: Text)
+
+// Composites are apart from other packaging, so that no rule for a material can match one.
+pub type What = packaging | composite | battery | device | other
+
+// A field that's left out matches anything.
+pub data Condition {
+  what: What,
+  kind: Text? = none,
+  level: Level? = none,
+  feature: Text? = none,
+  is_built_in: Bool? = none,
+  up_to_grams: Weight? = none,
+}
+
+// Something to be sorted. Its `kind` is the material of packaging, the main ingredient of a
+// composite if it has one, the chemistry of a battery, or else the kind that the product gives.
+pub data Subject is Json {
+  what: What,
+  kind: Text?,
+  level: Level,
+  features: Features,
+  is_built_in: Bool = false,
+  grams_each: Grams,
+}
+
+pub type TableError = unknown_category(Text) | unknown_scheme(Text) | minimum_too_fine(scheme: Text)
+
+// The currency's smallest coin, in Money's units.
+pub table coin_units(decimals: CurrencyDecimals) -> Int {
+  0 => 1000
+  1 => 100
+  2 => 10
+  3 => 1
+}
+
+pub spec fn is_consistent(fee_table: FeeTable) -> Bool {
+  (every rule in fee_table.rules {
+    if rule.then is :category(name) { fee_table.categories.has(name) }
+  }) and every _, category in fee_table.categories { fee_table.schemes.has(category.scheme) }
+}
+
+// Fails if the table names something that it doesn't define, or has a minimum that can't be paid.
+pub fn FeeTable.validate(self) {
+  claim if succeeds { is_consistent(self) }
+
+  for rule in @rules {
+    if rule.then is :category(name) and not @categories.has(name) {
+      fail TableError.unknown_category(name)
+    }
+  }
+
+  for _, category in @categories {
+    if not @schemes.has(category.scheme) { fail TableError.unknown_scheme(category.scheme) }
+  }
+
+  for name, scheme in @schemes {
+    if scheme.minimum.units % coin_units(@currency_decimals) != 0 {
+      fail TableError.minimum_too_fine(name)
+    }
+  }
+}
+
+fn Condition.matches(self, subject: Subject) -> Bool {
+  claim if result { @what == subject.what }
+
+  if @kind is some(kind) and subject.kind != kind { return false }
+  if @level is some(level) and subject.level != level { return false }
+  if @feature is some(feature) and not subject.features.has(feature) { return false }
+  if @is_built_in is some(is_built_in) and subject.is_built_in != is_built_in { return false }
+  if @up_to_grams is some(limit) and subject.grams_each > limit { return false }
+
+  @what == subject.what
+}
+
+// Returns where the first rule that matches sends the subject, or none if no rule matches.
+pub fn FeeTable.destination(self, subject: Subject) -> Destination? {
+  claim if result is some(destination) {
+    any rule in @rules { rule.then == destination and rule.when.what == subject.what }
+  }
+
+  rule = try @rules.first_where(rule => rule.when.matches(subject))
+  rule.then
+}

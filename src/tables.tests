@@ -1,0 +1,62 @@
+const source = `
+  {
+    "market": "north", "currency": "EUR",
+    "bonded": {"otherwise": "composite"}, "built_in_batteries": "as_batteries",
+    "schemes": {"Loop": {"minimum": 12.5}},
+    "categories": {
+      "paper": {"scheme": "Loop", "per_kg": 0.2, "adjustments": {"recycled": -100}},
+      "light": {"scheme": "Loop"}, "heavy": {"scheme": "Loop"}
+    },
+    "rules": [
+      {"when": {"what": "packaging", "level": "transport", "feature": "reusable"},
+       "then": {"exempt": "reused"}},
+      {"when": {"what": "packaging", "kind": "paper"}, "then": {"category": "paper"}},
+      {"when": {"what": "battery", "is_built_in": true}, "then": {"exempt": "built in"}},
+      {"when": {"what": "battery", "up_to_grams": 50}, "then": {"category": "light"}},
+      {"when": {"what": "battery"}, "then": {"category": "heavy"}}
+    ]
+  }
+  `
+
+fn read(text: Str) -> FeeTable {
+  fee_table = json.decode_strict<FeeTable>(text)
+  fee_table.validate()
+  fee_table
+}
+
+fn subject(what: What, kind: Str) -> Subject {
+  Subject { what, kind, level: :sales, features: Set(), grams_each: 50 }
+}
+
+test "the first rule whose conditions all hold decides" {
+  north = read(source)
+  box = subject(:packaging, "paper")
+  reusable = Subject { ..box, features: Set<Text>.of(["reusable"]) }
+  expect north.destination(Subject { ..reusable, level: :transport }) == :exempt("reused")
+  expect north.destination(Subject { ..box, level: :transport }) == :category("paper")
+  expect north.destination(reusable) == :category("paper")
+  expect north.destination(subject(:packaging, "glass")) is none
+}
+
+test "a weight band includes its upper end" {
+  north = read(source)
+  cell = subject(:battery, "nimh")
+  expect north.destination(cell) == :category("light")
+  expect north.destination(Subject { ..cell, grams_each: 50.001 }) == :category("heavy")
+  expect north.destination(Subject { ..cell, is_built_in: true }) == :exempt("built in")
+}
+
+test "a rule for paper doesn't match a composite that's mostly paper" {
+  expect read(source).destination(subject(:composite, "paper")) is none
+}
+
+test "a table that contradicts itself is refused" {
+  expect read(source.replace(`"heavy": `, `"big": `)) fails TableError.unknown_category("heavy")
+  expect read(source.replace(`{"Loop"`, `{"Ring"`)) fails TableError.unknown_scheme("Loop")
+  expect read(source.replace("12.5", "12.505")) fails TableError.minimum_too_fine("Loop")
+}
+
+test "a number that's out of range, or a misspelled field, is refused" {
+  (good, bad) = each(("0.2", "-0.2"), ("12.5", "-1"), ("-100", "-100.01"), ("per_kg", "per_kilo"))
+  expect read(source.replace(good, bad)) fails json.Error { .. }
+}
