@@ -1,0 +1,188 @@
+// Divides items into portions, each of which one market puts in a single category.
+import ./amounts { Grams }
+import ./bonded { Policy }
+import ./products { Battery, Count, Device, Item, Level, Materials, Packaging, Part }
+import ./tables { BuiltInBatteries, FeeTable, Subject, What }
+
+// There are `count` of the subject. If a piece is split by material, only one of its portions has
+// `is_piece`, so that a piece rate is paid once.
+pub data Portion { path: Text, subject: Subject, count: Count, is_piece: Bool = true }
+
+pub spec fn milligrams(portion: Portion) -> Int { portion.count * portion.subject.grams_each.units }
+
+pub fn divide(items: [Item], level: Level, fee_table: FeeTable) -> List<Portion> {
+  claim if succeeds {
+    result.sum(portion => milligrams(portion)) == items.sum(item => products.gross_milligrams(item))
+  }
+
+  var portions = List<Portion>()
+  parts = products.unpack(items)
+  for at, part in parts {
+    invariant portions.sum(portion => milligrams(portion))
+      == parts[..at].sum(done => done.count * products.own_milligrams(done.item))
+
+    portions.append(divide_part(part, level, fee_table))
+  }
+
+  portions
+}
+
+fn divide_part(part: Part, level: Level, fee_table: FeeTable) -> List<Portion> {
+  claim if succeeds {
+    result.sum(portion => milligrams(portion)) == part.count * products.own_milligrams(part.item)
+  }
+
+  match part.item {
+    :packaging(packaging) => {
+      materials = bonded.regroup(packaging.materials, fee_table.counts_as)
+      divide_packaging(part, packaging, materials, level, fee_table.bonded)
+    }
+    :device(device) => divide_device(part, device, level, fee_table.built_in_batteries)
+    :battery(battery) => [
+      Portion {
+        path: part.path,
+        subject: battery_subject(battery, level, false),
+        count: part.count,
+      },
+    ]
+    :other(other) => {
+      subject = Subject {
+        what: :other,
+        kind: other.kind,
+        level,
+        features: other.features,
+        grams_each: other.grams,
+      }
+
+      [Portion { path: part.path, subject, count: part.count }]
+    }
+  }
+}
+
+// `materials` are the packaging's, under the market's names.
+fn divide_packaging(
+  part: Part,
+  packaging: Packaging,
+  materials: Materials,
+  level: Level,
+  policy: Policy,
+) -> List<Portion> {
+  claim if succeeds {
+    result.sum(portion => milligrams(portion)) == part.count * products.total_milligrams(materials)
+  }
+
+  // A material is never declared with more than its own weight, unless it meets the threshold.
+  claim if succeeds {
+    every portion in result {
+      portion.subject.what is :composite
+        or (portion.subject.kind is some(name)
+          and materials.get(name) is some(own)
+          and (portion.subject.grams_each == own
+            or (bonded.is_main(materials, name) and bonded.reaches(materials, name, policy))))
+    }
+  }
+
+  claim if succeeds { result.count(portion => portion.is_piece) == 1 }
+
+  whole = Subject {
+    what: :packaging,
+    kind: none,
+    level,
+    features: packaging.features,
+    grams_each: bonded.total_weight(materials),
+  }
+
+  subject = match policy.treatment(materials, packaging.is_separable) {
+    :as_main(main) => Subject { ..whole, kind: main }
+    :composite(main) => Subject { ..whole, what: :composite, kind: main }
+    :separately => return split_by_material(part, whole, materials)
+  }
+
+  [Portion { path: part.path, subject, count: part.count }]
+}
+
+// The heaviest material comes first and carries the piece. A tie goes by name.
+fn split_by_material(part: Part, whole: Subject, materials: Materials) -> List<Portion> {
+  claim result.sum(portion => milligrams(portion))
+    == part.count * products.total_milligrams(materials)
+  claim every portion in result {
+    portion.subject.kind is some(name) and materials.get(name) == portion.subject.grams_each
+  }
+
+  claim result.count(portion => portion.is_piece) == 1
+
+  var portions = List<Portion>()
+  ingredients = materials.entry_list().sorted_by(entry => (-entry.value, entry.key[..]))
+  for at, ingredient in ingredients {
+    invariant portions.sum(portion => milligrams(portion))
+      == part.count * ingredients[..at].sum(done => done.value.units)
+    invariant portions.count(portion => portion.is_piece) == min(at, 1)
+
+    subject = Subject { ..whole, kind: ingredient.key, grams_each: ingredient.value }
+    portions.push(Portion { path: part.path, subject, count: part.count, is_piece: at == 0 })
+  }
+
+  portions
+}
+
+spec fn milligrams_of(portions: [Portion], what: What) -> Int {
+  portions.sum(portion => if portion.subject.what == what { milligrams(portion) } else { 0 })
+}
+
+fn divide_device(
+  part: Part,
+  device: Device,
+  level: Level,
+  built_in: BuiltInBatteries,
+) -> List<Portion> {
+  spec whole = part.count * device.grams.units
+  spec cells = part.count * device.batteries.sum(battery => battery.count * battery.grams.units)
+  claim if succeeds { result.sum(portion => milligrams(portion)) == whole }
+
+  // A built-in battery counts as a battery or as a part of its device, and never as both.
+  claim if succeeds and built_in is :as_batteries {
+    milligrams_of(result, :battery) == cells and milligrams_of(result, :device) == whole - cells
+  }
+
+  claim if succeeds and built_in is :with_device {
+    every portion in result { portion.subject.what is :device }
+  }
+
+  taken_out = match built_in {
+    :as_batteries => device.batteries[..]
+    :with_device => device.batteries[..0]
+  }
+
+  subject = Subject {
+    what: :device,
+    kind: device.kind,
+    level,
+    features: device.features,
+    grams_each: Grams(device.grams) - products.battery_weight(taken_out),
+  }
+
+  var portions: List<Portion> = [Portion { path: part.path, subject, count: part.count }]
+  for at, battery in taken_out {
+    invariant portions.sum(portion => milligrams(portion))
+      == whole - part.count * taken_out[at..].sum(left => left.count * left.grams.units)
+
+    portions.push(Portion {
+      path: "{part.path}/{battery.name}",
+      subject: battery_subject(battery, level, true),
+      count: amounts.multiply(part.count, battery.count),
+    })
+  }
+
+  portions
+}
+
+fn battery_subject(battery: Battery, level: Level, is_built_in: Bool) -> Subject {
+  Subject {
+    what: :battery,
+    kind: battery.chemistry,
+    level,
+    features: battery.features,
+    is_built_in,
+    grams_each: battery.grams,
+  }
+}
