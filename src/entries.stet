@@ -1,0 +1,62 @@
+// Assigns each share of a product to a fee category or an exemption.
+import json { Json }
+import ./amounts { Grams }
+import ./pricing
+import ./products { Product }
+import ./shipping { Pieces, Units }
+import ./tables { Adjustment, Destination, FeeTable, Subject }
+
+// One row of the audit trail: what something was taken for, and where it went.
+pub data Entry is Json {
+  product: Text,
+  path: Text,
+  subject: Subject,
+  grams: Grams,
+  pieces: Pieces,
+  destination: Destination,
+  adjustment_percent: Adjustment,
+}
+
+// No rule matches this. It isn't taken to be exempt, since a gap in a table would then underpay.
+pub data Uncovered { product: Text, path: Text, subject: Subject }
+
+// The table has to have been validated.
+pub fn assign(name: Str, product: Product, units: Units, fee_table: FeeTable) -> List<Entry> {
+  claim if succeeds {
+    result.sum(entry => entry.grams.units) == shipping.shipped_milligrams(product, units)
+  }
+
+  // Nothing is exempt, or in a category, without a rule for its sort of thing that says so.
+  claim if succeeds {
+    every entry in result { has_rule(entry, fee_table) }
+  }
+
+  var assigned = List<Entry>()
+  for share in shipping.shares(product, units, fee_table) {
+    destination = fee_table.destination(share.subject)
+      else fail Uncovered { product: name, path: share.path, subject: share.subject }
+    adjustment_percent: Adjustment = match destination {
+      :category(category) =>
+        pricing.adjustment(fee_table.categories[category], share.subject.features)
+      :exempt(_) => 0
+    }
+
+    assigned.push(Entry {
+      product: name,
+      path: share.path,
+      subject: share.subject,
+      grams: share.grams,
+      pieces: share.pieces,
+      destination,
+      adjustment_percent,
+    })
+  }
+
+  assigned
+}
+
+pub spec fn has_rule(entry: Entry, fee_table: FeeTable) -> Bool {
+  any rule in fee_table.rules {
+    rule.then == entry.destination and rule.when.what == entry.subject.what
+  }
+}
