@@ -1,0 +1,183 @@
+// Adds entries up into the lines of a declaration, and those into what each scheme is owed.
+import json { Json }
+import ./amounts { Grams }
+import ./entries { Entry }
+import ./pricing
+import ./shipping { Pieces }
+import ./tables { Adjustment, FeeTable, Money }
+
+// All that's in one category with one adjustment.
+pub data Line is Json {
+  scheme: Text,
+  category: Text,
+  adjustment_percent: Adjustment,
+  grams: Grams,
+  pieces: Pieces,
+  fee: Money,
+}
+
+pub data Exemption is Json { reason: Text, grams: Grams }
+
+// `top_up` is what it takes to bring the fees up to the scheme's minimum.
+pub data Bill is Json { scheme: Text, fees: Money, top_up: Money, due: Money }
+
+data Load { grams: Grams = 0, pieces: Pieces = 0 }
+
+spec fn charged_milligrams(entry: Entry) -> Int {
+  if entry.destination is :category(_) { entry.grams.units } else { 0 }
+}
+
+spec fn exempt_milligrams(entry: Entry) -> Int {
+  if entry.destination is :exempt(_) { entry.grams.units } else { 0 }
+}
+
+// Whether these are the totals of the entries that have this category and adjustment.
+pub spec fn adds_up(
+  grams: Grams,
+  pieces: Pieces,
+  entries: [Entry],
+  category: Text,
+  percent: Adjustment,
+) -> Bool {
+  grams.units
+      == entries.sum(entry => if is_in(entry, category, percent) { entry.grams.units } else { 0 })
+    and pieces.units
+      == entries.sum(entry => if is_in(entry, category, percent) { entry.pieces.units } else { 0 })
+}
+
+spec fn is_in(entry: Entry, category: Text, percent: Adjustment) -> Bool {
+  entry.destination is :category(name) and name == category and entry.adjustment_percent == percent
+}
+
+// Whether the line's fee is what the table asks for its weight and pieces.
+pub spec fn is_priced(line: Line, fee_table: FeeTable) -> Bool {
+  fee_table.categories.get(line.category) is some(category)
+    and line.scheme == category.scheme
+    and line.fee >= 0
+    and pricing.is_fee(
+      line.fee, category, line.grams, line.pieces, line.adjustment_percent,
+      fee_table.currency_decimals,
+    )
+}
+
+// The table has to be the one that the entries were assigned by.
+pub fn lines(entries: [Entry], fee_table: FeeTable) -> List<Line> {
+  claim if succeeds {
+    result.sum(line => line.grams.units) == entries.sum(entry => charged_milligrams(entry))
+  }
+
+  claim if succeeds {
+    every line in result { is_priced(line, fee_table) }
+  }
+
+  var priced = List<Line>()
+  for (name, adjustment_percent), load in loads(entries) {
+    category = fee_table.categories[name]
+    priced.push(Line {
+      scheme: category.scheme,
+      category: name,
+      adjustment_percent,
+      grams: load.grams,
+      pieces: load.pieces,
+      fee: pricing.fee(
+        category, load.grams, load.pieces, adjustment_percent, fee_table.currency_decimals,
+      ),
+    })
+  }
+
+  priced.sort_by(line => (line.scheme[..], line.category[..], line.adjustment_percent))
+  priced
+}
+
+fn loads(entries: [Entry]) -> Map<(Text, Adjustment), Load> {
+  claim if succeeds {
+    result.values().sum(load => load.grams.units) == entries.sum(entry => charged_milligrams(entry))
+  }
+
+  claim if succeeds {
+    every key, load in result { adds_up(load.grams, load.pieces, entries, key.0, key.1) }
+  }
+
+  var by_category = Map<(Text, Adjustment), Load>()
+  for at, entry in entries {
+    invariant every key: (Text, Adjustment) {
+      so_far = by_category.get(key) else Load {}
+      adds_up(so_far.grams, so_far.pieces, entries[..at], key.0, key.1)
+    }
+
+    :category(name) = entry.destination else continue
+    edit load = by_category.get_or_insert((name, entry.adjustment_percent), Load {})
+    load.grams = amounts.add(load.grams, entry.grams)
+    load.pieces = amounts.add(load.pieces, entry.pieces)
+  }
+
+  by_category
+}
+
+pub fn exemptions(entries: [Entry]) -> List<Exemption> {
+  claim if succeeds {
+    result.sum(exemption => exemption.grams.units) == entries.sum(entry => exempt_milligrams(entry))
+  }
+
+  var by_reason = Map<Text, Grams>()
+  for at, entry in entries {
+    invariant by_reason.values().sum(grams => grams.units)
+      == entries[..at].sum(done => exempt_milligrams(done))
+
+    :exempt(reason) = entry.destination else continue
+    edit grams = by_reason.get_or_insert(reason, 0)
+    grams = amounts.add(grams, entry.grams)
+  }
+
+  by_reason.entry_list()
+    .map(entry => Exemption { reason: entry.key, grams: entry.value })
+    .sorted_by(exemption => exemption.reason[..])
+}
+
+// Whether the bill is for the scheme's fees or its minimum, whichever is more.
+pub spec fn is_settled(bill: Bill, priced: [Line], fee_table: FeeTable) -> Bool {
+  fee_table.schemes.get(bill.scheme) is some(scheme)
+    and bill.fees.units
+      == priced.sum(line => if line.scheme == bill.scheme { line.fee.units } else { 0 })
+    and bill.due == max(bill.fees, scheme.minimum)
+    and bill.fees + bill.top_up == bill.due
+}
+
+// Returns a bill for each scheme that has a line.
+pub fn bills(priced: [Line], fee_table: FeeTable) -> List<Bill> {
+  claim if succeeds {
+    every bill in result { is_settled(bill, priced, fee_table) }
+  }
+
+  claim if succeeds {
+    every line in priced { result.count(bill => bill.scheme == line.scheme) == 1 }
+  }
+
+  claim if succeeds {
+    every bill in result {
+      any line in priced { line.scheme == bill.scheme }
+    }
+  }
+
+  var found = List<Bill>()
+  for line in priced {
+    if found.any(bill => bill.scheme == line.scheme) { continue }
+    found.push(bill_for(line.scheme, priced, fee_table))
+  }
+
+  found
+}
+
+fn bill_for(scheme: Text, priced: [Line], fee_table: FeeTable) -> Bill {
+  claim if succeeds {
+    result.scheme == scheme and is_settled(result, priced, fee_table)
+  }
+
+  var fees = Money(0)
+  for line in priced {
+    if line.scheme == scheme { fees = amounts.add(fees, line.fee) }
+  }
+
+  due = max(fees, fee_table.schemes[scheme].minimum)
+  Bill { scheme, fees, top_up: due - fees, due }
+}
