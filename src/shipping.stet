@@ -26,6 +26,8 @@ spec fn units_within(cartons: [Carton]) -> Int {
 spec fn gross(items: [Item]) -> Int { items.sum(item => products.gross_milligrams(item)) }
 
 spec fn carton_milligrams(cartons: [Carton], units: Int) -> Int {
+  claim if units == 0 { result == 0 }
+
   last = cartons.last() else return 0
   carton_milligrams(cartons[..cartons.size - 1], units)
     + pro_rata(gross(last.items), units, units_within(cartons))

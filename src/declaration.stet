@@ -1,0 +1,113 @@
+// Puts together what's owed in one market.
+import csv
+import json { Json }
+import ./amounts
+import ./entries { Entry }
+import ./products { Product }
+import ./shipping { Units }
+import ./tables { FeeTable, Money }
+import ./totals { Bill, Exemption, Line }
+
+// Products, by name.
+pub type Catalog = Map<Text, Product>
+
+pub data Sale is csv.Csv { market: Text, product: Text, units: Units }
+
+pub data Declaration is Json {
+  market: Text,
+  currency: Text,
+  currency_decimals: tables.CurrencyDecimals,
+  lines: List<Line>,
+  exemptions: List<Exemption>,
+  bills: List<Bill>,
+  total: Money,
+  entries: List<Entry>,
+}
+
+pub data UnknownProduct { name: Text }
+
+spec fn units_of(sales: [Sale], market: Text, product: Text) -> Int {
+  sales.sum(sale => if sale.market == market and sale.product == product { sale.units } else { 0 })
+}
+
+spec fn sent_milligrams(market: Text, catalog: Catalog, sales: [Sale]) -> Int {
+  catalog.entry_list()
+    .sum(listed => shipping.shipped_milligrams(listed.value, units_of(sales, market, listed.key)))
+}
+
+// Whether the lines and the exemptions weigh just what was sent to the market.
+pub spec fn is_complete(declaration: Declaration, catalog: Catalog, sales: [Sale]) -> Bool {
+  (every sale in sales {
+    if sale.market == declaration.market { catalog.has(sale.product) }
+  })
+    and declaration.lines.sum(line => line.grams.units)
+        + declaration.exemptions.sum(exemption => exemption.grams.units)
+      == sent_milligrams(declaration.market, catalog, sales)
+}
+
+// Whether each line has the table's price, and is in the total by way of exactly one bill.
+pub spec fn is_billed(declaration: Declaration, fee_table: FeeTable) -> Bool {
+  (every line in declaration.lines {
+    totals.is_priced(line, fee_table)
+      and declaration.bills.count(bill => bill.scheme == line.scheme) == 1
+  })
+    and (every bill in declaration.bills { totals.is_settled(bill, declaration.lines, fee_table) })
+    and declaration.total.units == declaration.bills.sum(bill => bill.due.units)
+}
+
+// Declares the sales that are for this table's market, and ignores the others.
+pub fn declare(fee_table: FeeTable, catalog: Catalog, sales: [Sale]) -> Declaration {
+  claim if succeeds { result.market == fee_table.market }
+  claim if succeeds { is_complete(result, catalog, sales) }
+  claim if succeeds { is_billed(result, fee_table) }
+
+  fee_table.validate()
+  sold = units_sold(fee_table.market, catalog, sales)
+
+  var found = List<Entry>()
+  for name, product in catalog {
+    units = sold.get(name) else 0
+    if units > 0 {
+      found.append(entries.assign(name, product, units, fee_table))
+    }
+  }
+
+  lines = totals.lines(found, fee_table)
+  bills = totals.bills(lines, fee_table)
+  var total = Money(0)
+  for bill in bills { total = amounts.add(total, bill.due) }
+
+  Declaration {
+    market: fee_table.market,
+    currency: fee_table.currency,
+    currency_decimals: fee_table.currency_decimals,
+    lines,
+    exemptions: totals.exemptions(found),
+    bills,
+    total,
+    entries: found,
+  }
+}
+
+// Rows are added up before any carton is apportioned, so that splitting one changes nothing.
+fn units_sold(market: Text, catalog: Catalog, sales: [Sale]) -> Map<Text, Units> {
+  claim if succeeds {
+    every name: Text { (result.get(name) else 0) == units_of(sales, market, name) }
+  }
+
+  claim if succeeds {
+    every sale in sales {
+      if sale.market == market { catalog.has(sale.product) }
+    }
+  }
+
+  var sold = Map<Text, Units>()
+  for sale in sales {
+    if sale.market != market { continue }
+    if not catalog.has(sale.product) { fail UnknownProduct { name: sale.product } }
+    edit units = sold.get_or_insert(sale.product, 0)
+    units = units.checked_add(sale.units) else fail amounts.TooLarge {}
+  }
+
+  sold
+}
