@@ -1,11 +1,13 @@
 // Puts together what's owed in one market.
+import big
 import csv
 import json { Json }
 import ./amounts
 import ./entries { Entry }
+import ./pricing
 import ./products { Product }
 import ./shipping { Units }
-import ./tables { FeeTable, Money }
+import ./tables { FeeTable, Money, Price }
 import ./totals { Bill, Exemption, Line }
 
 // Products, by name.
@@ -21,8 +23,13 @@ pub data Declaration is Json {
   exemptions: List<Exemption>,
   bills: List<Bill>,
   total: Money,
+  unit_fees: List<UnitFee>,
+  unused_features: List<Text>,  // Those that the table never mentions, which may be misspelled.
   entries: List<Entry>,
 }
+
+// What one unit adds to the fees, with its share of the cartons and before any minimum.
+pub data UnitFee is Json { product: Text, units: Units, fee: Price }
 
 pub data UnknownProduct { name: Text }
 
@@ -64,12 +71,13 @@ pub fn declare(fee_table: FeeTable, catalog: Catalog, sales: [Sale]) -> Declarat
   fee_table.validate()
   sold = units_sold(fee_table.market, catalog, sales)
 
-  var found = List<Entry>()
+  var found = List<Entry>(), unit_fees = List<UnitFee>()
   for name, product in catalog {
     units = sold.get(name) else 0
-    if units > 0 {
-      found.append(entries.assign(name, product, units, fee_table))
-    }
+    if units == 0 { continue }
+    assigned = entries.assign(name, product, units, fee_table)
+    unit_fees.push(UnitFee { product: name, units, fee: unit_fee(assigned, units, fee_table) })
+    found.append(assigned)
   }
 
   lines = totals.lines(found, fee_table)
@@ -85,6 +93,8 @@ pub fn declare(fee_table: FeeTable, catalog: Catalog, sales: [Sale]) -> Declarat
     exemptions: totals.exemptions(found),
     bills,
     total,
+    unit_fees,
+    unused_features: unused_features(found, fee_table),
     entries: found,
   }
 }
@@ -110,4 +120,22 @@ fn units_sold(market: Text, catalog: Catalog, sales: [Sale]) -> Map<Text, Units>
   }
 
   sold
+}
+
+fn unit_fee(assigned: [Entry], units: Units, fee_table: FeeTable) -> Price {
+  var cost = big.Integer.from_int(0)
+  for entry in assigned {
+    :category(name) = entry.destination else continue
+    category = fee_table.categories[name]
+    cost =
+      cost.add(pricing.exact_cost(category, entry.grams, entry.pieces, entry.adjustment_percent))
+  }
+
+  pricing.per_unit(cost, units)
+}
+
+fn unused_features(found: [Entry], fee_table: FeeTable) -> List<Text> {
+  var features = Set<Text>()
+  for entry in found { features.add_all(entry.subject.features) }
+  features.keys().filter(feature => not fee_table.mentions(feature)).sorted()
 }

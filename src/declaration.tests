@@ -62,3 +62,12 @@ test "sales that can't be declared are refused" {
   expect declared("north,lamp,{Int.max_value()}\nnorth,lamp,1") fails amounts.TooLarge {}
   expect declared("north,lamp,-1") fails csv.RecordError { line: 2, .. }
 }
+
+test "a unit's fee has its share of the carton, and none of the minimum" {
+  expect declared("north,lamp,30").unit_fees
+    == [UnitFee { product: "lamp", units: 30, fee: 1.166667 }]
+}
+
+test "a feature that the table never mentions is pointed out" {
+  expect declared("north,lamp,1").unused_features == ["printed"]
+}

@@ -124,3 +124,8 @@ pub fn FeeTable.destination(self, subject: Subject) -> Destination? {
   rule = try @rules.first_where(rule => rule.when.matches(subject))
   rule.then
 }
+
+pub fn FeeTable.mentions(self, feature: Str) -> Bool {
+  @rules.any(rule => rule.when.feature == feature)
+    or @categories.any((_, category) => category.adjustments.has(feature))
+}
