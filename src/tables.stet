@@ -66,6 +66,16 @@ pub data Subject is Json {
   grams_each: Grams,
 }
 
+// Describes it in the words that a rule would use, as in "packaging, paper, sales level, 40 g".
+pub fn Subject.describe(self) -> Text {
+  var words: List<Text> = [@what.name]
+  if @kind is some(kind) { words.push(kind) }
+  if @is_built_in { words.push("built in") }
+  if @what is :packaging | :composite { words.push("{@level.name} level") }
+  words.push("{@grams_each.text().without_trailing_zeros()} g")
+  words.join(", ")
+}
+
 pub type TableError = unknown_category(Text) | unknown_scheme(Text) | minimum_too_fine(scheme: Text)
 
 // The currency's smallest coin, in Money's units.

@@ -1,0 +1,99 @@
+// The library's entry point, which declares sales in every market. It uses no ports.
+import system
+import ./amounts { TooLarge }
+import ./declaration { Catalog, Declaration, Sale, UnknownProduct }
+import ./entries { Uncovered }
+import ./tables { FeeTable, TableError }
+
+// Why a market couldn't be declared.
+pub data Refusal { market: Text, reason: Reason }
+
+pub type Reason =
+  | no_table
+  | two_tables
+  | bad_table(TableError)
+  | unknown_product(Text)
+  | uncovered(Uncovered)
+  | too_large
+
+Refusal is Shown {
+  fn text(self) -> LogLine {
+    why = match @reason {
+      :no_table => "it has sales, but no fee table"
+      :two_tables => "it has more than one fee table"
+      :bad_table(:unknown_category(name)) => "a rule names the category {name}, which isn't defined"
+      :bad_table(:unknown_scheme(name)) => "a category names the scheme {name}, which isn't defined"
+      :bad_table(:minimum_too_fine(name)) =>
+        "the minimum of {name} has more decimals than the currency"
+      :unknown_product(name) => "it has sales of {name}, which isn't among the products"
+      :uncovered(gap) => "no rule covers {gap.path} in {gap.product} ({gap.subject.describe()})"
+      :too_large => "a weight, a count or a fee is too large to work out"
+    }
+
+    "market {@market}: {system.unquoted_line(why)}"
+  }
+}
+
+// Returns a declaration for each table, in the same order.
+pub fn declare_all(fee_tables: [FeeTable], catalog: Catalog, sales: [Sale]) -> List<Declaration>
+    fails Refusal {
+  // Each sale is in exactly one declaration.
+  claim if succeeds {
+    every sale in sales {
+      fee_tables.count(fee_table => fee_table.market == sale.market) == 1
+    }
+  }
+
+  claim if succeeds {
+    result.size == fee_tables.size and every at in 0..result.size {
+      result[at].market == fee_tables[at].market
+        and declaration.is_complete(result[at], catalog, sales)
+        and declaration.is_billed(result[at], fee_tables[at])
+    }
+  }
+
+  check_markets(fee_tables, sales)
+
+  var declarations = List<Declaration>()
+  for fee_table in fee_tables { declarations.push(declare(fee_table, catalog, sales)) }
+  declarations
+}
+
+fn check_markets(fee_tables: [FeeTable], sales: [Sale]) {
+  claim if succeeds {
+    every sale in sales {
+      fee_tables.count(fee_table => fee_table.market == sale.market) == 1
+    }
+  }
+
+  var markets = Set<Text>()
+  for at, fee_table in fee_tables {
+    invariant every market: Text {
+      fee_tables[..at].count(done => done.market == market)
+        == if markets.has(market) { 1 } else { 0 }
+    }
+
+    if markets.has(fee_table.market) {
+      fail Refusal { market: fee_table.market, reason: :two_tables }
+    }
+
+    markets.add(fee_table.market)
+  }
+
+  for sale in sales {
+    if not markets.has(sale.market) { fail Refusal { market: sale.market, reason: :no_table } }
+  }
+}
+
+fn declare(fee_table: FeeTable, catalog: Catalog, sales: [Sale]) -> Declaration {
+  declaration.declare(fee_table, catalog, sales) catch e {
+    reason: Reason = match e {
+      TableError(error) => :bad_table(error)
+      UnknownProduct(product) => :unknown_product(product.name)
+      Uncovered(gap) => :uncovered(gap)
+      TooLarge(_) => :too_large
+    }
+
+    fail Refusal { market: fee_table.market, reason }
+  }
+}

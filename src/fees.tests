@@ -1,0 +1,46 @@
+import csv
+import json
+
+const table_source = `
+  {
+    "market": "north", "currency": "EUR",
+    "bonded": {"otherwise": "composite"}, "built_in_batteries": "as_batteries",
+    "schemes": {"Loop": {}}, "categories": {"all": {"scheme": "Loop", "per_kg": 1}},
+    "rules": [{"when": {"what": "packaging"}, "then": {"category": "all"}}]
+  }
+  `
+
+const catalog_source = `
+  {
+    "box": {"items": [{"type": "packaging", "name": "box", "materials": {"paper": 100}}]},
+    "cup": {"items": [{"type": "packaging", "name": "wall", "materials": {"paper": 9, "pe": 1}}]}
+  }
+  `
+
+// Returns each market's total, or the refusal.
+fn outcome(sources: [Text], rows: Str) -> Text {
+  fee_tables = sources.map(source => json.decode_strict<FeeTable>(source))
+  catalog = json.decode_strict<Catalog>(catalog_source)
+  sales = csv.decode<Sale>("market,product,units\n{rows}", ',')
+  declarations = declare_all(fee_tables, catalog, sales) catch e { return "{e}" }
+  declarations.map(declared => "{declared.market} {declared.total}").join(", ")
+}
+
+test "each table gets a declaration, even with no sales" {
+  markets = ["west", "north", "south"].map(name => table_source.replace("north", name))
+  expect outcome(markets, "south,box,10\nwest,box,5\nsouth,box,10")
+    == "west 0.500, north 0.000, south 2.000"
+}
+
+test "a refusal names its market, and says what to mend" {
+  expect outcome([table_source], "south,box,1") == "market south: it has sales, but no fee table"
+  expect outcome([table_source, table_source], "") == "market north: it has more than one fee table"
+  expect outcome([table_source], "north,bag,1")
+    == "market north: it has sales of bag, which isn't among the products"
+  expect outcome([table_source], "north,cup,1")
+    == "market north: no rule covers wall in cup (composite, paper, sales level, 10 g)"
+  expect outcome([table_source], "north,box,{Int.max_value()}")
+    == "market north: a weight, a count or a fee is too large to work out"
+  expect outcome([table_source.replace(`{"all"`, `{"any"`)], "")
+    == "market north: a rule names the category all, which isn't defined"
+}
