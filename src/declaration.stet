@@ -72,11 +72,22 @@ pub fn declare(fee_table: FeeTable, catalog: Catalog, sales: [Sale]) -> Declarat
   sold = units_sold(fee_table.market, catalog, sales)
 
   var found = List<Entry>(), unit_fees = List<UnitFee>()
-  for name, product in catalog {
-    units = sold.get(name) else 0
+  listing = catalog.entry_list()
+  for at, listed in listing {
+    // The proof is found without this, but only by a long search.
+    invariant found.sum(entry => entry.grams.units) == listing[..at].sum(
+      done => shipping.shipped_milligrams(done.value, units_of(sales, fee_table.market, done.key))
+    )
+
+    units = sold.get(listed.key) else 0
     if units == 0 { continue }
-    assigned = entries.assign(name, product, units, fee_table)
-    unit_fees.push(UnitFee { product: name, units, fee: unit_fee(assigned, units, fee_table) })
+    assigned = entries.assign(listed.key, listed.value, units, fee_table)
+    unit_fees.push(UnitFee {
+      product: listed.key,
+      units,
+      fee: unit_fee(assigned, units, fee_table),
+    })
+
     found.append(assigned)
   }
 
