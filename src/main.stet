@@ -6,6 +6,7 @@ import json { Json }
 import system
 import ./declaration { Catalog, Sale }
 import ./fees
+import ./report
 import ./tables { FeeTable }
 
 // Works out the recycling fees for packaging, batteries and electronics in each market.
@@ -13,6 +14,8 @@ data Options {
   products: cli.File,      // what each product is made of, in JSON
   sales: cli.File,         // a CSV file with the columns market, product and units
   fee_tables: TableFiles,  // one market's fee table, in JSON
+  json: Bool,              // print JSON, which always has the audit trail
+  explain: Bool,           // also list where each part of each product went
 }
 
 type TableFiles = List<cli.File> where it.size > 0
@@ -30,11 +33,11 @@ fn read_text(file: cli.File) -> Text {
 // A field that isn't known is refused, since a misspelled rate would otherwise count as 0.
 fn read_json<T: Json + Owned>(file: cli.File) -> T {
   source = read_text(file)
-  json.decode_strict<T>(source) catch e { fail Failure.refused("{file}: {explain(e)}") }
+  json.decode_strict<T>(source) catch e { fail Failure.refused("{file}: {describe(e)}") }
 }
 
 // The error's own text is meant for logs, so it hides the names of products and categories.
-fn explain(error: json.Error) -> Text {
+fn describe(error: json.Error) -> Text {
   if error.path.is_empty() { "{error.reason}" } else { "{error.path}: {error.reason}" }
 }
 
@@ -53,7 +56,12 @@ fn run(options: Options) {
     fail Failure.refused("{e}")
   }
 
-  output = json.pretty(json.encode(declarations)) + "\n"
+  output = if options.json {
+    json.pretty(json.encode(declarations)) + "\n"
+  } else {
+    declarations.map(declared => report.text(declared, options.explain)).join("\n\n")
+  }
+
   io.with_stdout(print => print(output)) catch e {
     fail Failure.write_failed("the output is incomplete: {e}")
   }

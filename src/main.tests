@@ -21,7 +21,7 @@ fn with_tool(scene: fn()) {
 // These were worked out by hand.
 test "the example's declarations" with scenarios {
   with_tool(() => {
-    [north, south] = json.decode<List<Declaration>>(run_command(arguments).stdout)
+    [north, south] = json.decode<List<Declaration>>(run_command("{arguments} --json").stdout)
       else panic("there are two tables")
     expect north.lines.map(line => "{line.category} {line.grams} {line.fee}") == [
       "large cells 1080000.000 864.000",
@@ -69,5 +69,21 @@ test "a missing file or option exits with 2" with scenarios {
     }
 
     expect run_command("--products products --sales sales").exit_code == 2
+  })
+}
+
+const explained: Str = embed "../example/explained.txt"
+
+test "the report, with and without the audit trail" with scenarios {
+  with_tool(() => {
+    expect run_command("{arguments} --explain") == CommandResult { stdout: explained }
+    expect not run_command(arguments).stdout.contains("Counted as")
+  })
+}
+
+test "a market with no sales gets a nil declaration" with scenarios {
+  with_tool(() => {
+    write_file("sales", "market,product,units\n")
+    expect run_command(arguments).stdout == "Northland: 0.00 EUR due\n\n\nSouthland: 0 JPY due\n"
   })
 }

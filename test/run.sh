@@ -4,7 +4,7 @@ set -eu
 cp "$(dirname "$0")"/../example/* .
 
 "$PROGRAM" --products products.json --sales sales.csv northland.json southland.json > out
-grep -qF '"total": 2970.760' out
+grep -qF 'Northland: 2,970.76 EUR due' out
 
 code=0
 "$PROGRAM" --products products.json --sales sales.csv northland.json > out 2> err || code=$?
