@@ -19,15 +19,37 @@ pub type Fallback = composite | separately
 
 pub type Treatment = separately | as_main(Text) | composite(main: Text?)
 
+spec fn group_milligrams(
+  ingredients: [MapEntry<Text, Weight>],
+  counts_as: Map<Text, Text>,
+  group: Text,
+) -> Int {
+  ingredients.sum(entry => if (counts_as.get(entry.key) else entry.key) == group {
+    entry.value.units
+  } else {
+    0
+  })
+}
+
 // Renames materials as a market does, and adds up those that it takes for one. Where "pe" and "pet"
 // both count as "plastic", a laminate of the two is a single material.
 pub fn regroup(materials: Materials, counts_as: Map<Text, Text>) -> Materials {
   claim if succeeds { total_milligrams(result) == total_milligrams(materials) }
+  claim if succeeds {
+    every group, grams in result {
+      grams.units == group_milligrams(materials.entry_list(), counts_as, group)
+    }
+  }
 
   var groups = Map<Text, Weight>()
-  for material, grams in materials {
-    group = counts_as.get(material) else material
-    groups[group] = amounts.add(Grams(grams), groups.get(group) else Grams(0))
+  ingredients = materials.entry_list()
+  for at, ingredient in ingredients {
+    invariant every name: Text {
+      (groups.get(name) else Grams(0)).units == group_milligrams(ingredients[..at], counts_as, name)
+    }
+
+    group = counts_as.get(ingredient.key) else ingredient.key
+    groups[group] = amounts.add(Grams(ingredient.value), groups.get(group) else Grams(0))
   }
 
   groups

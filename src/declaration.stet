@@ -59,7 +59,16 @@ pub spec fn is_billed(declaration: Declaration, fee_table: FeeTable) -> Bool {
       and declaration.bills.count(bill => bill.scheme == line.scheme) == 1
   })
     and (every bill in declaration.bills { totals.is_settled(bill, declaration.lines, fee_table) })
+    and (every bill in declaration.bills {
+      any line in declaration.lines { line.scheme == bill.scheme }
+    })
     and declaration.total.units == declaration.bills.sum(bill => bill.due.units)
+}
+
+// Whether each line is the sum of its entries, and each entry is where a rule sends it.
+pub spec fn is_traced(declaration: Declaration, fee_table: FeeTable) -> Bool {
+  totals.are_totals_of(declaration.lines, declaration.entries)
+    and every entry in declaration.entries { entries.has_rule(entry, fee_table) }
 }
 
 // Declares the sales that are for this table's market, and ignores the others.
@@ -67,6 +76,7 @@ pub fn declare(fee_table: FeeTable, catalog: Catalog, sales: [Sale]) -> Declarat
   claim if succeeds { result.market == fee_table.market }
   claim if succeeds { is_complete(result, catalog, sales) }
   claim if succeeds { is_billed(result, fee_table) }
+  claim if succeeds { is_traced(result, fee_table) }
 
   fee_table.validate()
   sold = units_sold(fee_table.market, catalog, sales)
@@ -74,10 +84,11 @@ pub fn declare(fee_table: FeeTable, catalog: Catalog, sales: [Sale]) -> Declarat
   var found = List<Entry>(), unit_fees = List<UnitFee>()
   listing = catalog.entry_list()
   for at, listed in listing {
-    // The proof is found without this, but only by a long search.
+    // The proof is found without these, but only by a long search.
     invariant found.sum(entry => entry.grams.units) == listing[..at].sum(
       done => shipping.shipped_milligrams(done.value, units_of(sales, fee_table.market, done.key))
     )
+    invariant every entry in found { entries.has_rule(entry, fee_table) }
 
     units = sold.get(listed.key) else 0
     if units == 0 { continue }

@@ -32,7 +32,7 @@ spec fn exempt_milligrams(entry: Entry) -> Int {
 }
 
 // Whether these are the totals of the entries that have this category and adjustment.
-pub spec fn adds_up(
+spec fn adds_up(
   grams: Grams,
   pieces: Pieces,
   entries: [Entry],
@@ -47,6 +47,12 @@ pub spec fn adds_up(
 
 spec fn is_in(entry: Entry, category: Text, percent: Adjustment) -> Bool {
   entry.destination is :category(name) and name == category and entry.adjustment_percent == percent
+}
+
+pub spec fn are_totals_of(priced: [Line], entries: [Entry]) -> Bool {
+  every line in priced {
+    adds_up(line.grams, line.pieces, entries, line.category, line.adjustment_percent)
+  }
 }
 
 // Whether the line's fee is what the table asks for its weight and pieces.
@@ -69,6 +75,8 @@ pub fn lines(entries: [Entry], fee_table: FeeTable) -> List<Line> {
   claim if succeeds {
     every line in result { is_priced(line, fee_table) }
   }
+
+  claim if succeeds { are_totals_of(result, entries) }
 
   var priced = List<Line>()
   for (name, adjustment_percent), load in loads(entries) {
