@@ -1,5 +1,9 @@
 import csv
 import json
+import ./bonded
+import ./products
+import ./report
+import ./shipping
 
 const table_source = `
   {
@@ -43,4 +47,37 @@ test "a refusal names its market, and says what to mend" {
     == "market north: a weight, a count or a fee is too large to work out"
   expect outcome([table_source.replace(`{"all"`, `{"any"`)], "")
     == "market north: a rule names the category all, which isn't defined"
+}
+
+// The model's numbers are small. These can be anything that the types allow.
+test "any product is declared, or is refused as too large" (
+  product: products.Product,
+  units: shipping.Units,
+  policy: bonded.Policy,
+  built_in_batteries: tables.BuiltInBatteries,
+  category: tables.Category,
+  currency_decimals: tables.CurrencyDecimals,
+) {
+  fee_table = FeeTable {
+    market: "north",
+    currency: "EUR",
+    currency_decimals,
+    bonded: policy,
+    built_in_batteries,
+    schemes: Map.of_pairs([(category.scheme, tables.Scheme {})]),
+    categories: Map.of_pairs([("all", category)]),
+    rules: tables.What.all.map(what => tables.Rule {
+      when: tables.Condition { what },
+      then: :category("all"),
+    }),
+  }
+
+  sale = Sale { market: "north", product: "kit", units }
+  declarations = declare_all([fee_table], Map.of_pairs([("kit", product)]), [sale]) catch e {
+    expect e.reason is :too_large
+    return
+  }
+
+  expect declarations[0].entries.all(entry => entry.grams >= 0 and entry.pieces >= 0)
+  expect report.text(declarations[0], explains: true).starts_with("north: ")
 }
