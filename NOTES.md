@@ -20,3 +20,25 @@
 5. A fee is exactly what the declared weight, pieces, rates and adjustment come to, rounded once,
    and a discount never makes it negative.
 6. I pay each scheme its fees or its minimum, whichever is more, and never both.
+
+## Other rules that a user would notice
+- One run is one reporting period, so a minimum applies once to all the sales that are given.
+- Units can't be negative. Returns have to be taken off beforehand.
+- A sale of an unknown product, or in a market that has no table, is refused, as are two tables for
+  one market. If any market is refused, none is printed.
+- A market with no sales gets a declaration for 0. A product with no units sold there needs no rule.
+- Names are compared exactly, so "PET" isn't "pet". A JSON field that's unknown or repeated is refused.
+- A device has to weigh more than its built-in batteries.
+- Packaging that's counted separately is still one piece, which goes with its heaviest material, or
+  with the first by name if they tie.
+- `up_to_grams` includes its limit, and is compared with what one piece is declared at: a device
+  without the batteries that were taken out, or one material of packaging that's counted separately.
+- A battery that's left in its device has no piece, rule or adjustment of its own.
+- Features aren't inherited from the packaging or the device around an item.
+- Adjustments add up and don't compound. Together they take off at most 100%.
+- A feature that the table never mentions changes nothing, and is listed in the declaration.
+- There's a line for each category and adjustment. Each is rounded by itself, with half a coin going
+  up. Pieces are kept to six places.
+- A minimum applies after adjustments, even if the scheme's lines come to 0. It has to be a whole
+  number of coins.
+- The fee per unit leaves out minimums, and isn't rounded to coins.
