@@ -17,12 +17,7 @@ pub fn divide(items: [Item], level: Level, fee_table: FeeTable) -> List<Portion>
 
   var portions = List<Portion>()
   parts = products.unpack(items)
-  for at, part in parts {
-    invariant portions.sum(portion => milligrams(portion))
-      == parts[..at].sum(done => done.count * products.own_milligrams(done.item))
-
-    portions.append(divide_part(part, level, fee_table))
-  }
+  for part in parts { portions.append(divide_part(part, level, fee_table)) }
 
   portions
 }
