@@ -65,10 +65,12 @@ pub spec fn is_billed(declaration: Declaration, fee_table: FeeTable) -> Bool {
     and declaration.total.units == declaration.bills.sum(bill => bill.due.units)
 }
 
-// Whether each line is the sum of its entries, and each entry is where a rule sends it.
+// Whether each line is the sum of its entries, and each entry is where its rule sends it.
 pub spec fn is_traced(declaration: Declaration, fee_table: FeeTable) -> Bool {
   totals.are_totals_of(declaration.lines, declaration.entries)
-    and every entry in declaration.entries { entries.has_rule(entry, fee_table) }
+    and every entry in declaration.entries {
+      entries.has_rule(entry, fee_table) and entries.is_classified(entry, fee_table)
+    }
 }
 
 // Declares the sales that are for this table's market, and ignores the others.
@@ -89,6 +91,7 @@ pub fn declare(fee_table: FeeTable, catalog: Catalog, sales: [Sale]) -> Declarat
       done => shipping.shipped_milligrams(done.value, units_of(sales, fee_table.market, done.key))
     )
     invariant every entry in found { entries.has_rule(entry, fee_table) }
+    invariant every entry in found { entries.is_classified(entry, fee_table) }
 
     units = sold.get(listed.key) else 0
     if units == 0 { continue }

@@ -31,6 +31,10 @@ pub fn assign(name: Str, product: Product, units: Units, fee_table: FeeTable) ->
     every entry in result { has_rule(entry, fee_table) }
   }
 
+  claim if succeeds {
+    every entry in result { is_classified(entry, fee_table) }
+  }
+
   var assigned = List<Entry>()
   for share in shipping.shares(product, units, fee_table) {
     destination = fee_table.destination(share.subject)
@@ -58,5 +62,14 @@ pub fn assign(name: Str, product: Product, units: Units, fee_table: FeeTable) ->
 pub spec fn has_rule(entry: Entry, fee_table: FeeTable) -> Bool {
   any rule in fee_table.rules {
     rule.then == entry.destination and rule.when.what == entry.subject.what
+  }
+}
+
+// Whether the entry is where its first rule sends it, with the adjustment for its own features.
+pub spec fn is_classified(entry: Entry, fee_table: FeeTable) -> Bool {
+  tables.is_sent_to(entry.destination, entry.subject, fee_table.rules) and match entry.destination {
+    :category(name) => fee_table.categories.get(name) is some(category)
+      and entry.adjustment_percent.units == pricing.basis_points(category, entry.subject.features)
+    :exempt(_) => entry.adjustment_percent == 0
   }
 }

@@ -11,13 +11,15 @@ import ./tables { Adjustment, Category, CurrencyDecimals, Money, Price }
 const cost_per_money_unit = 10_000_000_000_000
 const cost_per_price_unit = 10_000_000_000
 
+// The adjustment that these features earn, in hundredths of a percent.
+pub spec fn basis_points(category: Category, features: Features) -> Int {
+  max(-10_000, category.adjustments.entry_list()
+    .sum(entry => if features.has(entry.key) { entry.value.units } else { 0 }))
+}
+
 // Adds up the category's adjustments for these features. They can cancel a fee, but not reverse it.
 pub fn adjustment(category: Category, features: Features) -> Adjustment {
-  claim if succeeds {
-    result.units
-      == max(-10_000, category.adjustments.entry_list()
-        .sum(entry => if features.has(entry.key) { entry.value.units } else { 0 }))
-  }
+  claim if succeeds { result.units == basis_points(category, features) }
 
   var total = Percent(0)
   for feature, percent in category.adjustments {

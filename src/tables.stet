@@ -113,7 +113,28 @@ pub fn FeeTable.validate(self) {
   }
 }
 
+spec fn is_met(when: Condition, subject: Subject) -> Bool {
+  when.what == subject.what
+    and (when.kind is none or when.kind == subject.kind)
+    and (when.level is none or when.level == subject.level)
+    and (when.is_built_in is none or when.is_built_in == subject.is_built_in)
+    and (if when.feature is some(feature) { subject.features.has(feature) })
+    and (if when.up_to_grams is some(limit) { subject.grams_each <= limit })
+}
+
+// Whether the first rule whose conditions the subject meets sends it to this destination.
+pub spec fn is_sent_to(destination: Destination, subject: Subject, rules: [Rule]) -> Bool {
+  any at, rule in rules {
+    rule.then == destination and is_met(rule.when, subject) and is_uncovered(subject, rules[..at])
+  }
+}
+
+pub spec fn is_uncovered(subject: Subject, rules: [Rule]) -> Bool {
+  every rule in rules { not is_met(rule.when, subject) }
+}
+
 fn Condition.matches(self, subject: Subject) -> Bool {
+  claim result == is_met(self, subject)
   claim if result { @what == subject.what }
 
   if @kind is some(kind) and subject.kind != kind { return false }
@@ -127,6 +148,8 @@ fn Condition.matches(self, subject: Subject) -> Bool {
 
 // Returns where the first rule that matches sends the subject, or none if no rule matches.
 pub fn FeeTable.destination(self, subject: Subject) -> Destination? {
+  claim if result is some(destination) { is_sent_to(destination, subject, @rules) }
+  claim (result is none) == is_uncovered(subject, @rules)
   claim if result is some(destination) {
     any rule in @rules { rule.then == destination and rule.when.what == subject.what }
   }
