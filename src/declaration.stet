@@ -65,9 +65,10 @@ pub spec fn is_billed(declaration: Declaration, fee_table: FeeTable) -> Bool {
     and declaration.total.units == declaration.bills.sum(bill => bill.due.units)
 }
 
-// Whether each line is the sum of its entries, and each entry is where its rule sends it.
+// Whether the lines and exemptions add up the entries, and each entry is where its rule sends it.
 pub spec fn is_traced(declaration: Declaration, fee_table: FeeTable) -> Bool {
   totals.are_totals_of(declaration.lines, declaration.entries)
+    and totals.are_exemptions_of(declaration.exemptions, declaration.entries)
     and every entry in declaration.entries {
       entries.has_rule(entry, fee_table) and entries.is_classified(entry, fee_table)
     }

@@ -49,10 +49,40 @@ spec fn is_in(entry: Entry, category: Text, percent: Adjustment) -> Bool {
   entry.destination is :category(name) and name == category and entry.adjustment_percent == percent
 }
 
+// Whether each line is the sum of its entries, and each entry that's charged is in just one line.
 pub spec fn are_totals_of(priced: [Line], entries: [Entry]) -> Bool {
-  every line in priced {
+  (every line in priced {
     adds_up(line.grams, line.pieces, entries, line.category, line.adjustment_percent)
-  }
+      and any entry in entries { is_in(entry, line.category, line.adjustment_percent) }
+  })
+    and (every entry in entries {
+      if entry.destination is :category(_) {
+        any line in priced { is_in(entry, line.category, line.adjustment_percent) }
+      }
+    })
+    and priced.all_distinct(line => (line.category, line.adjustment_percent))
+}
+
+spec fn is_exempt_as(entry: Entry, reason: Text) -> Bool {
+  entry.destination is :exempt(own) and own == reason
+}
+
+spec fn milligrams_exempt_as(entries: [Entry], reason: Text) -> Int {
+  entries.sum(entry => if is_exempt_as(entry, reason) { entry.grams.units } else { 0 })
+}
+
+// Whether just the reasons that the entries give are listed, once each and with their own weights.
+pub spec fn are_exemptions_of(listed: [Exemption], entries: [Entry]) -> Bool {
+  (every exemption in listed {
+    exemption.grams.units == milligrams_exempt_as(entries, exemption.reason)
+      and any entry in entries { is_exempt_as(entry, exemption.reason) }
+  })
+    and (every entry in entries {
+      if entry.destination is :exempt(reason) {
+        any exemption in listed { exemption.reason == reason }
+      }
+    })
+    and listed.all_distinct(exemption => exemption.reason)
 }
 
 // Whether the line's fee is what the table asks for its weight and pieces.
@@ -79,7 +109,13 @@ pub fn lines(entries: [Entry], fee_table: FeeTable) -> List<Line> {
   claim if succeeds { are_totals_of(result, entries) }
 
   var priced = List<Line>()
-  for (name, adjustment_percent), load in loads(entries) {
+  by_category = loads(entries)
+  for (name, adjustment_percent), load in by_category {
+    invariant every key: (Text, Adjustment) {
+      priced.any(line => (line.category, line.adjustment_percent) == key)
+        == (by_category.has(key) and not _rest.has(key))
+    }
+
     category = fee_table.categories[name]
     priced.push(Line {
       scheme: category.scheme,
@@ -93,6 +129,11 @@ pub fn lines(entries: [Entry], fee_table: FeeTable) -> List<Line> {
     })
   }
 
+  prove every entry in entries {
+    if entry.destination is :category(name) { by_category.has((name, entry.adjustment_percent)) }
+  }
+
+  prove are_totals_of(priced, entries)
   priced.sort_by(line => (line.scheme[..], line.category[..], line.adjustment_percent))
   priced
 }
@@ -106,11 +147,21 @@ fn loads(entries: [Entry]) -> Map<(Text, Adjustment), Load> {
     every key, load in result { adds_up(load.grams, load.pieces, entries, key.0, key.1) }
   }
 
+  claim if succeeds {
+    every key: (Text, Adjustment) {
+      result.has(key) == entries.any(entry => is_in(entry, key.0, key.1))
+    }
+  }
+
   var by_category = Map<(Text, Adjustment), Load>()
   for at, entry in entries {
     invariant every key: (Text, Adjustment) {
       so_far = by_category.get(key) else Load {}
       adds_up(so_far.grams, so_far.pieces, entries[..at], key.0, key.1)
+    }
+
+    invariant every key: (Text, Adjustment) {
+      by_category.has(key) == entries[..at].any(done => is_in(done, key.0, key.1))
     }
 
     :category(name) = entry.destination else continue
@@ -127,19 +178,37 @@ pub fn exemptions(entries: [Entry]) -> List<Exemption> {
     result.sum(exemption => exemption.grams.units) == entries.sum(entry => exempt_milligrams(entry))
   }
 
+  claim if succeeds { are_exemptions_of(result, entries) }
+
   var by_reason = Map<Text, Grams>()
   for at, entry in entries {
     invariant by_reason.values().sum(grams => grams.units)
       == entries[..at].sum(done => exempt_milligrams(done))
+    invariant every key: Text {
+      (by_reason.get(key) else Grams(0)).units == milligrams_exempt_as(entries[..at], key)
+    }
+
+    invariant every key: Text {
+      by_reason.has(key) == entries[..at].any(done => is_exempt_as(done, key))
+    }
 
     :exempt(reason) = entry.destination else continue
     edit grams = by_reason.get_or_insert(reason, 0)
     grams = amounts.add(grams, entry.grams)
   }
 
-  by_reason.entry_list()
-    .map(entry => Exemption { reason: entry.key, grams: entry.value })
-    .sorted_by(exemption => exemption.reason[..])
+  listed = by_reason.entry_list().map(entry => Exemption { reason: entry.key, grams: entry.value })
+  prove every at, entry in by_reason.entry_list() { listed[at].reason == entry.key }
+  prove every reason, _ in by_reason {
+    any exemption in listed { exemption.reason == reason }
+  }
+
+  prove every entry in entries {
+    if entry.destination is :exempt(reason) { by_reason.has(reason) }
+  }
+
+  prove are_exemptions_of(listed, entries)
+  listed.sorted_by(exemption => exemption.reason[..])
 }
 
 // Whether the bill is for the scheme's fees or its minimum, whichever is more.
