@@ -31,6 +31,18 @@ spec fn group_milligrams(
   })
 }
 
+// Whether each of the market's materials weighs what the ingredients that count as it do.
+pub spec fn is_regrouped(
+  groups: Map<Text, Weight>,
+  materials: Map<Text, Weight>,
+  counts_as: Map<Text, Text>,
+) -> Bool {
+  every name: Text {
+    (groups.get(name) else Grams(0)).units
+      == group_milligrams(materials.entry_list(), counts_as, name)
+  }
+}
+
 // Renames materials as a market does, and adds up those that it takes for one. Where "pe" and "pet"
 // both count as "plastic", a laminate of the two is a single material.
 pub fn regroup(materials: Materials, counts_as: Map<Text, Text>) -> Materials {
@@ -40,6 +52,8 @@ pub fn regroup(materials: Materials, counts_as: Map<Text, Text>) -> Materials {
       grams.units == group_milligrams(materials.entry_list(), counts_as, group)
     }
   }
+
+  claim if succeeds { is_regrouped(result, materials, counts_as) }
 
   var groups = Map<Text, Weight>()
   ingredients = materials.entry_list()
@@ -66,6 +80,15 @@ pub fn total_weight(materials: Materials) -> Grams {
 pub spec fn is_main(materials: Map<Text, Weight>, name: Text) -> Bool {
   materials.get(name) is some(grams)
     and every other, other_grams in materials { other == name or other_grams < grams }
+}
+
+// Whether `main` is the main ingredient, or is none because there isn't one.
+pub spec fn names_main(main: Text?, materials: Map<Text, Weight>) -> Bool {
+  if main is some(name) {
+    is_main(materials, name)
+  } else {
+    every name, _ in materials { not is_main(materials, name) }
+  }
 }
 
 pub spec fn reaches(materials: Map<Text, Weight>, name: Text, policy: Policy) -> Bool {
@@ -107,6 +130,7 @@ pub fn Policy.treatment(self, materials: Materials, is_separable: Bool) -> Treat
 
   claim if succeeds and result is :separately { not is_bonded or @otherwise is :separately }
   claim if succeeds and result is :composite(_) { is_bonded and @otherwise is :composite }
+  claim if succeeds and result is :composite(main) { names_main(main, materials) }
 
   if materials.size == 1 or (is_separable and @splits_separable) { return :separately }
 

@@ -1,6 +1,7 @@
 // Divides items into portions, each of which one market puts in a single category.
 import ./amounts { Grams }
 import ./bonded { Policy }
+import ./division
 import ./products { Battery, Count, Device, Item, Level, Materials, Packaging, Part }
 import ./tables { BuiltInBatteries, FeeTable, Subject, What }
 
@@ -15,9 +16,21 @@ pub fn divide(items: [Item], level: Level, fee_table: FeeTable) -> List<Portion>
     result.sum(portion => milligrams(portion)) == items.sum(item => products.gross_milligrams(item))
   }
 
+  claim if succeeds {
+    division.is_divided(result, products.parts_of(items, "", 1), level, fee_table)
+  }
+
   var portions = List<Portion>()
   parts = products.unpack(items)
-  for part in parts { portions.append(divide_part(part, level, fee_table)) }
+  spec unpacked = parts.map(part => part.unpacked())
+  for at, part in parts {
+    invariant division.is_divided(portions, unpacked[..at], level, fee_table)
+
+    spec before = portions
+    portions.append(divide_part(part, level, fee_table))
+    prove identical(portions[..before.size], before)
+    prove division.is_part_divided(portions[before.size..], unpacked[at], level, fee_table)
+  }
 
   portions
 }
@@ -25,6 +38,10 @@ pub fn divide(items: [Item], level: Level, fee_table: FeeTable) -> List<Portion>
 fn divide_part(part: Part, level: Level, fee_table: FeeTable) -> List<Portion> {
   claim if succeeds {
     result.sum(portion => milligrams(portion)) == part.count * products.own_milligrams(part.item)
+  }
+
+  claim if succeeds {
+    division.is_part_divided(result, part.unpacked(), level, fee_table)
   }
 
   match part.item {
@@ -78,6 +95,13 @@ fn divide_packaging(
   }
 
   claim if succeeds { result.count(portion => portion.is_piece) == 1 }
+  claim if succeeds {
+    every portion in result { portion.subject.level == level }
+  }
+
+  claim if succeeds {
+    division.is_packaging_divided(result, part.unpacked(), packaging, materials, policy)
+  }
 
   whole = Subject {
     what: :packaging,
@@ -105,6 +129,15 @@ fn split_by_material(part: Part, whole: Subject, materials: Materials) -> List<P
   }
 
   claim result.count(portion => portion.is_piece) == 1
+  claim if whole.what is :packaging { division.is_split(result, materials) }
+  claim every at, portion in result {
+    portion.path == part.path
+      and portion.count == part.count
+      and portion.is_piece == (at == 0)
+      and portion.subject.level == whole.level
+      and portion.subject.is_built_in == whole.is_built_in
+      and identical(portion.subject.features, whole.features)
+  }
 
   var portions = List<Portion>()
   ingredients = materials.entry_list().sorted_by(entry => (-entry.value, entry.key[..]))
@@ -112,6 +145,11 @@ fn split_by_material(part: Part, whole: Subject, materials: Materials) -> List<P
     invariant portions.sum(portion => milligrams(portion))
       == part.count * ingredients[..at].sum(done => done.value.units)
     invariant portions.count(portion => portion.is_piece) == min(at, 1)
+    invariant portions.size == at
+    invariant every done in 0..at {
+      portions[done].subject.kind == ingredients[done].key
+        and portions[done].subject.grams_each == ingredients[done].value
+    }
 
     subject = Subject { ..whole, kind: ingredient.key, grams_each: ingredient.value }
     portions.push(Portion { path: part.path, subject, count: part.count, is_piece: at == 0 })
@@ -143,6 +181,14 @@ fn divide_device(
     every portion in result { portion.subject.what is :device }
   }
 
+  claim if succeeds {
+    every portion in result { portion.subject.level == level }
+  }
+
+  claim if succeeds {
+    division.is_device_divided(result, part.unpacked(), device, built_in)
+  }
+
   taken_out = match built_in {
     :as_batteries => device.batteries[..]
     :with_device => device.batteries[..0]
@@ -157,9 +203,15 @@ fn divide_device(
   }
 
   var portions: List<Portion> = [Portion { path: part.path, subject, count: part.count }]
+  spec body = portions[0]
   for at, battery in taken_out {
     invariant portions.sum(portion => milligrams(portion))
       == whole - part.count * taken_out[at..].sum(left => left.count * left.grams.units)
+    invariant portions.size == at + 1
+    invariant identical(portions[0], body)
+    invariant every done in 0..at {
+      division.is_taken_out(portions[done + 1], taken_out[done], part.unpacked())
+    }
 
     portions.push(Portion {
       path: "{part.path}/{battery.name}",

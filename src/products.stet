@@ -126,6 +126,31 @@ pub spec fn gross_milligrams(item: Item) -> Int {
 // `path` their names, as in "box/blister/AA cell".
 pub data Part { path: Text, count: Count, item: read Item }
 
+// A Part as claims see it, with no limit on its count.
+pub spec data Unpacked { path: Text, count: Int, item: Item }
+
+pub spec fn Part.unpacked(self) -> Unpacked { Unpacked { path: @path, count: @count, item: @item } }
+
+// An item, followed by all that's inside it.
+spec fn with_contents(item: Item, prefix: Text, copies: Int) -> List<Unpacked> {
+  match item {
+    :packaging(packaging) => {
+      outer = Unpacked { path: prefix + packaging.name, count: copies * packaging.count, item }
+      [outer]
+        + packaging.contents.flat_map(inner => with_contents(inner, outer.path + "/", outer.count))
+    }
+    :device(device) => [Unpacked { path: prefix + device.name, count: copies * device.count, item }]
+    :battery(battery) => [
+      Unpacked { path: prefix + battery.name, count: copies * battery.count, item },
+    ]
+    :other(other) => [Unpacked { path: prefix + other.name, count: copies * other.count, item }]
+  }
+}
+
+pub spec fn parts_of(items: [Item], prefix: Text, copies: Int) -> List<Unpacked> {
+  items.flat_map(item => with_contents(item, prefix, copies))
+}
+
 // Takes nested items apart, outermost first.
 pub fn unpack(items: [Item], prefix: Str = "", copies: Count = 1) -> List<Part> {
   claim if succeeds {
@@ -133,10 +158,15 @@ pub fn unpack(items: [Item], prefix: Str = "", copies: Count = 1) -> List<Part> 
       == copies * items.sum(item => gross_milligrams(item))
   }
 
+  claim if succeeds {
+    identical(result.map(part => part.unpacked()), parts_of(items, prefix, copies))
+  }
+
   var parts = List<Part>()
   for at, item in items {
     invariant parts.sum(part => part.count * own_milligrams(part.item))
       == copies * items[..at].sum(done => gross_milligrams(done))
+    invariant identical(parts.map(part => part.unpacked()), parts_of(items[..at], prefix, copies))
 
     path = "{prefix}{item.name()}"
     count = amounts.multiply(copies, item.count())
