@@ -52,6 +52,38 @@ pub spec fn is_complete(declaration: Declaration, catalog: Catalog, sales: [Sale
       == sent_milligrams(declaration.market, catalog, sales)
 }
 
+// Whether the audit trail has each product's entries for the units that were sold, and no others.
+pub spec fn is_itemized(
+  found: [Entry],
+  fee_table: FeeTable,
+  catalog: Catalog,
+  sales: [Sale],
+) -> Bool {
+  (every entry in found { catalog.has(entry.product) }) and every listed in catalog.entry_list() {
+    is_product_itemized(
+      entries_for(found, listed.key),
+      listed.value,
+      units_of(sales, fee_table.market, listed.key),
+      fee_table,
+    )
+  }
+}
+
+spec fn entries_for(found: [Entry], product: Text) -> List<Entry> {
+  found.filter(entry => entry.product == product)
+}
+
+spec fn is_product_itemized(
+  own: [Entry],
+  product: Product,
+  units: Int,
+  fee_table: FeeTable,
+) -> Bool {
+  opaque
+
+  if units == 0 { own.is_empty() } else { entries.are_entries_of(own, product, units, fee_table) }
+}
+
 // Whether each line has the table's price, and is in the total by way of exactly one bill.
 pub spec fn is_billed(declaration: Declaration, fee_table: FeeTable) -> Bool {
   (every line in declaration.lines {
@@ -78,6 +110,7 @@ pub spec fn is_traced(declaration: Declaration, fee_table: FeeTable) -> Bool {
 pub fn declare(fee_table: FeeTable, catalog: Catalog, sales: [Sale]) -> Declaration {
   claim if succeeds { result.market == fee_table.market }
   claim if succeeds { is_complete(result, catalog, sales) }
+  claim if succeeds { is_itemized(result.entries, fee_table, catalog, sales) }
   claim if succeeds { is_billed(result, fee_table) }
   claim if succeeds { is_traced(result, fee_table) }
 
@@ -93,7 +126,21 @@ pub fn declare(fee_table: FeeTable, catalog: Catalog, sales: [Sale]) -> Declarat
     )
     invariant every entry in found { entries.has_rule(entry, fee_table) }
     invariant every entry in found { entries.is_classified(entry, fee_table) }
+    invariant every entry in found {
+      any done in listing[..at] { done.key == entry.product }
+    }
 
+    invariant every done in listing[..at] {
+      is_product_itemized(
+        entries_for(found, done.key),
+        done.value,
+        units_of(sales, fee_table.market, done.key),
+        fee_table,
+      )
+    }
+
+    prove every entry in found { entry.product != listed.key }
+    prove entries_for(found, listed.key).is_empty()
     units = sold.get(listed.key) else 0
     if units == 0 { continue }
     assigned = entries.assign(listed.key, listed.value, units, fee_table)
@@ -103,6 +150,13 @@ pub fn declare(fee_table: FeeTable, catalog: Catalog, sales: [Sale]) -> Declarat
       fee: unit_fee(assigned, units, fee_table),
     })
 
+    prove identical(entries_for(assigned, listed.key), assigned)
+    prove every done in listing[..at] { entries_for(assigned, done.key).is_empty() }
+    prove every done in listing[..at] {
+      identical(entries_for(found + assigned, done.key), entries_for(found, done.key))
+    }
+
+    prove identical(entries_for(found + assigned, listed.key), assigned)
     found.append(assigned)
   }
 

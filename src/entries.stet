@@ -3,7 +3,7 @@ import json { Json }
 import ./amounts { Grams }
 import ./pricing
 import ./products { Product }
-import ./shipping { Pieces, Units }
+import ./shipping { Pieces, Share, Units }
 import ./tables { Adjustment, Destination, FeeTable, Subject }
 
 // One row of the audit trail: what something was taken for, and where it went.
@@ -35,8 +35,17 @@ pub fn assign(name: Str, product: Product, units: Units, fee_table: FeeTable) ->
     every entry in result { is_classified(entry, fee_table) }
   }
 
+  claim if succeeds {
+    every entry in result { entry.product == name }
+  }
+
+  claim if succeeds { are_entries_of(result, product, units, fee_table) }
+
   var assigned = List<Entry>()
-  for share in shipping.shares(product, units, fee_table) {
+  shares = shipping.shares(product, units, fee_table)
+  for at, share in shares {
+    invariant identical(assigned.map(entry => entry.share()), shares[..at])
+
     destination = fee_table.destination(share.subject)
       else fail Uncovered { product: name, path: share.path, subject: share.subject }
     adjustment_percent: Adjustment = match destination {
@@ -72,4 +81,24 @@ pub spec fn is_classified(entry: Entry, fee_table: FeeTable) -> Bool {
       and entry.adjustment_percent.units == pricing.basis_points(category, entry.subject.features)
     :exempt(_) => entry.adjustment_percent == 0
   }
+}
+
+spec fn Entry.share(self) -> Share {
+  Share { path: @path, subject: @subject, grams: @grams, pieces: @pieces }
+}
+
+// Whether there's one entry for each share of these units, and no other.
+pub spec fn are_entries_of(
+  found: [Entry],
+  product: Product,
+  units: Int,
+  fee_table: FeeTable,
+) -> Bool {
+  shipping.are_shares_of(
+    found.map(entry => entry.share()),
+    product.items,
+    product.shipping,
+    units,
+    fee_table,
+  )
 }

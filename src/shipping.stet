@@ -1,7 +1,8 @@
 // Works out how much of a product, and of its shipping cartons, goes with the units that were sold.
 import ./amounts { Grams, TooLarge }
+import ./division
 import ./portions { Portion }
-import ./products { Carton, Count, Item, Product }
+import ./products { Carton, Count, Item, Level, Product }
 import ./tables { FeeTable, Subject }
 
 pub type Pieces = Decimal(6)
@@ -38,25 +39,77 @@ pub spec fn shipped_milligrams(product: Product, units: Int) -> Int {
   units * gross(product.items) + carton_milligrams(product.shipping, units)
 }
 
+// Whether these are the shares of the unit's own items, and then those of each carton in turn.
+pub spec fn are_shares_of(
+  found: [Share],
+  items: [Item],
+  cartons: [Carton],
+  units: Int,
+  fee_table: FeeTable,
+) -> Bool {
+  decreases cartons.size
+
+  last = cartons.last() else return is_layer(found, items, :sales, units, 1, fee_table)
+  any cut in 0..=found.size {
+    are_shares_of(found[..cut], items, cartons[..cartons.size - 1], units, fee_table)
+      and is_layer(found[cut..], last.items, last.level, units, units_within(cartons), fee_table)
+  }
+}
+
+// Whether there's one fair share for each portion that the table divides the items into.
+spec fn is_layer(
+  found: [Share],
+  items: [Item],
+  level: Level,
+  units: Int,
+  shared_by: Int,
+  fee_table: FeeTable,
+) -> Bool {
+  found.sum(share => share.grams.units) == pro_rata(gross(items), units, shared_by)
+    and any layer: List<Portion> {
+      division.is_divided(layer, products.parts_of(items, "", 1), level, fee_table)
+        and found.size == layer.size
+        and every at in 0..layer.size { is_fair(found[at], layer[at], units, shared_by) }
+    }
+}
+
 pub fn shares(product: Product, units: Units, fee_table: FeeTable) -> List<Share> {
   claim if succeeds {
     result.sum(share => share.grams.units) == shipped_milligrams(product, units)
   }
 
-  var found = apportion(portions.divide(product.items, :sales, fee_table), units, 1)
+  claim if succeeds {
+    are_shares_of(result, product.items, product.shipping, units, fee_table)
+  }
+
+  var found = layer_shares(product.items, :sales, units, 1, fee_table)
   var shared_by: Count = 1
   for at, carton in product.shipping {
     invariant shared_by == units_within(product.shipping[..at])
     invariant found.sum(share => share.grams.units)
       == units * gross(product.items) + carton_milligrams(product.shipping[..at], units)
+    invariant are_shares_of(found, product.items, product.shipping[..at], units, fee_table)
 
     shared_by = amounts.multiply(shared_by, carton.holds)
-    found.append(
-      apportion(portions.divide(carton.items, carton.level, fee_table), units, shared_by)
-    )
+    spec before = found
+    found.append(layer_shares(carton.items, carton.level, units, shared_by, fee_table))
+    prove identical(found[..before.size], before)
+    prove is_layer(found[before.size..], carton.items, carton.level, units, shared_by, fee_table)
   }
 
   found
+}
+
+fn layer_shares(
+  items: [Item],
+  level: Level,
+  units: Units,
+  shared_by: Count,
+  fee_table: FeeTable,
+) -> List<Share> {
+  claim if succeeds { is_layer(result, items, level, units, shared_by, fee_table) }
+
+  apportion(portions.divide(items, level, fee_table), units, shared_by)
 }
 
 // Returns what `units` carry of a layer that's shared by `shared_by` of them.
@@ -66,7 +119,7 @@ fn apportion(layer: [Portion], units: Units, shared_by: Count) -> List<Share> {
       == pro_rata(layer.sum(portion => portions.milligrams(portion)), units, shared_by)
   }
 
-  // Each share is less than a milligram from the exact one.
+  // Each share is less than a milligram from the exact one, and has its pieces to six places.
   claim if succeeds {
     result.size == layer.size
       and every at in 0..layer.size { is_fair(result[at], layer[at], units, shared_by) }
@@ -79,17 +132,23 @@ fn apportion(layer: [Portion], units: Units, shared_by: Count) -> List<Share> {
     invariant weight.units == layer[..at].sum(done => portions.milligrams(done))
     invariant given.units == pro_rata(weight.units, units, shared_by)
     invariant given.units == found.sum(share => share.grams.units)
+    invariant found.size == at
+    invariant every done in 0..at { is_fair(found[done], layer[done], units, shared_by) }
 
     weight = amounts.add(weight, amounts.scale(portion.subject.grams_each, portion.count))
     due = share_of(weight, units, shared_by)
-    pieces = if portion.is_piece { amounts.multiply(portion.count, units) } else { 0 }
-    found.push(Share {
+    share = Share {
       path: portion.path,
       subject: portion.subject,
       grams: due - given,
-      pieces: Pieces.from_ratio(pieces, shared_by, :half_up) else fail TooLarge {},
-    })
+      pieces: if portion.is_piece { pieces_of(portion.count, units, shared_by) } else { 0 },
+    }
 
+    prove is_fair(share, portion, units, shared_by) by {
+      rounded_totals_differ_fairly(weight.units, portions.milligrams(portion), units, shared_by)
+    }
+
+    found.push(share)
     given = due
   }
 
@@ -97,7 +156,11 @@ fn apportion(layer: [Portion], units: Units, shared_by: Count) -> List<Share> {
 }
 
 spec fn is_fair(share: Share, portion: Portion, units: Int, shared_by: Int) -> Bool {
-  share.subject == portion.subject
+  pieces = if portion.is_piece { portion.count } else { 0 }
+
+  identical(share.subject, portion.subject)
+    and share.path == portion.path
+    and share.pieces.units == pro_rata(1_000_000 * pieces, units, shared_by)
     and -shared_by
       < share.grams.units * shared_by - portions.milligrams(portion) * units
       < shared_by
@@ -108,4 +171,20 @@ fn share_of(weight: Grams, units: Units, shared_by: Count) -> Grams {
   claim if succeeds { result.units == pro_rata(weight.units, units, shared_by) }
 
   weight.mul_div(units, shared_by, :half_up) else fail TooLarge {}
+}
+
+fn pieces_of(count: Count, units: Units, shared_by: Count) -> Pieces {
+  claim if succeeds {
+    result.units == pro_rata(1_000_000 * count, units, shared_by)
+  }
+
+  Pieces.from_ratio(amounts.multiply(count, units), shared_by, :half_up) else fail TooLarge {}
+}
+
+// What an amount adds to a rounded total is less than 1 from its exact share.
+proof fn rounded_totals_differ_fairly(total: Int, amount: Int, units: Int, shared_by: Int) {
+  require shared_by >= 1
+
+  spec added = pro_rata(total, units, shared_by) - pro_rata(total - amount, units, shared_by)
+  claim -shared_by < added * shared_by - amount * units < shared_by
 }
