@@ -106,6 +106,42 @@ pub spec fn is_traced(declaration: Declaration, fee_table: FeeTable) -> Bool {
     }
 }
 
+spec fn cost_of(entry: Entry, fee_table: FeeTable) -> Int {
+  :category(name) = entry.destination else return 0
+  category = fee_table.categories.get(name) else return 0
+  pricing.cost_of(category, entry.grams, entry.pieces, entry.adjustment_percent)
+}
+
+spec fn is_unit_fee(fee: Price, own: [Entry], units: Int, fee_table: FeeTable) -> Bool {
+  opaque
+
+  pricing.is_per_unit(fee, own.sum(entry => cost_of(entry, fee_table)), units)
+}
+
+// Whether just the products that were sold have a fee per unit, and it's what their entries cost.
+pub spec fn has_unit_fees(
+  declaration: Declaration,
+  fee_table: FeeTable,
+  catalog: Catalog,
+  sales: [Sale],
+) -> Bool {
+  declaration.unit_fees.map(row => row.product)
+      == names_sold(catalog.entry_list(), sales, fee_table.market)
+    and every row in declaration.unit_fees {
+      row.units == units_of(sales, fee_table.market, row.product)
+        and is_unit_fee(
+          row.fee,
+          entries_for(declaration.entries, row.product),
+          row.units,
+          fee_table,
+        )
+    }
+}
+
+spec fn names_sold(listing: [MapEntry<Text, Product>], sales: [Sale], market: Text) -> List<Text> {
+  listing.filter(listed => units_of(sales, market, listed.key) > 0).map(listed => listed.key)
+}
+
 // Declares the sales that are for this table's market, and ignores the others.
 pub fn declare(fee_table: FeeTable, catalog: Catalog, sales: [Sale]) -> Declaration {
   claim if succeeds { result.market == fee_table.market }
@@ -113,6 +149,7 @@ pub fn declare(fee_table: FeeTable, catalog: Catalog, sales: [Sale]) -> Declarat
   claim if succeeds { is_itemized(result.entries, fee_table, catalog, sales) }
   claim if succeeds { is_billed(result, fee_table) }
   claim if succeeds { is_traced(result, fee_table) }
+  claim if succeeds { has_unit_fees(result, fee_table, catalog, sales) }
 
   fee_table.validate()
   sold = units_sold(fee_table.market, catalog, sales)
@@ -137,6 +174,17 @@ pub fn declare(fee_table: FeeTable, catalog: Catalog, sales: [Sale]) -> Declarat
         units_of(sales, fee_table.market, done.key),
         fee_table,
       )
+    }
+
+    invariant unit_fees.map(row => row.product)
+      == names_sold(listing[..at], sales, fee_table.market)
+    invariant every row in unit_fees {
+      any done in listing[..at] { done.key == row.product }
+    }
+
+    invariant every row in unit_fees {
+      row.units == units_of(sales, fee_table.market, row.product)
+        and is_unit_fee(row.fee, entries_for(found, row.product), row.units, fee_table)
     }
 
     prove every entry in found { entry.product != listed.key }
@@ -203,8 +251,14 @@ fn units_sold(market: Text, catalog: Catalog, sales: [Sale]) -> Map<Text, Units>
 }
 
 fn unit_fee(assigned: [Entry], units: Units, fee_table: FeeTable) -> Price {
+  proved require every entry in assigned { entry.grams >= 0 and entry.pieces >= 0 }
+  claim if succeeds { is_unit_fee(result, assigned, units, fee_table) }
+
   var cost = big.Integer.from_int(0)
-  for entry in assigned {
+  for at, entry in assigned {
+    invariant cost.value() == assigned[..at].sum(done => cost_of(done, fee_table))
+    invariant cost.value() >= 0
+
     :category(name) = entry.destination else continue
     category = fee_table.categories[name]
     cost =

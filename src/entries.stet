@@ -36,7 +36,9 @@ pub fn assign(name: Str, product: Product, units: Units, fee_table: FeeTable) ->
   }
 
   claim if succeeds {
-    every entry in result { entry.product == name }
+    every entry in result {
+      entry.product == name and entry.grams >= 0 and entry.pieces >= 0
+    }
   }
 
   claim if succeeds { are_entries_of(result, product, units, fee_table) }

@@ -29,7 +29,7 @@ pub fn adjustment(category: Category, features: Features) -> Adjustment {
   max(total, -100)
 }
 
-spec fn cost_of(category: Category, grams: Grams, pieces: Pieces, percent: Adjustment) -> Int {
+pub spec fn cost_of(category: Category, grams: Grams, pieces: Pieces, percent: Adjustment) -> Int {
   (grams.units * category.per_kg.units + pieces.units * category.per_piece.units)
     * (10_000 + percent.units)
 }
@@ -84,9 +84,16 @@ pub fn fee(
   Money.units(amounts.multiply(coins, coin))
 }
 
+// Whether `price` is the cost of one of the units, to the nearest millionth. A half rounds up.
+pub spec fn is_per_unit(price: Price, cost: Int, units: Int) -> Bool {
+  error = price.units * units * 10_000_000_000 - cost
+  -units * 10_000_000_000 < 2 * error <= units * 10_000_000_000
+}
+
 // Spreads a sum of exact costs over the units that it's for.
 pub fn per_unit(cost: big.Integer, units: Int) -> Price {
   require units >= 1
+  claim if succeeds and cost.value() >= 0 { is_per_unit(result, cost.value(), units) }
 
   Price.units(rounded_quotient(cost, big.Integer.from_int(units).mul_int(cost_per_price_unit)))
 }

@@ -82,6 +82,10 @@ pub fn shares(product: Product, units: Units, fee_table: FeeTable) -> List<Share
     are_shares_of(result, product.items, product.shipping, units, fee_table)
   }
 
+  claim if succeeds {
+    every share in result { share.grams >= 0 and share.pieces >= 0 }
+  }
+
   var found = layer_shares(product.items, :sales, units, 1, fee_table)
   var shared_by: Count = 1
   for at, carton in product.shipping {
@@ -109,6 +113,10 @@ fn layer_shares(
 ) -> List<Share> {
   claim if succeeds { is_layer(result, items, level, units, shared_by, fee_table) }
 
+  claim if succeeds {
+    every share in result { share.grams >= 0 and share.pieces >= 0 }
+  }
+
   apportion(portions.divide(items, level, fee_table), units, shared_by)
 }
 
@@ -123,6 +131,10 @@ fn apportion(layer: [Portion], units: Units, shared_by: Count) -> List<Share> {
   claim if succeeds {
     result.size == layer.size
       and every at in 0..layer.size { is_fair(result[at], layer[at], units, shared_by) }
+  }
+
+  claim if succeeds {
+    every share in result { share.grams >= 0 and share.pieces >= 0 }
   }
 
   // Rounding the running total, and not each share, keeps the errors from adding up. So the total

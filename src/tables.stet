@@ -1,6 +1,5 @@
 // One market's fee table: its schemes, its categories and the rules that sort things into them.
 import json { Json }
-import ./amounts { Grams }
 import ./bonded { Percent }
 import ./products { Features, Level, Weight }
 
@@ -63,7 +62,7 @@ pub data Subject is Json {
   level: Level,
   features: Features,
   is_built_in: Bool = false,
-  grams_each: Grams,
+  grams_each: Weight,
 }
 
 // Describes it in the words that a rule would use, as in "packaging, paper, sales level, 40 g".
