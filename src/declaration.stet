@@ -3,7 +3,7 @@ import big
 import csv
 import json { Json }
 import ./amounts
-import ./entries { Entry }
+import ./entries { Entry, Uncovered }
 import ./pricing
 import ./products { Product }
 import ./shipping { Units }
@@ -142,6 +142,22 @@ spec fn names_sold(listing: [MapEntry<Text, Product>], sales: [Sale], market: Te
   listing.filter(listed => units_of(sales, market, listed.key) > 0).map(listed => listed.key)
 }
 
+pub spec fn is_unknown(name: Text, market: Text, catalog: Catalog, sales: [Sale]) -> Bool {
+  not catalog.has(name) and any sale in sales { sale.market == market and sale.product == name }
+}
+
+// Whether the gap is in a product that the market has units of.
+pub spec fn is_sold_uncovered(
+  gap: Uncovered,
+  fee_table: FeeTable,
+  catalog: Catalog,
+  sales: [Sale],
+) -> Bool {
+  product = catalog.get(gap.product) else return false
+  units = units_of(sales, fee_table.market, gap.product)
+  units > 0 and entries.is_gap(gap, product, units, fee_table)
+}
+
 // Declares the sales that are for this table's market, and ignores the others.
 pub fn declare(fee_table: FeeTable, catalog: Catalog, sales: [Sale]) -> Declaration {
   claim if succeeds { result.market == fee_table.market }
@@ -150,6 +166,12 @@ pub fn declare(fee_table: FeeTable, catalog: Catalog, sales: [Sale]) -> Declarat
   claim if succeeds { is_billed(result, fee_table) }
   claim if succeeds { is_traced(result, fee_table) }
   claim if succeeds { has_unit_fees(result, fee_table, catalog, sales) }
+  claim if fails tables.TableError(fault) { tables.has_fault(fee_table, fault) }
+  claim if fails UnknownProduct(product) {
+    is_unknown(product.name, fee_table.market, catalog, sales)
+  }
+
+  claim if fails Uncovered(gap) { is_sold_uncovered(gap, fee_table, catalog, sales) }
 
   fee_table.validate()
   sold = units_sold(fee_table.market, catalog, sales)
@@ -238,6 +260,8 @@ fn units_sold(market: Text, catalog: Catalog, sales: [Sale]) -> Map<Text, Units>
       if sale.market == market { catalog.has(sale.product) }
     }
   }
+
+  claim if fails UnknownProduct(product) { is_unknown(product.name, market, catalog, sales) }
 
   var sold = Map<Text, Units>()
   for sale in sales {

@@ -43,6 +43,10 @@ pub fn assign(name: Str, product: Product, units: Units, fee_table: FeeTable) ->
 
   claim if succeeds { are_entries_of(result, product, units, fee_table) }
 
+  claim if fails Uncovered(gap) {
+    gap.product == name and is_gap(gap, product, units, fee_table)
+  }
+
   var assigned = List<Entry>()
   shares = shipping.shares(product, units, fee_table)
   for at, share in shares {
@@ -103,4 +107,14 @@ pub spec fn are_entries_of(
     units,
     fee_table,
   )
+}
+
+// Whether it's one of the product's shares, and meets the conditions of no rule.
+pub spec fn is_gap(gap: Uncovered, product: Product, units: Int, fee_table: FeeTable) -> Bool {
+  tables.is_uncovered(gap.subject, fee_table.rules) and any shares: List<Share> {
+    shipping.are_shares_of(shares, product.items, product.shipping, units, fee_table)
+      and any share in shares {
+        share.path == gap.path and identical(share.subject, gap.subject)
+      }
+  }
 }

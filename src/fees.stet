@@ -34,6 +34,29 @@ Refusal is Shown {
   }
 }
 
+// Whether the input really has the fault that the refusal names.
+spec fn is_justified(
+  refusal: Refusal,
+  fee_tables: [FeeTable],
+  catalog: Catalog,
+  sales: [Sale],
+) -> Bool {
+  market = refusal.market
+  table_count = fee_tables.count(fee_table => fee_table.market == market)
+  match refusal.reason {
+    :no_table => table_count == 0 and any sale in sales { sale.market == market }
+    :two_tables => table_count > 1
+    :bad_table(fault) => any fee_table in fee_tables {
+      fee_table.market == market and tables.has_fault(fee_table, fault)
+    }
+    :unknown_product(name) => declaration.is_unknown(name, market, catalog, sales)
+    :uncovered(gap) => any fee_table in fee_tables {
+      fee_table.market == market and declaration.is_sold_uncovered(gap, fee_table, catalog, sales)
+    }
+    :too_large => true  // Where the limits lie is only tested.
+  }
+}
+
 // Returns a declaration for each table, in the same order.
 pub fn declare_all(fee_tables: [FeeTable], catalog: Catalog, sales: [Sale]) -> List<Declaration>
     fails Refusal {
@@ -53,6 +76,8 @@ pub fn declare_all(fee_tables: [FeeTable], catalog: Catalog, sales: [Sale]) -> L
         and declaration.is_traced(result[at], fee_tables[at])
     }
   }
+
+  claim if fails Refusal(refusal) { is_justified(refusal, fee_tables, catalog, sales) }
 
   check_markets(fee_tables, sales)
 

@@ -91,9 +91,31 @@ pub spec fn is_consistent(fee_table: FeeTable) -> Bool {
   }) and every _, category in fee_table.categories { fee_table.schemes.has(category.scheme) }
 }
 
+pub spec fn has_fault(fee_table: FeeTable, fault: TableError) -> Bool {
+  match fault {
+    :unknown_category(name) => not fee_table.categories.has(name)
+      and any rule in fee_table.rules { rule.then == :category(name) }
+    :unknown_scheme(name) => not fee_table.schemes.has(name)
+      and any _, category in fee_table.categories { category.scheme == name }
+    :minimum_too_fine(name) => fee_table.schemes.get(name) is some(scheme)
+      and not is_payable(scheme.minimum, fee_table.currency_decimals)
+  }
+}
+
+// Whether it's a whole number of the currency's smallest coin.
+pub spec fn is_payable(amount: Money, decimals: CurrencyDecimals) -> Bool {
+  match decimals {
+    0 => amount.units % 1000 == 0
+    1 => amount.units % 100 == 0
+    2 => amount.units % 10 == 0
+    else => true
+  }
+}
+
 // Fails if the table names something that it doesn't define, or has a minimum that can't be paid.
 pub fn FeeTable.validate(self) {
   claim if succeeds { is_consistent(self) }
+  claim if fails TableError(fault) { has_fault(self, fault) }
 
   for rule in @rules {
     if rule.then is :category(name) and not @categories.has(name) {
