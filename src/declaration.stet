@@ -97,6 +97,16 @@ pub spec fn is_billed(declaration: Declaration, fee_table: FeeTable) -> Bool {
     and declaration.total.units == declaration.bills.sum(bill => bill.due.units)
 }
 
+// Whether every bill can be paid in the table's currency, so that the report drops only zeros when
+// it prints that many decimals.
+pub spec fn is_payable(declaration: Declaration, fee_table: FeeTable) -> Bool {
+  decimals = fee_table.currency_decimals
+  declaration.currency == fee_table.currency
+    and declaration.currency_decimals == decimals
+    and tables.is_payable(declaration.total, decimals)
+    and every bill in declaration.bills { totals.is_payable(bill, decimals) }
+}
+
 // Whether the lines and exemptions add up the entries, and each entry is where its rule sends it.
 pub spec fn is_traced(declaration: Declaration, fee_table: FeeTable) -> Bool {
   totals.are_totals_of(declaration.lines, declaration.entries)
@@ -164,6 +174,7 @@ pub fn declare(fee_table: FeeTable, catalog: Catalog, sales: [Sale]) -> Declarat
   claim if succeeds { is_complete(result, catalog, sales) }
   claim if succeeds { is_itemized(result.entries, fee_table, catalog, sales) }
   claim if succeeds { is_billed(result, fee_table) }
+  claim if succeeds { is_payable(result, fee_table) }
   claim if succeeds { is_traced(result, fee_table) }
   claim if succeeds { has_unit_fees(result, fee_table, catalog, sales) }
   claim if fails tables.TableError(fault) { tables.has_fault(fee_table, fault) }
@@ -233,7 +244,15 @@ pub fn declare(fee_table: FeeTable, catalog: Catalog, sales: [Sale]) -> Declarat
   lines = totals.lines(found, fee_table)
   bills = totals.bills(lines, fee_table)
   var total = Money(0)
-  for bill in bills { total = amounts.add(total, bill.due) }
+  prove every bill in bills { totals.is_payable(bill, fee_table.currency_decimals) } by {
+    totals.settled_is_payable(bill, lines, fee_table)
+  }
+
+  for bill in bills {
+    invariant tables.is_payable(total, fee_table.currency_decimals)
+
+    total = amounts.add(total, bill.due)
+  }
 
   Declaration {
     market: fee_table.market,

@@ -73,7 +73,9 @@ pub fn declare_all(fee_tables: [FeeTable], catalog: Catalog, sales: [Sale]) -> L
         and declaration.is_complete(result[at], catalog, sales)
         and declaration.is_itemized(result[at].entries, fee_tables[at], catalog, sales)
         and declaration.is_billed(result[at], fee_tables[at])
+        and declaration.is_payable(result[at], fee_tables[at])
         and declaration.is_traced(result[at], fee_tables[at])
+        and declaration.has_unit_fees(result[at], fee_tables[at], catalog, sales)
     }
   }
 

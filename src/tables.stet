@@ -102,9 +102,9 @@ pub spec fn has_fault(fee_table: FeeTable, fault: TableError) -> Bool {
   }
 }
 
-// Whether it's a whole number of the currency's smallest coin.
+// Whether it's a whole number of the currency's smallest coin, and isn't negative.
 pub spec fn is_payable(amount: Money, decimals: CurrencyDecimals) -> Bool {
-  match decimals {
+  amount >= 0 and match decimals {
     0 => amount.units % 1000 == 0
     1 => amount.units % 100 == 0
     2 => amount.units % 10 == 0
@@ -115,6 +115,10 @@ pub spec fn is_payable(amount: Money, decimals: CurrencyDecimals) -> Bool {
 // Fails if the table names something that it doesn't define, or has a minimum that can't be paid.
 pub fn FeeTable.validate(self) {
   claim if succeeds { is_consistent(self) }
+  claim if succeeds {
+    every _, scheme in @schemes { is_payable(scheme.minimum, @currency_decimals) }
+  }
+
   claim if fails TableError(fault) { has_fault(self, fault) }
 
   for rule in @rules {

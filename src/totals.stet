@@ -4,7 +4,7 @@ import ./amounts { Grams }
 import ./entries { Entry }
 import ./pricing
 import ./shipping { Pieces }
-import ./tables { Adjustment, FeeTable, Money }
+import ./tables { Adjustment, CurrencyDecimals, FeeTable, Money }
 
 // All that's in one category with one adjustment.
 pub data Line is Json {
@@ -218,6 +218,36 @@ pub spec fn is_settled(bill: Bill, priced: [Line], fee_table: FeeTable) -> Bool 
       == priced.sum(line => if line.scheme == bill.scheme { line.fee.units } else { 0 })
     and bill.due == max(bill.fees, scheme.minimum)
     and bill.fees + bill.top_up == bill.due
+}
+
+pub spec fn is_payable(bill: Bill, decimals: CurrencyDecimals) -> Bool {
+  tables.is_payable(bill.fees, decimals)
+    and tables.is_payable(bill.top_up, decimals)
+    and tables.is_payable(bill.due, decimals)
+}
+
+pub proof fn settled_is_payable(bill: Bill, priced: [Line], fee_table: FeeTable) {
+  spec decimals = fee_table.currency_decimals
+
+  require is_settled(bill, priced, fee_table)
+  require every line in priced { is_priced(line, fee_table) }
+  require every _, scheme in fee_table.schemes { tables.is_payable(scheme.minimum, decimals) }
+
+  claim is_payable(bill, decimals)
+
+  fees_are_payable(priced, bill.scheme, decimals)
+}
+
+proof fn fees_are_payable(priced: [Line], scheme: Text, decimals: CurrencyDecimals) {
+  require every line in priced { tables.is_payable(line.fee, decimals) }
+  claim tables.is_payable(
+    Money.units(priced.sum(line => if line.scheme == scheme { line.fee.units } else { 0 })),
+    decimals,
+  )
+
+  if priced.size > 0 {
+    fees_are_payable(priced[..priced.size - 1], scheme, decimals)
+  }
 }
 
 // Returns a bill for each scheme that has a line.
