@@ -195,6 +195,7 @@ pub fn declare(fee_table: FeeTable, catalog: Catalog, sales: [Sale]) -> Declarat
       done => shipping.shipped_milligrams(done.value, units_of(sales, fee_table.market, done.key))
     )
     invariant every entry in found { entries.has_rule(entry, fee_table) }
+    invariant every entry in found { entry.grams >= 0 and entry.pieces >= 0 }
     invariant every entry in found { entries.is_classified(entry, fee_table) }
     invariant every entry in found {
       any done in listing[..at] { done.key == entry.product }

@@ -98,6 +98,11 @@ pub spec fn is_priced(line: Line, fee_table: FeeTable) -> Bool {
 
 // The table has to be the one that the entries were assigned by.
 pub fn lines(entries: [Entry], fee_table: FeeTable) -> List<Line> {
+  proved require every entry in entries { entry.grams >= 0 and entry.pieces >= 0 }
+  proved require every entry in entries {
+    if entry.destination is :category(name) { fee_table.categories.has(name) }
+  }
+
   claim if succeeds {
     result.sum(line => line.grams.units) == entries.sum(entry => charged_milligrams(entry))
   }
@@ -151,6 +156,10 @@ fn loads(entries: [Entry]) -> Map<(Text, Adjustment), Load> {
     every key: (Text, Adjustment) {
       result.has(key) == entries.any(entry => is_in(entry, key.0, key.1))
     }
+  }
+
+  claim if succeeds and entries.all(entry => entry.grams >= 0 and entry.pieces >= 0) {
+    every _, load in result { load.grams >= 0 and load.pieces >= 0 }
   }
 
   var by_category = Map<(Text, Adjustment), Load>()
@@ -252,6 +261,8 @@ proof fn fees_are_payable(priced: [Line], scheme: Text, decimals: CurrencyDecima
 
 // Returns a bill for each scheme that has a line.
 pub fn bills(priced: [Line], fee_table: FeeTable) -> List<Bill> {
+  proved require every line in priced { line.fee >= 0 and fee_table.schemes.has(line.scheme) }
+
   claim if succeeds {
     every bill in result { is_settled(bill, priced, fee_table) }
   }
