@@ -1,23 +1,41 @@
 // Compares the library with a slow model, which picks up every object in the box one at a time.
-// The model calls nothing of the library's. Weights are whole grams and cartons hold 1, 2 or 5, so
-// that every share is exact and the two have to agree to the milligram.
+// The model calls nothing of the library's, and the two have to agree exactly.
 import ./amounts { Grams }
-import ./bonded { Policy }
-import ./declaration { Sale }
+import ./bonded { Percent, Policy }
+import ./declaration { Declaration, Sale }
 import ./fees
 import ./products { Battery, Carton, Device, Item, Level, Other, Packaging, Product, Weight }
-import ./tables { Category, Condition, FeeTable, Money, Price, Rule, Scheme, What }
+import ./tables { Adjustment, Category, Condition, FeeTable, Money, Price, Rule, Scheme, What }
 
 type Few = Int where 1 <= it <= 3
 type Small = Int where 1 <= it <= 20
 type Name = paper | plastic | pet  // It serves as a material, a chemistry and a kind.
 type Feature = black | recycled | refill
-type Bin = first | second | third | exempt
+type Bin = first | second | third | reused | out_of_scope  // The last two are exempt.
+type Market = north | south
+type Article = lamp | radio
+
+// It's added to whole grams, so that a weight can miss a limit, or a tie, by a milligram.
+table Dust | milligrams: Int {
+  clean    | 0
+  over     | 1
+  under    | -1
+  third    | 333
+  speck    | -999
+}
+
+data Mass { grams: Small, dust: Dust? }
+
+fn Mass.milligrams(self) -> Int { 1000 * @grams + (@dust else Dust.clean).milligrams }
 
 table Holds | units: Int {
   one       | 1
   two       | 2
   five      | 5
+  seven     | 7
+  dozen     | 12
+  two_dozen | 24
+  bulk      | 128  // One piece in 128 is exactly half way between two millionths.
 }
 
 table Cutoff | percent: Int {
@@ -27,10 +45,11 @@ table Cutoff | percent: Int {
   nearly_all | 95
 }
 
-data Plain { name: Name, grams: Small, count: Few, features: List<Feature> }
-data Wrap { base: Plain, layers: List<(Name, Small)>, is_separable: Bool, inside: List<Thing> }
+data Plain { name: Name, mass: Mass, count: Few, features: List<Feature> }
+data Wrap { base: Plain, layers: List<(Name, Mass)>, is_separable: Bool, inside: List<Thing> }
 type Thing = wrap(Wrap) | gadget(Plain, cells: List<Plain>) | cell(Plain) | leaflet(Plain)
-data Goods { things: List<Thing>, cartons: [(Holds, Level, Thing)?; 3], rows: List<Small> }
+data Goods { things: List<Thing>, cartons: [(Holds, Level, List<Thing>)?; 3] }
+data Row { market: Market, article: Article, units: u8 }
 
 data Filter {
   what: What,
@@ -49,60 +68,72 @@ data Law {
   splits_separable: Bool,
   removes_cells: Bool,
   filters: List<Filter>,
-  defaults: [Bin; 5],  // One for each `What`, in order.
-  minimum: Small,
+  defaults: [Bin; 5],    // One for each `What`, in order.
+  minimums: [Small; 2],  // One for each `Payee`, in whole units of the currency.
+  decimals: tables.CurrencyDecimals,
 }
 
-// The rates are in thousandths.
-table Tariff | scheme: Str | per_kg: Int | per_piece: Int {
-  first      | "A"         | 95_500      | 0
-  second     | "A"         | 21_333      | 15
-  third      | "B"         | 0           | 125
+type Payee = pack | volt
+
+// The rates are in millionths.
+table Tariff | payee: Payee | per_kg: Int | per_piece: Int {
+  first      | :pack        | 95_500_000  | 0
+  second     | :pack        | 21_333_337  | 15_001
+  third      | :volt        | 0           | 125_000
 }
 
-table surcharge(feature: Feature) -> Int {
-  :black    => 50
-  :recycled => -30
-  :refill   => -90
+// In hundredths of a percent.
+table surcharge(tariff: Tariff, feature: Feature) -> Int {
+  :second | :black    => 1225
+  _       | :black    => 5000
+  _       | :recycled => -3000
+  _       | :refill   => -9000
 }
 
 // The model
 
 data Object {
+  path: Text,
   what: What,
   name: Name?,
-  grams: Int,
+  milligrams: Int,
   features: List<Feature>,
   is_built_in: Bool = false,
   pieces: Int = 1,
 }
 
-fn object(what: What, plain: Plain) -> Object {
-  Object { what, name: plain.name, grams: plain.grams, features: plain.features }
+fn object(path: Str, what: What, plain: Plain) -> Object {
+  Object {
+    path,
+    what,
+    name: plain.name,
+    milligrams: plain.mass.milligrams(),
+    features: plain.features,
+  }
 }
 
-fn wrap_objects(wrap: Wrap, law: Law) -> List<Object> {
+fn wrap_objects(path: Str, wrap: Wrap, law: Law) -> List<Object> {
   var own = List<Object>()
   for name in [Name.paper, Name.pet, Name.plastic] {  // Alphabetical, which settles a tie.
-    grams = ([(wrap.base.name, wrap.base.grams)] + wrap.layers).sum(((layer, weight)) => {
+    milligrams = ([(wrap.base.name, wrap.base.mass)] + wrap.layers).sum(((layer, mass)) => {
       local = if layer is :pet and law.pet_is_plastic { Name.plastic } else { layer }
-      if local == name { Int(weight) } else { 0 }
+      if local == name { mass.milligrams() } else { 0 }
     })
 
-    if grams > 0 {
-      own.push(Object { ..object(:packaging, wrap.base), name, grams, pieces: 0 })
+    if milligrams > 0 {
+      own.push(Object { ..object(path, :packaging, wrap.base), name, milligrams, pieces: 0 })
     }
   }
 
-  own.sort_by(material => -material.grams)
+  own.sort_by(material => -material.milligrams)
   own[0].pieces = 1
   if own.size == 1 or (wrap.is_separable and law.splits_separable) { return own }
 
-  whole = Object { ..own[0], grams: own.sum(material => material.grams) }
-  has_main = own[0].grams > own[1].grams
+  whole = Object { ..own[0], milligrams: own.sum(material => material.milligrams) }
+  has_main = own[0].milligrams > own[1].milligrams
   if has_main
       and law.cutoff is some(cutoff)
-      and own[0].grams * 100 >= cutoff.percent * whole.grams {
+      and own[0].milligrams * 100 >= cutoff.percent * whole.milligrams {
     return [whole]
   }
 
@@ -111,29 +142,31 @@ fn wrap_objects(wrap: Wrap, law: Law) -> List<Object> {
   [Object { ..whole, what: :composite, name: if has_main { whole.name } else { none } }]
 }
 
-fn objects(thing: Thing, law: Law) -> List<Object> {
+// Things are named by their positions, so each has a path of its own.
+fn objects(path: Str, thing: Thing, law: Law) -> List<Object> {
   var found = List<Object>()
   match thing {
     :wrap(wrap) => for _ in 0..wrap.base.count {
-      found += wrap_objects(wrap, law)
-      for inner in wrap.inside { found += objects(inner, law) }
+      found += wrap_objects(path, wrap, law)
+      for at, inner in wrap.inside { found += objects("{path}/{at}", inner, law) }
     }
     :gadget(gadget, cells) => for _ in 0..gadget.count {
-      var shell = object(:device, gadget)
-      for cell in cells {
+      var shell = object(path, :device, gadget), removed = List<Object>()
+      for at, cell in cells {
         for _ in 0..cell.count {
           if law.removes_cells {
-            found.push(Object { ..object(:battery, cell), is_built_in: true })
+            removed.push(Object { ..object("{path}/{at}", :battery, cell), is_built_in: true })
           } else {
-            shell.grams += cell.grams
+            shell.milligrams += cell.mass.milligrams()
           }
         }
       }
 
       found.push(shell)
+      found += removed
     }
-    :cell(cell) => for _ in 0..cell.count { found.push(object(:battery, cell)) }
-    :leaflet(leaflet) => for _ in 0..leaflet.count { found.push(object(:other, leaflet)) }
+    :cell(cell) => for _ in 0..cell.count { found.push(object(path, :battery, cell)) }
+    :leaflet(leaflet) => for _ in 0..leaflet.count { found.push(object(path, :other, leaflet)) }
   }
 
   found
@@ -146,7 +179,8 @@ fn bin_of(found: Object, level: Level, law: Law) -> Bin {
         and (filter.level else level) == level
         and (filter.is_built_in else found.is_built_in) == found.is_built_in
         and (filter.feature is none or found.features.any(feature => filter.feature == feature))
-        and (filter.limit is none or filter.limit is some(limit) and found.grams <= limit) {
+        and (filter.limit is none
+          or filter.limit is some(limit) and found.milligrams <= 1000 * limit) {
       return filter.bin
     }
   }
@@ -154,95 +188,205 @@ fn bin_of(found: Object, level: Level, law: Law) -> Bin {
   law.defaults[Int(found.what)]
 }
 
-// Milligrams and thousandths of a piece, by bin and adjustment.
-fn heaps(range: [Goods], law: Law) -> Map<(Bin, Int), (Int, Int)> {
-  var totals = Map<(Bin, Int), (Int, Int)>()
-  for goods in range {
-    var thousandths = 1000 * goods.rows.sum(units => Int(units))
-    if thousandths == 0 { continue }
-    var layers = goods.things.map(thing => (thousandths, Level.sales, thing))
-    for carton in goods.cartons {
-      (holds, level, thing) = carton else continue
-      thousandths /= holds.units
-      layers.push((thousandths, level, thing))
+fn nearest(dividend: i128, divisor: i128) -> Int { Int((2 * dividend + divisor) / (2 * divisor)) }
+
+// All that was shipped of one object.
+data Pile {
+  article: Article,
+  path: Text,
+  bin: Bin,
+  surcharge: Int,
+  milligrams: Int,
+  millionths: Int,
+}
+
+fn piles(article: Article, goods: Goods, units: Int, law: Law) -> List<Pile> {
+  var layers: List<(Int, Level, List<Thing>)> = [(1, Level.sales, goods.things)], held = 1
+  for carton in goods.cartons {
+    (holds, level, things) = carton else continue
+    held *= holds.units
+    layers.push((held, level, things))
+  }
+
+  var found = List<Pile>()
+  for (shared_by, level, things) in layers {
+    var tally = Map<Object, Int>()
+    for at, thing in things {
+      for picked in objects("{at}", thing, law) { tally.increment(picked) }
     }
 
-    for (shipped, level, thing) in layers {
-      for found in objects(thing, law) {
-        bin = bin_of(found, level, law)
-        percent = Feature.all.filter(feature => found.features.has(feature)).sum(surcharge)
-        edit heap =
-          totals.get_or_insert((bin, if bin is :exempt { 0 } else { max(percent, -100) }), (0, 0))
-        heap = (heap.0 + shipped * found.grams, heap.1 + shipped * found.pieces)
-      }
+    // What rounding takes from one pile, or adds to it, is carried to the next. Starting from half
+    // a milligram makes the layer as a whole round to the nearest.
+    var carried = shared_by / 2
+    for picked, count in tally {
+      bin = bin_of(picked, level, law)
+      earned = Feature.all
+        .filter(feature => picked.features.has(feature))
+        .sum(feature => Tariff.from_name(bin.name).map(tariff => surcharge(tariff, feature)) else 0)
+      carried += units * count * picked.milligrams
+      found.push(Pile {
+        article,
+        path: picked.path,
+        bin,
+        surcharge: max(earned, -10_000),
+        milligrams: carried / shared_by,
+        millionths: nearest(1_000_000 * units * count * picked.pieces, shared_by),
+      })
+
+      carried %= shared_by
     }
   }
 
-  totals
+  found
+}
+
+// In 10^-16 of the currency.
+fn cost(charged: [Pile]) -> i128 {
+  var total: i128 = 0
+  for pile in charged {
+    tariff = Tariff.from_name(pile.bin.name) else continue
+    plain = i128(pile.milligrams) * tariff.per_kg + i128(pile.millionths) * tariff.per_piece
+    total += plain * (10_000 + pile.surcharge)
+  }
+
+  total
+}
+
+// A declaration's figures, as whole numbers of their smallest units.
+data Figures {
+  // product, path, bin, adjustment, weight, pieces
+  entries: List<(Text, Text, Text, Int, Int, Int)> = [],
+  // scheme, category, adjustment, weight, pieces, fee
+  lines: List<(Text, Text, Int, Int, Int, Int)> = [],
+  exemptions: List<(Text, Int)> = [],
+  bills: List<(Text, Int, Int, Int)> = [],  // scheme, fees, top-up, due
+  total: Int = 0,
+  unit_fees: List<(Text, Int, Int)> = [],  // product, units, fee
+}
+
+fn modeled(market: Market, law: Law, range: [Goods], rows: [Row]) -> Figures {
+  var figures = Figures {}, shipped = List<Pile>()
+  for article in Article.all {
+    units =
+      rows.filter(row => row.market == market and row.article == article).sum(row => Int(row.units))
+    if units == 0 { continue }
+    own = piles(article, range[Int(article)], units, law)
+    figures.unit_fees.push((article.name, units, nearest(cost(own), units * 10.pow(10))))
+    shipped += own
+  }
+
+  for pile in shipped {
+    figures.entries.push(
+      (
+        pile.article.name,
+        pile.path,
+        pile.bin.name,
+        pile.surcharge,
+        pile.milligrams,
+        pile.millionths,
+      )
+    )
+  }
+
+  var owed = Map<Payee, Int>()
+  for (bin, adjustment), group in shipped.group_by(pile => (pile.bin, pile.surcharge)) {
+    milligrams = group.sum(pile => pile.milligrams)
+    tariff = Tariff.from_name(bin.name) else {
+      figures.exemptions.push((bin.name, milligrams))
+      continue
+    }
+
+    millionths = group.sum(pile => pile.millionths)
+    fee = nearest(cost(group), 10.pow(16 - law.decimals)) * 10.pow(3 - law.decimals)
+    figures.lines.push((tariff.payee.name, tariff.name, adjustment, milligrams, millionths, fee))
+    owed.get_or_insert(tariff.payee, 0) += fee
+  }
+
+  for payee in Payee.all {
+    charged = owed.get(payee) else continue
+    due = max(charged, 1000 * law.minimums[Int(payee)])
+    figures.bills.push((payee.name, charged, due - charged, due))
+    figures.total += due
+  }
+
+  figures.lines.sort()
+  figures.exemptions.sort()
+  figures
 }
 
 // The same goods and law, as the library takes them
 
 fn labels(features: [Feature]) -> Set<Text> { Set.of(features.map(feature => Text(feature.name))) }
 
-fn battery(cell: Plain) -> Battery {
+fn Mass.weight(self) -> Grams { Grams.units(@milligrams()) }
+
+fn battery(name: Str, cell: Plain) -> Battery {
   Battery {
-    name: "cell",
+    name,
     count: cell.count,
     chemistry: cell.name.name,
-    grams: Grams(cell.grams),
+    grams: cell.mass.weight(),
     features: labels(cell.features),
   }
 }
 
-fn item(thing: Thing) -> Item {
+fn item(name: Str, thing: Thing) -> Item {
   match thing {
     :wrap(wrap) => {
       var materials = Map<Text, Weight>()
-      for (name, grams) in [(wrap.base.name, wrap.base.grams)] + wrap.layers {
-        materials[name.name] = Grams(grams) + (materials.get(name.name) else Grams(0))
+      for (layer, mass) in [(wrap.base.name, wrap.base.mass)] + wrap.layers {
+        materials[layer.name] = mass.weight() + (materials.get(layer.name) else Grams(0))
       }
 
       :packaging(Packaging {
-        name: "wrap",
+        name,
         count: wrap.base.count,
         materials,
         is_separable: wrap.is_separable,
         features: labels(wrap.base.features),
-        contents: wrap.inside.map(item),
+        contents: items(wrap.inside),
       })
     }
     :gadget(gadget, cells) => :device(Device {
-      name: "gadget",
+      name,
       count: gadget.count,
       kind: gadget.name.name,
-      grams: Grams(gadget.grams + cells.sum(cell => cell.count * cell.grams)),
+      grams: Grams.units(
+        gadget.mass.milligrams() + cells.sum(cell => cell.count * cell.mass.milligrams())
+      ),
       features: labels(gadget.features),
-      batteries: cells.map(battery),
+      batteries: List.filled_by(cells.size, at => battery("{at}", cells[at])),
     })
-    :cell(cell) => :battery(battery(cell))
+    :cell(cell) => :battery(battery(name, cell))
     :leaflet(leaflet) => :other(Other {
-      name: "leaflet",
+      name,
       count: leaflet.count,
       kind: leaflet.name.name,
-      grams: Grams(leaflet.grams),
+      grams: leaflet.mass.weight(),
       features: labels(leaflet.features),
     })
   }
 }
 
+fn items(things: [Thing]) -> List<Item> {
+  List.filled_by(things.size, at => item("{at}", things[at]))
+}
+
 fn product(goods: Goods) -> Product {
   shipping = goods.cartons
     .filter_map(carton => carton)
-    .map(((holds, level, thing)) => Carton { holds: holds.units, level, items: [item(thing)] })
-  Product { items: goods.things.map(item), shipping }
+    .map(((holds, level, things)) => Carton { holds: holds.units, level, items: items(things) })
+  Product { items: items(goods.things), shipping }
 }
 
 fn rule(when: Condition, bin: Bin) -> Rule {
-  Rule { when, then: if bin is :exempt { :exempt("free") } else { :category(bin.name) } }
+  Rule {
+    when,
+    then: if bin is :reused | :out_of_scope { :exempt(bin.name) } else { :category(bin.name) },
+  }
 }
 
-fn fee_table(law: Law) -> FeeTable {
+fn fee_table(market: Market, law: Law) -> FeeTable {
   rules = law.filters.map(
     filter => rule(
       Condition {
@@ -258,8 +402,9 @@ fn fee_table(law: Law) -> FeeTable {
   )
 
   FeeTable {
-    market: "here",
+    market: market.name,
     currency: "EUR",
+    currency_decimals: law.decimals,
     counts_as: if law.pet_is_plastic { Map.of_pairs([("pet", "plastic")]) } else { Map() },
     bonded: Policy {
       threshold_percent: law.cutoff.map(cutoff => bonded.Threshold(cutoff.percent)),
@@ -267,21 +412,21 @@ fn fee_table(law: Law) -> FeeTable {
       splits_separable: law.splits_separable,
     },
     built_in_batteries: if law.removes_cells { :as_batteries } else { :with_device },
-    schemes: Map.of_pairs([
-      ("A", Scheme { minimum: Money(law.minimum) }),
-      ("B", Scheme { minimum: Money(law.minimum) }),
-    ]),
+    schemes: Map.of(
+      Payee.all,
+      payee => (Text(payee.name), Scheme { minimum: Money(law.minimums[Int(payee)]) }),
+    ),
     categories: Map.of(
       Tariff.all,
       tariff => (
         Text(tariff.name),
         Category {
-          scheme: tariff.scheme,
-          per_kg: Price.units(tariff.per_kg * 1000),
-          per_piece: Price.units(tariff.per_piece * 1000),
+          scheme: tariff.payee.name,
+          per_kg: Price.units(tariff.per_kg),
+          per_piece: Price.units(tariff.per_piece),
           adjustments: Map.of(
             Feature.all,
-            feature => (Text(feature.name), tables.Adjustment(surcharge(feature))),
+            feature => (Text(feature.name), Adjustment(Percent.units(surcharge(tariff, feature)))),
           ),
         },
       ),
@@ -290,36 +435,103 @@ fn fee_table(law: Law) -> FeeTable {
   }
 }
 
-test "a declaration agrees with the model" (range: [Goods; 2], law: Law) {
-  var catalog = Map<Text, Product>(), sales = List<Sale>()
-  for at, goods in range {
-    catalog["{at}"] = product(goods)
-    for units in goods.rows { sales.push(Sale { market: "here", product: "{at}", units }) }
-  }
+fn figures_of(declared: Declaration) -> Figures {
+  Figures {
+    entries: declared.entries.map(entry => {
+      bin = match entry.destination {
+        :category(name) => name
+        :exempt(reason) => reason
+      }
 
-  declared = fees.declare_all([fee_table(law)], catalog, sales)[0]
-
-  var lines = List<Text>(), exempt = 0, owed = Map<Text, Int>()
-  for (bin, percent), (milligrams, thousandths) in heaps(range, law) {
-    tariff = Tariff.from_name(bin.name) else {
-      exempt += milligrams
-      continue
-    }
-
-    billionths = milligrams * tariff.per_kg + 1000 * thousandths * tariff.per_piece
-    cents = (billionths * (100 + percent) + 500_000_000) / 1_000_000_000
-    lines.push(
-      "{tariff.scheme} {tariff.name} {percent * 100} {milligrams} {thousandths * 1000} {cents * 10}"
-    )
-    owed.get_or_insert(tariff.scheme, 0) += cents
-  }
-
-  expect declared.lines
-      .map(
-        line => "{line.scheme} {line.category} {line.adjustment_percent.units} {line.grams.units} {line.pieces.units} {line.fee.units}"
+      (
+        entry.product,
+        entry.path,
+        bin,
+        entry.adjustment_percent.units,
+        entry.grams.units,
+        entry.pieces.units,
       )
-      .sorted()
-    == lines.sorted()
-  expect declared.exemptions.sum(exemption => exemption.grams.units) == exempt
-  expect declared.total.units == 10 * owed.values().sum(cents => max(cents, law.minimum * 100))
+    }),
+    lines: declared.lines.map(
+      line => (
+        line.scheme,
+        line.category,
+        line.adjustment_percent.units,
+        line.grams.units,
+        line.pieces.units,
+        line.fee.units,
+      )
+    ),
+    exemptions: declared.exemptions.map(exemption => (exemption.reason, exemption.grams.units)),
+    bills: declared.bills.map(
+      bill => (bill.scheme, bill.fees.units, bill.top_up.units, bill.due.units)
+    ),
+    total: declared.total.units,
+    unit_fees: declared.unit_fees.map(row => (row.product, Int(row.units), row.fee.units)),
+  }
+}
+
+fn expect_agreement(range: [Goods; 2], laws: [Law; 2], rows: [Row]) {
+  fee_tables = Market.all.map(market => fee_table(market, laws[Int(market)]))
+  catalog = Map.of(Article.all, article => (Text(article.name), product(range[Int(article)])))
+  sales = rows.map(row => Sale {
+    market: row.market.name,
+    product: row.article.name,
+    units: Int(row.units),
+  })
+
+  declarations = fees.declare_all(fee_tables, catalog, sales)
+  for at, market in Market.all {
+    expect figures_of(declarations[at]) == modeled(market, laws[at], range, rows)
+  }
+}
+
+test "each market's declaration agrees with the model" (
+  range: [Goods; 2],
+  laws: [Law; 2],
+  rows: List<Row>,
+) {
+  expect_agreement(range, laws, rows)
+}
+
+fn small_layer() -> (Name, Mass) { (each(Name.all), Mass { grams: each(1..=2), dust: none }) }
+
+// Generated materials seldom tie, or land exactly on a threshold. Many of these do.
+test "every small laminate agrees with the model" {
+  (name, mass) = small_layer()
+  laminate: Thing = :wrap(Wrap {
+    base: Plain { name, mass, count: 1, features: [] },
+    layers: [small_layer(), small_layer()],
+    is_separable: false,
+    inside: [],
+  })
+
+  law = Law {
+    pet_is_plastic: each(false, true),
+    cutoff: each(Cutoff.half, Cutoff.most),
+    has_composites: true,
+    splits_separable: true,
+    removes_cells: true,
+    filters: [
+      Filter {
+        what: :packaging,
+        name: :paper,
+        level: none,
+        feature: none,
+        is_built_in: none,
+        limit: none,
+        bin: :first,
+      },
+    ],
+    defaults: [:second, :third, :reused, :reused, :reused],
+    minimums: [1, 2],
+    decimals: 2,
+  }
+
+  goods = Goods { things: [], cartons: [(:dozen, :transport, [laminate]), none, none] }
+  expect_agreement(
+    [goods, goods],
+    [law, Law { ..law, has_composites: false }],
+    Market.all.map(market => Row { market, article: :lamp, units: 7 }),
+  )
 }
