@@ -17,6 +17,7 @@ const table_source = `
 const catalog_source = `
   {
     "box": {"items": [{"type": "packaging", "name": "box", "materials": {"paper": 100}}]},
+    "crate": {"items": [{"type": "packaging", "name": "crate", "materials": {"wood": 1000000}}]},
     "cup": {"items": [{"type": "packaging", "name": "wall", "materials": {"paper": 9, "pe": 1}}]}
   }
   `
@@ -47,6 +48,29 @@ test "a refusal names its market, and says what to mend" {
     == "market north: a weight, a count or a fee is too large to work out"
   expect outcome([table_source.replace(`{"all"`, `{"any"`)], "")
     == "market north: a rule names the category all, which isn't defined"
+  expect outcome([table_source.replace(`{"Loop"`, `{"Ring"`)], "")
+    == "market north: a category names the scheme Loop, which isn't defined"
+  expect outcome([table_source.replace(`{}`, `{"minimum": 0.001}`)], "")
+    == "market north: the minimum of Loop has more decimals than the currency"
+}
+
+// No claim says when :too_large is the right answer.
+test "a result is refused as too large only once it doesn't fit" {
+  too_large = "market north: a weight, a count or a fee is too large to work out"
+
+  // Pieces are counted in millionths.
+  expect outcome([table_source], "north,box,9223372036854") == "north 922337203685.400"
+  expect outcome([table_source], "north,box,9223372036855") == too_large
+
+  // Weights are counted in milligrams, and the limit also applies to a line's total.
+  expect outcome([table_source], "north,crate,9223372036") == "north 9223372036000.000"
+  expect outcome([table_source], "north,crate,9223372037") == too_large
+  expect outcome([table_source], "north,crate,9223372036\nnorth,box,9000") == too_large
+
+  // Money is counted in thousandths.
+  dear = table_source.replace(`"per_kg": 1`, `"per_kg": 10000`)
+  expect outcome([dear], "north,crate,922337203") == "north 9223372030000000.000"
+  expect outcome([dear], "north,crate,922337204") == too_large
 }
 
 // The model's numbers are small. These can be anything that the types allow.

@@ -61,6 +61,34 @@ test "input that's refused prints no declaration, and says where the fault is" w
   })
 }
 
+// The proofs start from values, so they can't see a gram that's lost while a file is read.
+test "a file is refused if reading it would drop or change a figure" with scenarios {
+  (file, source, good, bad, why) = each(
+    ("products", products_json, `"pe": 4`, `"pe": 4, "pe": 9`, "materials.pe: appears twice"),
+    ("products", products_json, `"remote": {`, `"speaker": {`, "speaker: appears twice"),
+    ("products", products_json, `"contents"`, `"content"`, "isn't allowed here"),
+    ("products", products_json, `"batteries"`, `"battery"`, "isn't allowed here"),
+    ("products", products_json, `"grams": 62`, `"grams": 62, "contents": []`, "isn't allowed here"),
+    ("products", products_json, `"holds": 12`, `"holds": 0`, "holds: must be at least 1"),
+    ("north", north_json, `"composites": {`, `"paper": {`, "categories.paper: appears twice"),
+    ("north", north_json, `"level"`, `"levels"`, "isn't allowed here"),
+    ("north", north_json, "0.21", "0.2100001", "per_kg: must have at most 6 digits"),
+    ("north", north_json, ": 95,", ": 95.001,", "threshold_percent: must have at most 2 digits"),
+    ("north", north_json, ": 95,", ": 100.01,", "threshold_percent: must be from 0 to 100"),
+    ("sales", sales_csv, "7000", "7,000", "a different number of cells"),
+    ("sales", sales_csv, "7000", "7.000", "units: must be a whole number"),
+    ("sales", sales_csv, "7000", "", "units: is empty"),
+    ("sales", sales_csv, "month", "units", "two columns have the same name"),
+    ("sales", sales_csv, "7000,", `7000,"`, "a quote isn't closed"),
+  )
+  with_tool(() => {
+    write_file(file, source.replace(good, bad))
+    ended = run_command(arguments)
+    expect ended.exit_code == 1 and ended.stdout == ""
+    expect ended.stderr.starts_with("recycling-fees: {file}: ") and ended.stderr.contains(why)
+  })
+}
+
 test "a missing file or option exits with 2" with scenarios {
   with_tool(() => {
     expect run_command("{arguments} east") == CommandResult {

@@ -115,3 +115,10 @@ expect money(1234.5, 2) == "1,234.50" and money(1230, 0) == "1,230" and money(0.
 expect kilograms(1_234_567.891) == "1,234.567891"
 expect pieces(1200) == "1,200" and pieces(0) == "0" and pieces(0.25) == "0.25"
 expect percent(-12.5) == "-12.5%" and percent(100) == "+100%"
+
+test "money that's in whole coins is printed in full" (coins: u32, decimals: CurrencyDecimals) {
+  amount = Money.units(Int(coins) * 10.pow(3 - decimals))
+  printed = money(amount, decimals)
+  expect Money.read(printed.replace(",", "")) == amount
+  expect (printed.cut('.').1 else "").size == decimals
+}

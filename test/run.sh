@@ -11,3 +11,11 @@ code=0
 test "$code" = 1
 test ! -s out
 grep -qF 'no fee table' err
+
+# A declaration that's cut short by a full disk mustn't look like a whole one.
+if [ -w /dev/full ]; then
+  code=0
+  "$PROGRAM" --products products.json --sales sales.csv ./*land.json > /dev/full 2> err || code=$?
+  test "$code" = 3
+  grep -qF 'the output is incomplete' err
+fi
