@@ -24,11 +24,11 @@ pub fn divide(items: [Item], level: Level, fee_table: FeeTable) -> List<Portion>
   parts = products.unpack(items)
   spec unpacked = parts.map(part => part.unpacked())
   for at, part in parts {
+    // The prover can find this itself, but it shows what the step below is for.
     invariant division.is_divided(portions, unpacked[..at], level, fee_table)
 
     spec before = portions
     portions.append(divide_part(part, level, fee_table))
-    prove identical(portions[..before.size], before)
     prove division.is_part_divided(portions[before.size..], unpacked[at], level, fee_table)
   }
 
@@ -203,12 +203,10 @@ fn divide_device(
   }
 
   var portions: List<Portion> = [Portion { path: part.path, subject, count: part.count }]
-  spec body = portions[0]
   for at, battery in taken_out {
     invariant portions.sum(portion => milligrams(portion))
       == whole - part.count * taken_out[at..].sum(left => left.count * left.grams.units)
     invariant portions.size == at + 1
-    invariant identical(portions[0], body)
     invariant every done in 0..at {
       division.is_taken_out(portions[done + 1], taken_out[done], part.unpacked())
     }

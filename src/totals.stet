@@ -207,7 +207,6 @@ pub fn exemptions(entries: [Entry]) -> List<Exemption> {
   }
 
   listed = by_reason.entry_list().map(entry => Exemption { reason: entry.key, grams: entry.value })
-  prove every at, entry in by_reason.entry_list() { listed[at].reason == entry.key }
   prove every reason, _ in by_reason {
     any exemption in listed { exemption.reason == reason }
   }
