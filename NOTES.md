@@ -28,6 +28,8 @@
   one market. If any market is refused, none is printed.
 - A market with no sales gets a declaration for 0. A product with no units sold there needs no rule.
 - Names are compared exactly, so "PET" isn't "pet". A JSON field that's unknown or repeated is refused.
+- Rules see a material under the market's name. If "pet" counts as "plastic", a rule for "pet" never
+  matches it.
 - A device has to weigh more than its built-in batteries.
 - Packaging that's counted separately is still one piece, which goes with its heaviest material, or
   with the first by name if they tie.
@@ -41,4 +43,7 @@
   up. Pieces are kept to six places.
 - A minimum applies after adjustments, even if the scheme's lines come to 0. It has to be a whole
   number of coins.
-- The fee per unit leaves out minimums, and isn't rounded to coins.
+- A layer of cartons is rounded to the milligram as a whole, with a half going up. What's left over
+  from one entry is carried to the next, so two equal parts can differ by a milligram.
+- The fee per unit leaves out minimums. It comes from the audit trail's rounded weights and pieces,
+  and is rounded to six places and not to coins.

@@ -89,23 +89,43 @@ A line's fee is (kg × `per_kg` + pieces × `per_piece`) × (100% + its adjustme
 
 ## What's proved, and what's tested
 
-These are proved for every input that the library accepts:
-- Each sale is in exactly one market's declaration. Its lines and exemptions weigh exactly what the
-  units sold weigh, with their share of each layer of cartons to the nearest milligram.
-- A device and its built-in batteries are divided into portions that weigh just what the device
-  does. The batteries are either all taken out or all left in, as the table says.
-- When packaging is divided, a material takes more than its own weight only if it's the main
-  ingredient and meets the threshold. A composite is only ever sorted by a rule for composites.
-- Each portion's share of a carton is less than a milligram from its exact share.
-- Each line is the sum of its entries in the audit trail. Its fee is what the table's rates and the
-  line's adjustment come to, to the nearest coin, and is never negative.
-- Each scheme that has a line is billed once, for its fees or its minimum, whichever is more. The
-  total is the sum of the bills.
+These are proved of what `fees.declare_all` returns, for every input:
+- **Weight.** Each sale is in exactly one market's declaration. Its lines and exemptions weigh
+  exactly what the units sold weigh, with their share of each layer of cartons to the nearest
+  milligram.
+- **Parts.** The audit trail covers every part of each product that was sold, however it's nested,
+  and nothing else. Each is judged by its own kind, weight, features and level.
+- **Batteries.** A device and its built-in batteries together weigh just what the device does. The
+  batteries are either all taken out or all left in, as that market's table says.
+- **Bonded material.** Packaging is counted in the first of the three ways above that applies, by
+  that market's names and settings. So a material takes more than its own weight only if it's the
+  main ingredient and meets the threshold. Packaging that's split is still one piece.
+- **Cartons.** Each entry is less than a milligram from its exact share for all the units sold,
+  however they're split into rows. Its pieces are its exact share, rounded to six places.
+- **Rules.** Each entry goes where the first rule whose conditions all hold sends it, so a composite
+  is only ever sorted by a rule for composites. Its adjustment is what that category gives for its
+  own features.
+- **Lines and exemptions.** Each entry is in exactly one line, or under its own reason for
+  exemption, and each of those is the sum of its entries.
+- **Fees.** A line's fee is what the table's rates and the line's adjustment come to, to the nearest
+  coin, and is never negative. A product's fee per unit is what its entries cost, over its units, to
+  six places.
+- **Bills.** Each scheme that has a line is billed once, for its fees or its minimum, whichever is
+  more. The total is the sum of the bills. All are whole coins of the table's currency.
+- **Refusals.** Unless a refusal says that something is too large, the input really has the fault
+  that it names.
+- **Panics.** The call never panics, short of running out of stack or memory. The command refuses
+  JSON that's nested too deeply, but nothing limits the depth of items that you build in code.
 
-These are only tested, by examples and against a slow model on generated products and tables: that
-good input is accepted, that the first rule whose conditions hold is the one used, that each part is
-judged by its own features and level and by its market's settings, and the counts of pieces. The
-fee per unit, reading the files and printing the declarations are tested by examples alone.
+The proofs start from values and end at values, and they don't say that a call finishes. These are
+only tested:
+- That input isn't refused as too large when it fits. Examples try the limits of weight, pieces and
+  money, and a slow model tries ordinary sizes.
+- Which entry gets the milligram that rounding a carton leaves over, and the order of a
+  declaration's rows. The model checks these, along with every figure, on generated products, tables
+  and sales in two markets.
+- The list of features that a table doesn't use, reading the files, and printing the declarations
+  and refusals. These have examples, and printing money also has generated amounts.
 
-Weights, counts and rates are checked for their range as they're read, and a result that's too large
-to hold is refused.
+The ranges of weights, counts and rates, and that a device outweighs its batteries, are checked at
+run time. A file that breaks one is refused, and code that builds such a value panics.
