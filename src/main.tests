@@ -100,6 +100,15 @@ test "a missing file or option exits with 2" with scenarios {
   })
 }
 
+test "a second file for one option is refused, so that the first isn't dropped" with scenarios {
+  option = each("sales", "products")
+  with_tool(() => {
+    ended = run_command("--{option} {option} {arguments}")
+    expect ended.exit_code == 2 and ended.stdout == ""
+    expect ended.stderr.contains("--{option} was given twice")
+  })
+}
+
 const explained: Str = embed "../example/explained.txt"
 
 test "the report, with and without the audit trail" with scenarios {
