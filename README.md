@@ -23,8 +23,8 @@ That starts with:
     PackLoop   paper                  -10%    650.000000   1,000    122.85
 
 `--explain` adds where each part went, as in example/explained.txt, and `--json` prints it all as
-JSON. It exits with 1 if the input is refused, with 2 for a wrong option or a file that can't be
-read, and with 3 if the output couldn't be written.
+JSON. It exits with 1 if the input is refused, with 2 for a wrong or repeated option or a file that
+can't be read, and with 3 if the output couldn't be written.
 
 ## The library
 
