@@ -54,6 +54,26 @@ test "a refusal names its market, and says what to mend" {
     == "market north: the minimum of Loop has more decimals than the currency"
 }
 
+const by_the_piece = `
+  {
+    "market": "north", "currency": "EUR",
+    "bonded": {"threshold_percent": 95, "otherwise": "separately"},
+    "built_in_batteries": "as_batteries", "schemes": {"Loop": {}},
+    "categories": {
+      "paper": {"scheme": "Loop", "per_piece": 0.01}, "plastic": {"scheme": "Loop", "per_piece": 0.1}
+    },
+    "rules": [
+      {"when": {"what": "packaging", "kind": "paper"}, "then": {"category": "paper"}},
+      {"when": {"what": "packaging"}, "then": {"category": "plastic"}}
+    ]
+  }
+  `
+
+test "a cup that's 90% paper takes paper's piece rate only if that meets the threshold" {
+  expect outcome([by_the_piece.replace("95", "90")], "north,cup,1000") == "north 10.000"
+  expect outcome([by_the_piece], "north,cup,1000") != "north 10.000"
+}
+
 // No claim says when :too_large is the right answer.
 test "a result is refused as too large only once it doesn't fit" {
   too_large = "market north: a weight, a count or a fee is too large to work out"
