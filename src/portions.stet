@@ -94,6 +94,15 @@ fn divide_packaging(
     }
   }
 
+  // Nor does it take the whole of a bonded piece, which would put all of that at its piece rate.
+  claim if succeeds and materials.size > 1 and not packaging.is_separable {
+    every portion in result {
+      if portion.is_piece and portion.subject.what is :packaging {
+        portion.subject.kind is some(name) and bonded.reaches(materials, name, policy)
+      }
+    }
+  }
+
   claim if succeeds { result.count(portion => portion.is_piece) == 1 }
   claim if succeeds {
     every portion in result { portion.subject.level == level }
