@@ -1,6 +1,9 @@
 # Notes
 
 ## Open questions about the spec
+- **Whose piece rate applies when bonded materials are counted separately?** It can't be just the
+  main ingredient's, which missed the threshold. Here they share one piece by weight. A scheme might
+  instead count a whole piece for each material.
 - **Is a scheme's minimum owed when nothing is declared to it?** Here it isn't. Some schemes bill
   their members even then.
 - **Is a part-filled carton declared whole?** Here it isn't: 10 units from a carton of 24 carry
@@ -31,8 +34,7 @@
 - Rules see a material under the market's name. If "pet" counts as "plastic", a rule for "pet" never
   matches it.
 - A device has to weigh more than its built-in batteries.
-- Packaging that's counted separately is still one piece, which goes with its heaviest material, or
-  with the first by name if they tie.
+- If the heaviest materials of packaging that comes apart by hand tie, the first by name has the piece.
 - `up_to_grams` includes its limit, and is compared with what one piece is declared at: a device
   without the batteries that were taken out, or one material of packaging that's counted separately.
 - A battery that's left in its device has no piece, rule or adjustment of its own.
@@ -40,7 +42,7 @@
 - Adjustments add up and don't compound. Together they take off at most 100%.
 - A feature that the table never mentions changes nothing, and is listed in the declaration.
 - There's a line for each category and adjustment. Each is rounded by itself, with half a coin going
-  up. Pieces are kept to six places.
+  up. Each entry's pieces are rounded to six places, so three thirds come to 0.999999.
 - A minimum applies after adjustments, even if the scheme's lines come to 0. It has to be a whole
   number of coins.
 - A layer of cartons is rounded to the milligram as a whole, with a half going up. What's left over

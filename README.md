@@ -85,6 +85,9 @@ Packaging that has several materials is counted in the first of these ways that 
 2. All as its main material, if that is at least `threshold_percent` of its weight.
 3. As the table's `otherwise` says, which is `composite` or `separately`.
 
+What's counted separately is still one piece. In the first way, that goes with the heaviest material.
+In the third, the materials share it by weight, so a cup that's 90% paper is 0.9 of a paper piece.
+
 A line's fee is (kg × `per_kg` + pieces × `per_piece`) × (100% + its adjustments).
 
 ## What's proved, and what's tested
@@ -98,8 +101,9 @@ These are proved of what `fees.declare_all` returns, for every input:
 - **Batteries.** A device and its built-in batteries together weigh just what the device does. The
   batteries are either all taken out or all left in, as that market's table says.
 - **Bonded material.** Packaging is counted in the first of the three ways above that applies, by
-  that market's names and settings. So a material takes more than its own weight only if it's the
-  main ingredient and meets the threshold. Packaging that's split is still one piece.
+  that market's names and settings. So a material takes more than its own weight, or more than that
+  weight's share of a bonded piece, only if it's the main ingredient and meets the threshold.
+  Packaging that's split is still one piece, before each entry's pieces are rounded.
 - **Cartons.** Each entry is less than a milligram from its exact share for all the units sold,
   however they're split into rows. Its pieces are its exact share, rounded to six places.
 - **Rules.** Each entry goes where the first rule whose conditions all hold sends it, so a composite

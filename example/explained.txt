@@ -42,10 +42,10 @@ remote   carton                  packaging, paper, transport level, 400 g   pape
 
 Southland: 49,592 JPY due
 
-Scheme      Category         Adjustment          kg  Pieces     Fee
-Green Ring  appliances                   540.000000   1,000  45,000
-Green Ring  fibre                        140.000000   3,000   3,080
-Green Ring  other packaging               24.000000   1,000   1,512
+Scheme      Category         Adjustment          kg        Pieces     Fee
+Green Ring  appliances                   540.000000         1,000  45,000
+Green Ring  fibre                        140.000000  2,767.741935   3,080
+Green Ring  other packaging               24.000000  1,232.258065   1,512
 
 Exempt                      kg
 business packaging  100.416666
@@ -61,15 +61,15 @@ carbon_black
 recycled
 reusable
 
-Product  Part               Counted as                                 Goes to                     Adjustment          kg     Pieces
-speaker  box                packaging, paper, sales level, 120 g       fibre                                   120.000000      1,000
-speaker  box                packaging, pe, sales level, 4 g            other packaging                           4.000000          0
-speaker  box/tray           packaging, pet, sales level, 18 g          other packaging                          18.000000      1,000
-speaker  box/pouch          packaging, paper, sales level, 8 g         fibre                                     8.000000      1,000
-speaker  box/pouch          packaging, pe, sales level, 1.5 g          other packaging                           1.500000          0
-speaker  box/pouch          packaging, aluminium, sales level, 0.5 g   other packaging                           0.500000          0
-speaker  box/pouch/speaker  device, audio, 540 g                       appliances                              540.000000      1,000
-speaker  box/manual         other, leaflet, 12 g                       fibre                                    12.000000      1,000
-speaker  carton             packaging, paper, transport level, 650 g   exempt: business packaging               54.166667  83.333333
-speaker  tape               packaging, pp, transport level, 5 g        exempt: business packaging                0.416666  83.333333
-speaker  pallet             packaging, wood, transport level, 22000 g  exempt: business packaging               45.833333   2.083333
+Product  Part               Counted as                                 Goes to                     Adjustment          kg      Pieces
+speaker  box                packaging, paper, sales level, 120 g       fibre                                   120.000000  967.741935
+speaker  box                packaging, pe, sales level, 4 g            other packaging                           4.000000   32.258065
+speaker  box/tray           packaging, pet, sales level, 18 g          other packaging                          18.000000       1,000
+speaker  box/pouch          packaging, paper, sales level, 8 g         fibre                                     8.000000         800
+speaker  box/pouch          packaging, pe, sales level, 1.5 g          other packaging                           1.500000         150
+speaker  box/pouch          packaging, aluminium, sales level, 0.5 g   other packaging                           0.500000          50
+speaker  box/pouch/speaker  device, audio, 540 g                       appliances                              540.000000       1,000
+speaker  box/manual         other, leaflet, 12 g                       fibre                                    12.000000       1,000
+speaker  carton             packaging, paper, transport level, 650 g   exempt: business packaging               54.166667   83.333333
+speaker  tape               packaging, pp, transport level, 5 g        exempt: business packaging                0.416666   83.333333
+speaker  pallet             packaging, wood, transport level, 22000 g  exempt: business packaging               45.833333    2.083333

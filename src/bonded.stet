@@ -114,6 +114,10 @@ fn meets(threshold: Threshold, grams: Grams, total: Grams) -> Bool {
   i128(grams.units) * 10_000 >= i128(threshold.units) * total.units
 }
 
+pub fn Policy.counts_as_bonded(self, materials: Materials, is_separable: Bool) -> Bool {
+  materials.size > 1 and not (is_separable and @splits_separable)
+}
+
 pub fn Policy.treatment(self, materials: Materials, is_separable: Bool) -> Treatment {
   spec is_bonded = materials.size > 1 and not (is_separable and @splits_separable)
 
@@ -132,7 +136,7 @@ pub fn Policy.treatment(self, materials: Materials, is_separable: Bool) -> Treat
   claim if succeeds and result is :composite(_) { is_bonded and @otherwise is :composite }
   claim if succeeds and result is :composite(main) { names_main(main, materials) }
 
-  if materials.size == 1 or (is_separable and @splits_separable) { return :separately }
+  if not @counts_as_bonded(materials, is_separable) { return :separately }
 
   main = main_ingredient(materials)
   if main is some(name) and @threshold_percent is some(threshold) {

@@ -42,7 +42,7 @@ pub spec fn is_part_divided(
     :battery(battery) => found is [whole] and is_of(whole, part) and is_battery(whole, battery)
     :other(other) => found is [whole]
       and is_of(whole, part)
-      and whole.is_piece
+      and is_whole_piece(whole)
       and whole.subject.what is :other
       and whole.subject.kind == other.kind
       and identical(whole.subject.features, other.features)
@@ -54,8 +54,12 @@ spec fn is_of(portion: Portion, part: Unpacked) -> Bool {
   portion.path == part.path and portion.count == part.count and not portion.subject.is_built_in
 }
 
+pub spec fn is_whole_piece(portion: Portion) -> Bool {
+  portion.piece.numerator == portion.piece.denominator
+}
+
 spec fn is_battery(portion: Portion, battery: Battery) -> Bool {
-  portion.is_piece
+  is_whole_piece(portion)
     and portion.subject.what is :battery
     and portion.subject.kind == battery.chemistry
     and identical(portion.subject.features, battery.features)
@@ -74,7 +78,7 @@ pub spec fn is_device_divided(
   cells = device.batteries.sum(battery => battery.count * battery.grams.units)
 
   is_of(body, part)
-    and body.is_piece
+    and is_whole_piece(body)
     and body.subject.what is :device
     and body.subject.kind == device.kind
     and identical(body.subject.features, device.features)
@@ -114,8 +118,9 @@ pub spec fn is_packaging_divided(
   (every at, portion in found {
     is_of(portion, part)
       and identical(portion.subject.features, packaging.features)
-      and portion.is_piece == (at == 0)
+      and has_its_piece(portion, at == 0, materials, is_bonded)
   })
+    and is_one_piece(found)
     and if is_bonded and meets_threshold {
       is_whole and first.subject.what is :packaging
     } else if is_bonded and policy.otherwise is :composite {
@@ -123,6 +128,29 @@ pub spec fn is_packaging_divided(
     } else {
       is_split(found, materials)
     }
+}
+
+// Whether their fractions of a piece have one denominator, and add up to 1.
+pub spec fn is_one_piece(found: [Portion]) -> Bool {
+  total = found.sum(portion => portion.piece.numerator)
+  total > 0 and every portion in found { portion.piece.denominator == total }
+}
+
+// A bonded piece is shared out as its weight is. Any other goes with its first portion.
+pub spec fn has_its_piece(
+  portion: Portion,
+  is_first: Bool,
+  materials: Map<Text, Weight>,
+  is_bonded: Bool,
+) -> Bool {
+  if is_bonded {
+    portion.piece.numerator * products.total_milligrams(materials)
+      == portion.piece.denominator * portion.subject.grams_each.units
+  } else if is_first {
+    is_whole_piece(portion)
+  } else {
+    portion.piece.numerator == 0
+  }
 }
 
 // Whether each material has one portion, of its own weight. The first is the heaviest, or the first

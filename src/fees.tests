@@ -71,7 +71,7 @@ const by_the_piece = `
 
 test "a cup that's 90% paper takes paper's piece rate only if that meets the threshold" {
   expect outcome([by_the_piece.replace("95", "90")], "north,cup,1000") == "north 10.000"
-  expect outcome([by_the_piece], "north,cup,1000") != "north 10.000"
+  expect outcome([by_the_piece], "north,cup,1000") == "north 19.000"  // 900 at 0.01, 100 at 0.1.
 }
 
 // No claim says when :too_large is the right answer.

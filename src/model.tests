@@ -100,6 +100,7 @@ data Object {
   features: List<Feature>,
   is_built_in: Bool = false,
   pieces: Int = 1,
+  out_of: Int = 1,
 }
 
 fn object(path: Str, what: What, plain: Plain) -> Object {
@@ -137,7 +138,13 @@ fn wrap_objects(path: Str, wrap: Wrap, law: Law) -> List<Object> {
     return [whole]
   }
 
-  if not law.has_composites { return own }
+  if not law.has_composites {
+    return own.map(material => Object {
+      ..material,
+      pieces: material.milligrams,
+      out_of: whole.milligrams,
+    })
+  }
 
   [Object { ..whole, what: :composite, name: if has_main { whole.name } else { none } }]
 }
@@ -230,7 +237,7 @@ fn piles(article: Article, goods: Goods, units: Int, law: Law) -> List<Pile> {
         bin,
         surcharge: max(earned, -10_000),
         milligrams: carried / shared_by,
-        millionths: nearest(1_000_000 * units * count * picked.pieces, shared_by),
+        millionths: nearest(1_000_000 * units * count * picked.pieces, shared_by * picked.out_of),
       })
 
       carried %= shared_by

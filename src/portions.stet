@@ -2,12 +2,17 @@
 import ./amounts { Grams }
 import ./bonded { Policy }
 import ./division
-import ./products { Battery, Count, Device, Item, Level, Materials, Packaging, Part }
+import ./products { Battery, Count, Device, Item, Level, Materials, Packaging, Part, Weight }
 import ./tables { BuiltInBatteries, FeeTable, Subject, What }
 
-// There are `count` of the subject. If a piece is split by material, only one of its portions has
-// `is_piece`, so that a piece rate is paid once.
-pub data Portion { path: Text, subject: Subject, count: Count, is_piece: Bool = true }
+// There are `count` of the subject, and `piece` is how much of a piece each one is. The portions of
+// packaging that's split by material add up to one piece, so that it isn't paid for twice.
+pub data Portion { path: Text, subject: Subject, count: Count, piece: Fraction = whole_piece }
+
+pub data Fraction { numerator: Int, denominator: Count } where 0 <= numerator <= denominator
+
+const whole_piece = Fraction { numerator: 1, denominator: 1 }
+const no_piece = Fraction { numerator: 0, denominator: 1 }
 
 pub spec fn milligrams(portion: Portion) -> Int { portion.count * portion.subject.grams_each.units }
 
@@ -97,13 +102,13 @@ fn divide_packaging(
   // Nor does it take the whole of a bonded piece, which would put all of that at its piece rate.
   claim if succeeds and materials.size > 1 and not packaging.is_separable {
     every portion in result {
-      if portion.is_piece and portion.subject.what is :packaging {
+      if division.is_whole_piece(portion) and portion.subject.what is :packaging {
         portion.subject.kind is some(name) and bonded.reaches(materials, name, policy)
       }
     }
   }
 
-  claim if succeeds { result.count(portion => portion.is_piece) == 1 }
+  claim if succeeds { division.is_one_piece(result) }
   claim if succeeds {
     every portion in result { portion.subject.level == level }
   }
@@ -123,26 +128,41 @@ fn divide_packaging(
   subject = match policy.treatment(materials, packaging.is_separable) {
     :as_main(main) => Subject { ..whole, kind: main }
     :composite(main) => Subject { ..whole, what: :composite, kind: main }
-    :separately => return split_by_material(part, whole, materials)
+    :separately => {
+      is_bonded = policy.counts_as_bonded(materials, packaging.is_separable)
+      return split_by_material(part, whole, materials, is_bonded)
+    }
   }
 
   [Portion { path: part.path, subject, count: part.count }]
 }
 
-// The heaviest material comes first and carries the piece. A tie goes by name.
-fn split_by_material(part: Part, whole: Subject, materials: Materials) -> List<Portion> {
+// The heaviest material comes first, and a tie goes by name. It carries the piece, unless the
+// materials are bonded. Then it hasn't met the threshold, so they share the piece by weight.
+fn split_by_material(
+  part: Part,
+  whole: Subject,
+  materials: Materials,
+  is_bonded: Bool,
+) -> List<Portion> {
+  proved require whole.grams_each.units == products.total_milligrams(materials)
+
   claim result.sum(portion => milligrams(portion))
     == part.count * products.total_milligrams(materials)
   claim every portion in result {
     portion.subject.kind is some(name) and materials.get(name) == portion.subject.grams_each
   }
 
-  claim result.count(portion => portion.is_piece) == 1
+  claim division.is_one_piece(result)
+  claim if is_bonded and materials.size > 1 {
+    every portion in result { not division.is_whole_piece(portion) }
+  }
+
   claim if whole.what is :packaging { division.is_split(result, materials) }
   claim every at, portion in result {
     portion.path == part.path
       and portion.count == part.count
-      and portion.is_piece == (at == 0)
+      and division.has_its_piece(portion, at == 0, materials, is_bonded)
       and portion.subject.level == whole.level
       and portion.subject.is_built_in == whole.is_built_in
       and identical(portion.subject.features, whole.features)
@@ -153,18 +173,39 @@ fn split_by_material(part: Part, whole: Subject, materials: Materials) -> List<P
   for at, ingredient in ingredients {
     invariant portions.sum(portion => milligrams(portion))
       == part.count * ingredients[..at].sum(done => done.value.units)
-    invariant portions.count(portion => portion.is_piece) == min(at, 1)
+    invariant portions.sum(portion => portion.piece.numerator)
+      == if is_bonded { ingredients[..at].sum(done => done.value.units) } else { min(at, 1) }
     invariant portions.size == at
     invariant every done in 0..at {
       portions[done].subject.kind == ingredients[done].key
         and portions[done].subject.grams_each == ingredients[done].value
     }
 
+    prove if materials.size > 1 { ingredient.value < whole.grams_each } by {
+      is_lighter_than_total(ingredients, at)
+    }
+
     subject = Subject { ..whole, kind: ingredient.key, grams_each: ingredient.value }
-    portions.push(Portion { path: part.path, subject, count: part.count, is_piece: at == 0 })
+    piece = if is_bonded {
+      Fraction { numerator: ingredient.value.units, denominator: whole.grams_each.units }
+    } else if at == 0 {
+      whole_piece
+    } else {
+      no_piece
+    }
+
+    portions.push(Portion { path: part.path, subject, count: part.count, piece })
   }
 
   portions
+}
+
+proof fn is_lighter_than_total(ingredients: [MapEntry<Text, Weight>], at: Int) {
+  require 0 <= at < ingredients.size, ingredients.size > 1
+  claim ingredients[at].value.units < ingredients.sum(ingredient => ingredient.value.units)
+
+  prove ingredients[..at].sum(ingredient => ingredient.value.units) >= at
+  prove ingredients[at + 1..].sum(ingredient => ingredient.value.units) >= ingredients.size - at - 1
 }
 
 spec fn milligrams_of(portions: [Portion], what: What) -> Int {

@@ -14,7 +14,12 @@ const market = FeeTable {
 fn divided(source: Str, fee_table: FeeTable = market) -> List<Text> {
   divide([json.decode_strict<Item>(source)], :sales, fee_table).map(portion => {
     subject = portion.subject
-    piece = if portion.is_piece { " piece" } else { "" }
+    piece = match (portion.piece.numerator, portion.piece.denominator) {
+      (1, 1) => " piece"
+      (0, _) => ""
+      (numerator, denominator) => " {numerator}/{denominator} piece"
+    }
+
     "{portion.count} x {subject.grams_each} {subject.what.name} {subject.kind else "-"}{piece}"
   })
 }
@@ -42,4 +47,10 @@ test "bonded packaging is one portion, under the market's name for its main ingr
 test "a piece that's split counts once, with its heaviest material" {
   expect divided(tray(`"is_separable": true, "materials": {"steel": 1, "pet": 4, "paper": 4}`))
     == ["1 x 4.000 packaging paper piece", "1 x 4.000 packaging pet", "1 x 1.000 packaging steel"]
+}
+
+test "bonded materials that count separately share the piece by weight" {
+  splitting = FeeTable { ..market, bonded: Policy { ..market.bonded, otherwise: :separately } }
+  expect divided(tray(`"materials": {"pet": 4, "paper": 4}`), splitting)
+    == ["1 x 4.000 packaging paper 4000/8000 piece", "1 x 4.000 packaging pet 4000/8000 piece"]
 }

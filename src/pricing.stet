@@ -80,7 +80,7 @@ pub fn fee(
 
   coin = tables.coin_units(decimals)
   cost = exact_cost(category, grams, pieces, percent)
-  coins = rounded_quotient(cost, big.Integer.from_int(coin * cost_per_money_unit))
+  coins = amounts.rounded_quotient(cost, big.Integer.from_int(coin * cost_per_money_unit))
   Money.units(amounts.multiply(coins, coin))
 }
 
@@ -95,10 +95,7 @@ pub fn per_unit(cost: big.Integer, units: Int) -> Price {
   require units >= 1
   claim if succeeds and cost.value() >= 0 { is_per_unit(result, cost.value(), units) }
 
-  Price.units(rounded_quotient(cost, big.Integer.from_int(units).mul_int(cost_per_price_unit)))
-}
-
-fn rounded_quotient(dividend: big.Integer, divisor: big.Integer) -> Int {
-  quotient = dividend.div_rounded(divisor, :half_up) else panic("the divisor is positive")
-  quotient.to_int() else fail TooLarge {}
+  Price.units(
+    amounts.rounded_quotient(cost, big.Integer.from_int(units).mul_int(cost_per_price_unit))
+  )
 }

@@ -1,4 +1,5 @@
 // Works out how much of a product, and of its shipping cartons, goes with the units that were sold.
+import big
 import ./amounts { Grams, TooLarge }
 import ./division
 import ./portions { Portion }
@@ -153,7 +154,7 @@ fn apportion(layer: [Portion], units: Units, shared_by: Count) -> List<Share> {
       path: portion.path,
       subject: portion.subject,
       grams: due - given,
-      pieces: if portion.is_piece { pieces_of(portion.count, units, shared_by) } else { 0 },
+      pieces: pieces_of(portion, units, shared_by),
     }
 
     prove is_fair(share, portion, units, shared_by) by {
@@ -167,12 +168,15 @@ fn apportion(layer: [Portion], units: Units, shared_by: Count) -> List<Share> {
   found
 }
 
-spec fn is_fair(share: Share, portion: Portion, units: Int, shared_by: Int) -> Bool {
-  pieces = if portion.is_piece { portion.count } else { 0 }
+spec fn millionths(portion: Portion, units: Int, shared_by: Int) -> Int {
+  piece = portion.piece
+  pro_rata(1_000_000 * portion.count * piece.numerator, units, shared_by * piece.denominator)
+}
 
+spec fn is_fair(share: Share, portion: Portion, units: Int, shared_by: Int) -> Bool {
   identical(share.subject, portion.subject)
     and share.path == portion.path
-    and share.pieces.units == pro_rata(1_000_000 * pieces, units, shared_by)
+    and share.pieces.units == millionths(portion, units, shared_by)
     and -shared_by
       < share.grams.units * shared_by - portions.milligrams(portion) * units
       < shared_by
@@ -185,12 +189,15 @@ fn share_of(weight: Grams, units: Units, shared_by: Count) -> Grams {
   weight.mul_div(units, shared_by, :half_up) else fail TooLarge {}
 }
 
-fn pieces_of(count: Count, units: Units, shared_by: Count) -> Pieces {
-  claim if succeeds {
-    result.units == pro_rata(1_000_000 * count, units, shared_by)
-  }
+fn pieces_of(portion: Portion, units: Units, shared_by: Count) -> Pieces {
+  claim if succeeds { result.units == millionths(portion, units, shared_by) }
 
-  Pieces.from_ratio(amounts.multiply(count, units), shared_by, :half_up) else fail TooLarge {}
+  dividend = big.Integer.from_int(1_000_000)
+    .mul_int(portion.count)
+    .mul_int(portion.piece.numerator)
+    .mul_int(units)
+  divisor = big.Integer.from_int(shared_by).mul_int(portion.piece.denominator)
+  Pieces.units(amounts.rounded_quotient(dividend, divisor))
 }
 
 // What an amount adds to a rounded total is less than 1 from its exact share.
