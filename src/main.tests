@@ -61,6 +61,15 @@ test "input that's refused prints no declaration, and says where the fault is" w
   })
 }
 
+test "a table isn't used as if its rule for a renamed material weren't there" with scenarios {
+  with_tool(() => {
+    pet_rule = `{"when": {"what": "packaging", "kind": "pet"}, "then": {"category": "composites"}},`
+    write_file("north", north_json.replace(`"rules": [`, `"rules": [` + pet_rule))
+    expect run_command(arguments)
+      == refused("market Northland: a rule asks for pet, which counts_as gives another name")
+  })
+}
+
 // The proofs start from values, so they can't see a gram that's lost while a file is read.
 test "a file is refused if reading it would drop or change a figure" with scenarios {
   (file, source, good, bad, why) = each(
