@@ -1,3 +1,5 @@
+import ./portions
+
 const source = `
   {
     "market": "north", "currency": "EUR",
@@ -59,4 +61,39 @@ test "a table that contradicts itself is refused" {
 test "a number that's out of range, or a misspelled field, is refused" {
   (good, bad) = each(("0.2", "-0.2"), ("12.5", "-1"), ("-100", "-100.01"), ("per_kg", "per_kilo"))
   expect read(source.replace(good, bad)) fails json.Error { .. }
+}
+
+// One of every sort of part, where NAME is its material, chemistry or kind.
+const every_part = `
+  [
+    {"type": "packaging", "name": "sheet", "materials": {"NAME": 1}},
+    {"type": "packaging", "name": "laminate", "materials": {"NAME": 2, "glue": 1}},
+    {"type": "device", "name": "lamp", "kind": "NAME", "grams": 2,
+     "batteries": [{"name": "cell", "chemistry": "NAME", "grams": 1}]},
+    {"type": "battery", "name": "spare", "chemistry": "NAME", "grams": 1},
+    {"type": "other", "name": "manual", "kind": "NAME", "grams": 1}
+  ]
+  `
+
+test "a rule is accepted just when some part could meet it" {
+  names: List<Text> = ["pet", "plastic"]
+  var fee_table = read(source)
+  for name in names {
+    if each(false, true) { fee_table.counts_as[name] = each(names) }
+  }
+
+  var when = Condition { what: each(What.all) }
+  if each(false, true) { when.kind = each(names) }
+  if each(false, true) { when.is_built_in = each(false, true) }
+  fee_table.rules = [Rule { when, then: :exempt("met") }]
+
+  items = names.flat_map(
+    name => json.decode_strict<List<products.Item>>(every_part.replace("NAME", name))
+  )
+  divided = portions.divide(items, :sales, fee_table)
+  if divided.any(portion => fee_table.destination(portion.subject) is not none) {
+    fee_table.validate()
+  } else {
+    expect fee_table.validate() fails _
+  }
 }
