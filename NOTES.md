@@ -11,6 +11,11 @@
 - **Does a share that equals the threshold meet it?** Here it does, so 95% meets 95%.
 - **What is the main ingredient when the two heaviest weigh the same?** Here there is none, so
   neither one's rate is used for the whole part, however low the threshold is.
+- **Should a table be refused for any rule that can't be reached?** Here it's refused only if the
+  rule asks for a material that's been renamed, or for something built in that isn't a battery. A
+  rule is silently unused if an earlier one hides it, as when weight bands are listed heaviest
+  first, or if the table's settings never give a composite or take a battery out. Refusing those
+  would catch more slips, but would also refuse an override, or a spare rule from a template.
 
 ## Rules that must always hold
 1. Every gram that I ship to a market is in exactly one fee category, or is listed as exempt. What
@@ -31,8 +36,7 @@
   one market. If any market is refused, none is printed.
 - A market with no sales gets a declaration for 0. A product with no units sold there needs no rule.
 - Names are compared exactly, so "PET" isn't "pet". A JSON field that's unknown or repeated is refused.
-- Rules see a material under the market's name. If "pet" counts as "plastic", a rule for "pet" never
-  matches it.
+- `counts_as` is applied once. If "rpet" counts as "pet" and "pet" as "plastic", rpet is "pet".
 - A device has to weigh more than its built-in batteries.
 - If the heaviest materials of packaging that comes apart by hand tie, the first by name has the piece.
 - `up_to_grams` includes its limit, and is compared with what one piece is declared at: a device

@@ -80,6 +80,10 @@ A `when` has a `what`: `packaging`, `composite`, `battery`, `device` or `other`.
 a `kind` (the material, a composite's main material, the chemistry or the kind), a `level`, a
 `feature`, `is_built_in` and `up_to_grams`. Whatever no rule matches is refused.
 
+Rules see a material under the market's name, and only a battery is ever built in. So a table is
+refused if a rule asks for `pet` when `counts_as` leaves nothing with that name, or for a built-in
+device.
+
 Packaging that has several materials is counted in the first of these ways that applies:
 1. Separately, if it `is_separable`, unless the table sets `splits_separable` to false.
 2. All as its main material, if that is at least `threshold_percent` of its weight.

@@ -25,6 +25,10 @@ Refusal is Shown {
       :bad_table(:unknown_scheme(name)) => "a category names the scheme {name}, which isn't defined"
       :bad_table(:minimum_too_fine(name)) =>
         "the minimum of {name} has more decimals than the currency"
+      :bad_table(:renamed_material(name)) =>
+        "a rule asks for {name}, which counts_as gives another name"
+      :bad_table(:never_built_in(what)) =>
+        "a rule for {what.name} asks for is_built_in, which is only true of batteries"
       :unknown_product(name) => "it has sales of {name}, which isn't among the products"
       :uncovered(gap) => "no rule covers {gap.path} in {gap.product} ({gap.subject.describe()})"
       :too_large => "a weight, a count or a fee is too large to work out"

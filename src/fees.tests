@@ -52,6 +52,8 @@ test "a refusal names its market, and says what to mend" {
     == "market north: a category names the scheme Loop, which isn't defined"
   expect outcome([table_source.replace(`{}`, `{"minimum": 0.001}`)], "")
     == "market north: the minimum of Loop has more decimals than the currency"
+  expect outcome([table_source.replace(`"packaging"`, `"device", "is_built_in": true`)], "")
+    == "market north: a rule for device asks for is_built_in, which is only true of batteries"
 }
 
 const by_the_piece = `

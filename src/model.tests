@@ -478,8 +478,27 @@ fn figures_of(declared: Declaration) -> Figures {
   }
 }
 
+fn can_match(filter: Filter, law: Law) -> Bool {
+  is_renamed = filter.what is :packaging | :composite and filter.name == :pet and law.pet_is_plastic
+  not is_renamed and (filter.what is :battery or filter.is_built_in != true)
+}
+
+// A law is refused until the filters that can't match are taken out. The model keeps them, which
+// shows that taking them out changes no figure.
+fn accepted_table(market: Market, law: Law) -> FeeTable {
+  filters = law.filters.filter(filter => can_match(filter, law))
+  if filters.size < law.filters.size {
+    expect fees.declare_all([fee_table(market, law)], Map(), []) fails fees.Refusal {
+      reason: :bad_table(:renamed_material("pet") | :never_built_in(_)),
+      ..,
+    }
+  }
+
+  fee_table(market, Law { ..law, filters })
+}
+
 fn expect_agreement(range: [Goods; 2], laws: [Law; 2], rows: [Row]) {
-  fee_tables = Market.all.map(market => fee_table(market, laws[Int(market)]))
+  fee_tables = Market.all.map(market => accepted_table(market, laws[Int(market)]))
   catalog = Map.of(Article.all, article => (Text(article.name), product(range[Int(article)])))
   sales = rows.map(row => Sale {
     market: row.market.name,

@@ -75,7 +75,12 @@ pub fn Subject.describe(self) -> Text {
   words.join(", ")
 }
 
-pub type TableError = unknown_category(Text) | unknown_scheme(Text) | minimum_too_fine(scheme: Text)
+pub type TableError =
+  | unknown_category(Text)
+  | unknown_scheme(Text)
+  | minimum_too_fine(scheme: Text)
+  | renamed_material(Text)
+  | never_built_in(What)
 
 // The currency's smallest coin, in Money's units.
 pub table coin_units(decimals: CurrencyDecimals) -> Int {
@@ -99,6 +104,14 @@ pub spec fn has_fault(fee_table: FeeTable, fault: TableError) -> Bool {
       and any _, category in fee_table.categories { category.scheme == name }
     :minimum_too_fine(name) => fee_table.schemes.get(name) is some(scheme)
       and not is_payable(scheme.minimum, fee_table.currency_decimals)
+    :renamed_material(name) => (every material: Text {
+      (fee_table.counts_as.get(material) else material) != name
+    })
+      and any rule in fee_table.rules {
+        rule.when.what is :packaging | :composite and rule.when.kind == name
+      }
+    :never_built_in(what) => what is not :battery
+      and any rule in fee_table.rules { rule.when.what == what and rule.when.is_built_in == true }
   }
 }
 
@@ -112,7 +125,8 @@ pub spec fn is_payable(amount: Money, decimals: CurrencyDecimals) -> Bool {
   }
 }
 
-// Fails if the table names something that it doesn't define, or has a minimum that can't be paid.
+// Fails if the table names something that it doesn't define, has a minimum that can't be paid, or
+// has a rule that no part can meet. What that rule was meant for would get a later rule's rate.
 pub fn FeeTable.validate(self) {
   claim if succeeds { is_consistent(self) }
   claim if succeeds {
@@ -125,6 +139,17 @@ pub fn FeeTable.validate(self) {
     if rule.then is :category(name) and not @categories.has(name) {
       fail TableError.unknown_category(name)
     }
+
+    when = rule.when
+    if when.what is :packaging | :composite
+        and when.kind is some(kind)
+        and not @has_material(kind) {
+      fail TableError.renamed_material(kind)
+    }
+
+    if when.what is not :battery and when.is_built_in == true {
+      fail TableError.never_built_in(when.what)
+    }
   }
 
   for _, category in @categories {
@@ -136,6 +161,11 @@ pub fn FeeTable.validate(self) {
       fail TableError.minimum_too_fine(name)
     }
   }
+}
+
+// Whether any material goes by this name in the market.
+fn FeeTable.has_material(self, name: Text) -> Bool {
+  not @counts_as.has(name) or @counts_as.any((_, local_name) => local_name == name)
 }
 
 spec fn is_met(when: Condition, subject: Subject) -> Bool {
