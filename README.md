@@ -28,14 +28,13 @@ can't be read, and with 3 if the output couldn't be written.
 
 ## The library
 
-`fees.declare_all` in src/fees.stet takes plain values, and returns the declarations or fails with a
-`Refusal`. Build the values in code, or decode them, as this module in src/ would:
+Add it to your Stet project with `stet add DIR recycling/fees`, where DIR is this folder.
+`fees.declare_all` takes plain values, and returns the declarations or fails with a `Refusal`.
+fees.stet lists their types. Build the values in code, or decode them:
 
 ```stet
 import json
-import ./declaration { Catalog, Sale }
-import ./fees
-import ./tables { FeeTable, Money }
+import recycling/fees { Catalog, FeeTable, Money, Sale }
 
 pub fn due_on_speakers(products_json: Str, table_json: Str) -> Money {
   catalog = json.decode_strict<Catalog>(products_json)

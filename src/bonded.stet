@@ -114,11 +114,11 @@ fn meets(threshold: Threshold, grams: Grams, total: Grams) -> Bool {
   i128(grams.units) * 10_000 >= i128(threshold.units) * total.units
 }
 
-pub fn Policy.counts_as_bonded(self, materials: Materials, is_separable: Bool) -> Bool {
+internal fn Policy.counts_as_bonded(self, materials: Materials, is_separable: Bool) -> Bool {
   materials.size > 1 and not (is_separable and @splits_separable)
 }
 
-pub fn Policy.treatment(self, materials: Materials, is_separable: Bool) -> Treatment {
+internal fn Policy.treatment(self, materials: Materials, is_separable: Bool) -> Treatment {
   spec is_bonded = materials.size > 1 and not (is_separable and @splits_separable)
 
   // The main ingredient takes the whole only if it meets the threshold, and then it always does.

@@ -1,13 +1,11 @@
 // The command, which reads the files, calls the library and prints the declarations.
 import cli
 import csv
+import fees { Catalog, FeeTable, Sale }
 import io
 import json { Json }
 import system
-import ./declaration { Catalog, Sale }
-import ./fees
 import ./report
-import ./tables { FeeTable }
 
 // Works out the recycling fees for packaging, batteries and electronics in each market.
 data Options {

@@ -3,7 +3,7 @@
 import ./amounts { Grams }
 import ./bonded { Percent, Policy }
 import ./declaration { Declaration, Sale }
-import ./fees
+import ../fees
 import ./products { Battery, Carton, Device, Item, Level, Other, Packaging, Product, Weight }
 import ./tables { Adjustment, Category, Condition, FeeTable, Money, Price, Rule, Scheme, What }
 

@@ -1,11 +1,7 @@
 // Lays a declaration out for people to read.
+import fees { Adjustment, CurrencyDecimals, Declaration, Entry, Grams, Money, Pieces }
 import printf
 import unicode { Align }
-import ./amounts { Grams }
-import ./declaration { Declaration }
-import ./entries { Entry }
-import ./shipping { Pieces }
-import ./tables { Adjustment, CurrencyDecimals, Money }
 
 type Kilograms = Decimal(6)
 type Row = List<Text>

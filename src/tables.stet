@@ -127,7 +127,7 @@ pub spec fn is_payable(amount: Money, decimals: CurrencyDecimals) -> Bool {
 
 // Fails if the table names something that it doesn't define, has a minimum that can't be paid, or
 // has a rule that no part can meet. What that rule was meant for would get a later rule's rate.
-pub fn FeeTable.validate(self) {
+internal fn FeeTable.validate(self) {
   claim if succeeds { is_consistent(self) }
   claim if succeeds {
     every _, scheme in @schemes { is_payable(scheme.minimum, @currency_decimals) }
@@ -202,7 +202,7 @@ fn Condition.matches(self, subject: Subject) -> Bool {
 }
 
 // Returns where the first rule that matches sends the subject, or none if no rule matches.
-pub fn FeeTable.destination(self, subject: Subject) -> Destination? {
+internal fn FeeTable.destination(self, subject: Subject) -> Destination? {
   claim if result is some(destination) { is_sent_to(destination, subject, @rules) }
   claim (result is none) == is_uncovered(subject, @rules)
   claim if result is some(destination) {
@@ -213,7 +213,7 @@ pub fn FeeTable.destination(self, subject: Subject) -> Destination? {
   rule.then
 }
 
-pub fn FeeTable.mentions(self, feature: Str) -> Bool {
+internal fn FeeTable.mentions(self, feature: Str) -> Bool {
   @rules.any(rule => rule.when.feature == feature)
     or @categories.any((_, category) => category.adjustments.has(feature))
 }

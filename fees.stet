@@ -1,9 +1,64 @@
 // The library's entry point, which declares sales in every market. It uses no ports.
-import system
-import ./amounts { TooLarge }
-import ./declaration { Catalog, Declaration, Sale, UnknownProduct }
-import ./entries { Uncovered }
-import ./tables { FeeTable, TableError }
+pub module
+
+import ./src/amounts { TooLarge }
+import ./src/bonded
+import ./src/declaration { UnknownProduct }
+import ./src/entries
+import ./src/products
+import ./src/shipping
+import ./src/tables
+import ./src/totals
+
+// Products and sales.
+pub type Catalog = declaration.Catalog
+pub type Product = products.Product
+pub type Carton = products.Carton
+pub type Level = products.Level
+pub type Item = products.Item
+pub type Packaging = products.Packaging
+pub type Device = products.Device
+pub type Battery = products.Battery
+pub type Other = products.Other
+pub type Materials = products.Materials
+pub type Features = products.Features
+pub type Count = products.Count
+pub type Weight = products.Weight
+pub type Grams = amounts.Grams
+pub type Sale = declaration.Sale
+pub type Units = shipping.Units
+
+// Fee tables.
+pub type FeeTable = tables.FeeTable
+pub type CurrencyDecimals = tables.CurrencyDecimals
+pub type Policy = bonded.Policy
+pub type Threshold = bonded.Threshold
+pub type Fallback = bonded.Fallback
+pub type Percent = bonded.Percent
+pub type BuiltInBatteries = tables.BuiltInBatteries
+pub type Scheme = tables.Scheme
+pub type Minimum = tables.Minimum
+pub type Category = tables.Category
+pub type Rate = tables.Rate
+pub type Adjustment = tables.Adjustment
+pub type Rule = tables.Rule
+pub type Condition = tables.Condition
+pub type What = tables.What
+pub type Destination = tables.Destination
+
+// Declarations and refusals.
+pub type Declaration = declaration.Declaration
+pub type Line = totals.Line
+pub type Exemption = totals.Exemption
+pub type Bill = totals.Bill
+pub type UnitFee = declaration.UnitFee
+pub type Entry = entries.Entry
+pub type Subject = tables.Subject
+pub type Pieces = shipping.Pieces
+pub type Money = tables.Money
+pub type Price = tables.Price
+pub type TableError = tables.TableError
+pub type Uncovered = entries.Uncovered
 
 // Why a market couldn't be declared.
 pub data Refusal { market: Text, reason: Reason }
@@ -17,7 +72,7 @@ pub type Reason =
   | too_large
 
 Refusal is Shown {
-  fn text(self) -> LogLine {
+  fn text(self) -> Text {
     why = match @reason {
       :no_table => "it has sales, but no fee table"
       :two_tables => "it has more than one fee table"
@@ -34,7 +89,9 @@ Refusal is Shown {
       :too_large => "a weight, a count or a fee is too large to work out"
     }
 
-    "market {@market}: {system.unquoted_line(why)}"
+    // A LogLine quotes a name that isn't one plain word, which shows up a stray space.
+    market: LogLine = "market {@market}"
+    "{market}: {why}"
   }
 }
 

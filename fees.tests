@@ -1,9 +1,9 @@
 import csv
 import json
-import ./bonded
-import ./products
-import ./report
-import ./shipping
+import ./src/bonded
+import ./src/products
+import ./src/report
+import ./src/shipping
 
 const table_source = `
   {
