@@ -121,10 +121,11 @@ These are proved of what `fees.declare_all` returns, for every input:
   more. The total is the sum of the bills. All are whole coins of the table's currency.
 - **Refusals.** Unless a refusal says that something is too large, the input really has the fault
   that it names.
-- **Panics.** The call never panics, short of running out of stack or memory. The command refuses
-  JSON that's nested too deeply, but nothing limits the depth of items that you build in code.
+- **Finishing.** The call ends, and never panics, short of running out of stack or memory. The
+  command refuses JSON that's nested too deeply, but nothing limits the depth of items that you
+  build in code.
 
-The proofs start from values and end at values, and they don't say that a call finishes. These are
+The proofs start from values and end at values, and they don't say how long a call takes. These are
 only tested:
 - That input isn't refused as too large when it fits. Examples try the limits of weight, pieces and
   money, and a slow model tries ordinary sizes.

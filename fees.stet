@@ -142,6 +142,7 @@ pub fn declare_all(fee_tables: [FeeTable], catalog: Catalog, sales: [Sale]) -> L
 
   claim if fails Refusal(refusal) { is_justified(refusal, fee_tables, catalog, sales) }
   claim never panics except ["deep recursion"]
+  claim terminates
 
   check_markets(fee_tables, sales)
 
