@@ -203,9 +203,6 @@ fn split_by_material(
 proof fn is_lighter_than_total(ingredients: [MapEntry<Text, Weight>], at: Int) {
   require 0 <= at < ingredients.size, ingredients.size > 1
   claim ingredients[at].value.units < ingredients.sum(ingredient => ingredient.value.units)
-
-  prove ingredients[..at].sum(ingredient => ingredient.value.units) >= at
-  prove ingredients[at + 1..].sum(ingredient => ingredient.value.units) >= ingredients.size - at - 1
 }
 
 spec fn milligrams_of(portions: [Portion], what: What) -> Int {
