@@ -16,6 +16,11 @@
   rule is silently unused if an earlier one hides it, as when weight bands are listed heaviest
   first, or if the table's settings never give a composite or take a battery out. Refusing those
   would catch more slips, but would also refuse an override, or a spare rule from a template.
+- **Should a product with no items be refused, or a carton that has devices in it?** Neither is. The
+  first owes nothing, as a download would. The second's devices are extra goods, so a unit that's
+  listed there again by mistake is paid for twice.
+- **Should there be a limit on nesting in items that are built in code?** There's none. Each entry
+  keeps its whole path, so 1,000 levels take 13 MB, and 10,000 take 635 MB.
 
 ## Rules that must always hold
 1. Every gram that I ship to a market is in exactly one fee category, or is listed as exempt. What
@@ -44,7 +49,8 @@
 - A battery that's left in its device has no piece, rule or adjustment of its own.
 - Features aren't inherited from the packaging or the device around an item.
 - Adjustments add up and don't compound. Together they take off at most 100%.
-- A feature that the table never mentions changes nothing, and is listed in the declaration.
+- A feature that the table never mentions changes nothing. It's listed in the declaration, unless
+  it's only on a battery that's left in its device.
 - There's a line for each category and adjustment. Each is rounded by itself, with half a coin going
   up. Each entry's pieces are rounded to six places, so three thirds come to 0.999999.
 - A minimum applies after adjustments, even if the scheme's lines come to 0. It has to be a whole
@@ -53,3 +59,6 @@
   from one entry is carried to the next, so two equal parts can differ by a milligram.
 - The fee per unit leaves out minimums. It comes from the audit trail's rounded weights and pieces,
   and is rounded to six places and not to coins.
+- Input is too large if any weight passes about 9 billion tonnes, any pieces or fee per unit 9
+  trillion, any other money 9 quadrillion, or any count 2^63. That includes what one whole carton
+  weighs and holds, however small a share of it was sold.

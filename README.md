@@ -24,7 +24,7 @@ That starts with:
 
 `--explain` adds where each part went, as in example/explained.txt, and `--json` prints it all as
 JSON. It exits with 1 if the input is refused, with 2 for a wrong or repeated option or a file that
-can't be read, and with 3 if the output couldn't be written.
+can't be read, and with 3 if the output couldn't be written. A closed pipe ends it by SIGPIPE.
 
 ## The library
 
@@ -46,7 +46,8 @@ pub fn due_on_speakers(products_json: Str, table_json: Str) -> Money {
 
 ## The input
 
-**Sales** are a CSV file with the columns `market`, `product` and `units`. Other columns are ignored.
+**Sales** are a CSV file with the columns `market`, `product` and `units`. Other columns are ignored,
+but no two may have the same name.
 
 **Products** are a JSON object, by name, as in example/products.json. Each has `items`, which make
 up one unit as it's sold. An item has a `type` and a `name`, and may have a `count` and a list of
@@ -61,7 +62,8 @@ up one unit as it's sold. An item has a `type` and a `name`, and may have a `cou
 
 A product's `shipping` lists its cartons and pallets, innermost first. Each `holds` so many of the
 layer before it, is made of `items`, and has a `level`, which is `transport` unless you say
-`grouped` or `sales`. The unit's own items are at the `sales` level.
+`grouped` or `sales`. The unit's own items are at the `sales` level. Don't list them again as a
+carton's `contents`, or they'll be counted as more goods.
 
 **A fee table** is a JSON file for one market, as in example/northland.json.
 
@@ -128,7 +130,8 @@ These are proved of what `fees.declare_all` returns, for every input:
 The proofs start from values and end at values, and they don't say how long a call takes. These are
 only tested:
 - That input isn't refused as too large when it fits. Examples try the limits of weight, pieces and
-  money, and a slow model tries ordinary sizes.
+  money, and a slow model tries ordinary sizes. The claims alone would let any input be refused so.
+- That a table is refused if it has a rule that no part can meet.
 - Which entry gets the milligram that rounding a carton leaves over, and the order of a
   declaration's rows. The model checks these, along with every figure, on generated products, tables
   and sales in two markets.
