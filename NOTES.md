@@ -43,7 +43,8 @@
 - Names are compared exactly, so "PET" isn't "pet". A JSON field that's unknown or repeated is refused.
 - `counts_as` is applied once. If "rpet" counts as "pet" and "pet" as "plastic", rpet is "pet".
 - A device has to weigh more than its built-in batteries.
-- If the heaviest materials of packaging that comes apart by hand tie, the first by name has the piece.
+- If the heaviest materials of packaging that comes apart by hand tie, the first by name has the
+  piece.
 - `up_to_grams` includes its limit, and is compared with what one piece is declared at: a device
   without the batteries that were taken out, or one material of packaging that's counted separately.
 - A battery that's left in its device has no piece, rule or adjustment of its own.

@@ -131,7 +131,8 @@ The proofs start from values and end at values, and they don't say how long a ca
 only tested:
 - That input isn't refused as too large when it fits. Examples try the limits of weight, pieces and
   money, and a slow model tries ordinary sizes. The claims alone would let any input be refused so.
-- That a table is refused if it has a rule that no part can meet.
+- That a table is refused if a rule asks for a renamed material, or for something built in that
+  isn't a battery.
 - Which entry gets the milligram that rounding a carton leaves over, and the order of a
   declaration's rows. The model checks these, along with every figure, on generated products, tables
   and sales in two markets.
