@@ -1,26 +1,13 @@
 # Notes
 
 ## Open questions about the spec
-- **Whose piece rate applies when bonded materials are counted separately?** It can't be just the
-  main ingredient's, which missed the threshold. Here they share one piece by weight. A scheme might
-  instead count a whole piece for each material.
-- **Is a scheme's minimum owed when nothing is declared to it?** Here it isn't. Some schemes bill
-  their members even then.
-- **Is a part-filled carton declared whole?** Here it isn't: 10 units from a carton of 24 carry
-  10/24 of it. A carton holds one product only.
-- **Does a share that equals the threshold meet it?** Here it does, so 95% meets 95%.
-- **What is the main ingredient when the two heaviest weigh the same?** Here there is none, so
-  neither one's rate is used for the whole part, however low the threshold is.
 - **Should a table be refused for any rule that can't be reached?** Here it's refused only if the
   rule asks for a material that's been renamed, or for something built in that isn't a battery. A
   rule is silently unused if an earlier one hides it, as when weight bands are listed heaviest
   first, or if the table's settings never give a composite or take a battery out. Refusing those
   would catch more slips, but would also refuse an override, or a spare rule from a template.
-- **Should a product with no items be refused, or a carton that has devices in it?** Neither is. The
-  first owes nothing, as a download would. The second's devices are extra goods, so a unit that's
-  listed there again by mistake is paid for twice.
-- **Should there be a limit on nesting in items that are built in code?** There's none. Each entry
-  keeps its whole path, so 1,000 levels take 13 MB, and 10,000 take 635 MB.
+- **Should a carton that has devices in it be refused?** It isn't. Its devices are extra goods, so a
+  unit that's listed there again by mistake is paid for twice.
 
 ## Rules that must always hold
 1. Every gram that I ship to a market is in exactly one fee category, or is listed as exempt. What
@@ -42,7 +29,12 @@
 - A market with no sales gets a declaration for 0. A product with no units sold there needs no rule.
 - Names are compared exactly, so "PET" isn't "pet". A JSON field that's unknown or repeated is refused.
 - `counts_as` is applied once. If "rpet" counts as "pet" and "pet" as "plastic", rpet is "pet".
+- A product with no items is accepted.
+- Nesting that's built in code has no limit.
 - A device has to weigh more than its built-in batteries.
+- A share that equals the threshold meets it. If the two heaviest materials tie, there's no main
+  ingredient, however low the threshold is.
+- Bonded materials that are counted separately share their piece by weight.
 - If the heaviest materials of packaging that comes apart by hand tie, the first by name has the
   piece.
 - `up_to_grams` includes its limit, and is compared with what one piece is declared at: a device
@@ -56,6 +48,9 @@
   up. Each entry's pieces are rounded to six places, so three thirds come to 0.999999.
 - A minimum applies after adjustments, even if the scheme's lines come to 0. It has to be a whole
   number of coins.
+- No minimum is owed when nothing is declared to the scheme.
+- A part-filled carton is declared pro rata: 10 units from a carton of 24 carry 10/24 of it. A carton
+  holds one product only.
 - A layer of cartons is rounded to the milligram as a whole, with a half going up. What's left over
   from one entry is carried to the next, so two equal parts can differ by a milligram.
 - The fee per unit leaves out minimums. It comes from the audit trail's rounded weights and pieces,
