@@ -133,3 +133,79 @@ test "a market with no sales gets a nil declaration" with scenarios {
     expect run_command(arguments).stdout == "Northland: 0.00 EUR due\n\n\nSouthland: 0 JPY due\n"
   })
 }
+
+// The tests below each make one change to the example.
+
+fn example_catalog() -> Catalog { json.decode_strict<Catalog>(products_json) }
+
+fn write_sales(rows: Str) { write_file("sales", "market,product,units\n{rows}") }
+
+fn run_on(tables: Str) -> CommandResult {
+  run_command("--products products --sales sales --json {tables}")
+}
+
+fn declared(tables: Str) -> List<Declaration> {
+  ended = run_on(tables)
+  expect ended.stderr == "" and ended.exit_code == 0
+  json.decode<List<Declaration>>(ended.stdout)
+}
+
+fn owed(tables: Str) -> List<fees.Money> { declared(tables).map(market => market.total) }
+
+fn refused_goods(market: Str, path: Str) -> CommandResult {
+  refused(
+    "market {market}: a shipping layer of speaker has a device or a battery at {path}, "
+      + "but goods belong in the product's own items"
+  )
+}
+
+test "units that are listed again in their carton are refused wherever any are sold"
+    with scenarios {
+  var catalog = example_catalog()
+  edit speaker = catalog["speaker"]
+  :packaging(box) = speaker.items[0] else panic("the speaker is in a box")
+  if edit speaker.shipping[0].items[0] is :packaging(carton) {
+    carton.contents = [:packaging(fees.Packaging { ..box, count: 12 })]
+  }
+
+  with_tool(() => {
+    write_file("products", json.encode_deep(catalog))
+    expect run_command(arguments) == refused_goods("Northland", "carton/box/pouch/speaker")
+
+    write_sales("Southland,speaker,1000")
+    expect run_on("south") == refused_goods("Southland", "carton/box/pouch/speaker")
+    expect run_on("north south") == refused_goods("Southland", "carton/box/pouch/speaker")
+
+    write_sales("Northland,remote,2500\nNorthland,speaker,0")
+    expect owed("north south") == [1146.70, 0]
+  })
+}
+
+test "a loose battery is refused in any shipping layer, even if it would be exempt" with scenarios {
+  var catalog = example_catalog()
+  edit layer = catalog["speaker"].shipping[each(0, 1)]
+  layer.level = each(fees.Level.all)
+  layer.items.push(:battery(fees.Battery { name: "spare", chemistry: "alkaline", grams: 11.5 }))
+  small_cells = `{"category": "small cells"}`
+  north = north_json.replace(small_cells, each(small_cells, `{"exempt": "too small"}`))
+
+  with_tool(() => {
+    write_file("products", json.encode_deep(catalog))
+    write_file("north", north)
+    write_sales("Northland,speaker,12000\nNorthland,remote,2500")
+    expect run_on("north") == refused_goods("Northland", "spare")
+  })
+}
+
+test "a leaflet in a shipping layer is declared" with scenarios {
+  var catalog = example_catalog()
+  leaflet = fees.Other { name: "packing list", kind: "leaflet", grams: 10 }
+  catalog["speaker"].shipping[0].items.push(:other(leaflet))
+
+  with_tool(() => {
+    write_file("products", json.encode_deep(catalog))
+    expect owed("north south") == [2970.76, 49_610]
+    exemptions = declared("north south")[0].exemptions
+    expect exemptions.has(fees.Exemption { reason: "not packaging", grams: 154_000 })
+  })
+}
