@@ -40,7 +40,8 @@ pub spec fn shipped_milligrams(product: Product, units: Int) -> Int {
   units * gross(product.items) + carton_milligrams(product.shipping, units)
 }
 
-// Whether these are the shares of the unit's own items, and then those of each carton in turn.
+// Whether these are the shares of the unit's own items, and then those of each carton in turn. No
+// device or battery comes from a carton.
 pub spec fn are_shares_of(
   found: [Share],
   items: [Item],
@@ -54,6 +55,7 @@ pub spec fn are_shares_of(
   any cut in 0..=found.size {
     are_shares_of(found[..cut], items, cartons[..cartons.size - 1], units, fee_table)
       and is_layer(found[cut..], last.items, last.level, units, units_within(cartons), fee_table)
+      and every share in found[cut..] { share.subject.what is not :device | :battery }
   }
 }
 
