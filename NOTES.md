@@ -6,8 +6,6 @@
   rule is silently unused if an earlier one hides it, as when weight bands are listed heaviest
   first, or if the table's settings never give a composite or take a battery out. Refusing those
   would catch more slips, but would also refuse an override, or a spare rule from a template.
-- **Should a carton that has devices in it be refused?** It isn't. Its devices are extra goods, so a
-  unit that's listed there again by mistake is paid for twice.
 
 ## Rules that must always hold
 1. Every gram that I ship to a market is in exactly one fee category, or is listed as exempt. What
@@ -20,6 +18,8 @@
 5. A fee is exactly what the declared weight, pieces, rates and adjustment come to, rounded once,
    and a discount never makes it negative.
 6. I pay each scheme its fees or its minimum, whichever is more, and never both.
+7. The devices and batteries that I declare come only from the units that I sold, never from their
+   cartons.
 
 ## Other rules that a user would notice
 - One run is one reporting period, so a minimum applies once to all the sales that are given.

@@ -62,8 +62,14 @@ up one unit as it's sold. An item has a `type` and a `name`, and may have a `cou
 
 A product's `shipping` lists its cartons and pallets, innermost first. Each `holds` so many of the
 layer before it, is made of `items`, and has a `level`, which is `transport` unless you say
-`grouped` or `sales`. The unit's own items are at the `sales` level. Don't list them again as a
-carton's `contents`, or they'll be counted as more goods.
+`grouped` or `sales`. The unit's own items are at the `sales` level, and aren't listed again as a
+carton's `contents`.
+
+Shipping layers hold only `packaging` and `other` items. A product with a `device` or a `battery` in
+one, at any depth or level, is refused in each market where any units of it were sold, even if the
+table would exempt that item. The refusal gives the path of the first. A device that really travels
+with a pallet, such as a data logger, is declared as a product of its own. Packaging that's listed
+twice can't be detected, and is declared twice.
 
 **A fee table** is a JSON file for one market, as in example/northland.json.
 
@@ -111,6 +117,9 @@ These are proved of what `fees.declare_all` returns, for every input:
   Packaging that's split is still one piece, before each entry's pieces are rounded.
 - **Cartons.** Each entry is less than a milligram from its exact share for all the units sold,
   however they're split into rows. Its pieces are its exact share, rounded to six places.
+- **Goods.** No device or battery comes from a shipping layer, so they all come from the units sold.
+  A refusal for goods in a shipping layer gives the path of the first, in a product that was sold in
+  that market.
 - **Rules.** Each entry goes where the first rule whose conditions all hold sends it, so a composite
   is only ever sorted by a rule for composites. Its adjustment is what that category gives for its
   own features.

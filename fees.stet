@@ -59,6 +59,7 @@ pub type Money = tables.Money
 pub type Price = tables.Price
 pub type TableError = tables.TableError
 pub type Uncovered = entries.Uncovered
+pub type GoodsInShipping = entries.GoodsInShipping
 
 // Why a market couldn't be declared.
 pub data Refusal { market: Text, reason: Reason }
@@ -69,6 +70,7 @@ pub type Reason =
   | bad_table(TableError)
   | unknown_product(Text)
   | uncovered(Uncovered)
+  | goods_in_shipping(GoodsInShipping)
   | too_large
 
 Refusal is Shown {
@@ -86,6 +88,9 @@ Refusal is Shown {
         "a rule for {what.name} asks for is_built_in, which is only true of batteries"
       :unknown_product(name) => "it has sales of {name}, which isn't among the products"
       :uncovered(gap) => "no rule covers {gap.path} in {gap.product} ({gap.subject.describe()})"
+      :goods_in_shipping(goods) =>
+        "a shipping layer of {goods.product} has a device or a battery at {goods.path}, "
+          + "but goods belong in the product's own items"
       :too_large => "a weight, a count or a fee is too large to work out"
     }
 
@@ -114,6 +119,7 @@ spec fn is_justified(
     :uncovered(gap) => any fee_table in fee_tables {
       fee_table.market == market and declaration.is_sold_uncovered(gap, fee_table, catalog, sales)
     }
+    :goods_in_shipping(goods) => declaration.is_sold_in_shipping(goods, market, catalog, sales)
     :too_large => true  // Where the limits lie is only tested.
   }
 }
@@ -183,6 +189,7 @@ fn declare(fee_table: FeeTable, catalog: Catalog, sales: [Sale]) -> Declaration 
       TableError(error) => :bad_table(error)
       UnknownProduct(product) => :unknown_product(product.name)
       Uncovered(gap) => :uncovered(gap)
+      GoodsInShipping(goods) => :goods_in_shipping(goods)
       TooLarge(_) => :too_large
     }
 

@@ -95,8 +95,19 @@ test "a result is refused as too large only once it doesn't fit" {
   expect outcome([dear], "north,crate,922337204") == too_large
 }
 
+// Removes the devices and batteries, however deep they are, and returns them.
+fn take_goods(edit items: List<Item>) -> List<Item> {
+  var goods = items.filter(item => item is :device(_) | :battery(_))
+  items.retain(item => item is :packaging(_) | :other(_))
+  for edit item in items {
+    if edit item is :packaging(packaging) { goods += take_goods(edit packaging.contents) }
+  }
+
+  goods
+}
+
 // The model's numbers are small. These can be anything that the types allow.
-test "any product is declared, or is refused as too large" (
+test "any product is declared once its goods are in its own items, or is refused as too large" (
   product: products.Product,
   units: shipping.Units,
   policy: bonded.Policy,
@@ -119,11 +130,42 @@ test "any product is declared, or is refused as too large" (
   }
 
   sale = Sale { market: "north", product: "kit", units }
-  declarations = declare_all([fee_table], Map.of_pairs([("kit", product)]), [sale]) catch e {
+  var mended = product
+  for edit carton in mended.shipping { mended.items += take_goods(edit carton.items) }
+  if units > 0 and mended != product {
+    expect declare_all([fee_table], Map.of_pairs([("kit", product)]), [sale]) fails Refusal {
+      reason: :goods_in_shipping(_),
+      ..,
+    }
+  }
+
+  declarations = declare_all([fee_table], Map.of_pairs([("kit", mended)]), [sale]) catch e {
     expect e.reason is :too_large
     return
   }
 
   expect declarations[0].entries.all(entry => entry.grams >= 0 and entry.pieces >= 0)
   expect report.text(declarations[0], explains: true).starts_with("north: ")
+}
+
+// It's too deep for recursion, and its counts multiply to far more than an Int holds.
+test "goods are found at the bottom of very deep packaging" {
+  var items: List<Item> = [:battery(Battery { name: "cell", chemistry: "nimh", grams: 20 })]
+  materials: Materials = Map.of_pairs([("pe", Weight(1))])
+  depth = 1_000_000
+  for _ in 0..depth {
+    items = [:packaging(Packaging { name: "bag", count: 2, materials, contents: items })]
+  }
+
+  catalog: Catalog =
+    Map.of_pairs([("kit", Product { items: [], shipping: [Carton { holds: 1, items }] })])
+  sale = Sale { market: "north", product: "kit", units: 1 }
+  fee_table = json.decode_strict<FeeTable>(table_source)
+  goods = GoodsInShipping { product: "kit", path: "bag/".repeat(depth) + "cell" }
+  _ = declare_all([fee_table], catalog, [sale]) catch e {
+    expect e.reason == :goods_in_shipping(goods)
+    return
+  }
+
+  panic("it was accepted")
 }

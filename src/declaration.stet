@@ -3,7 +3,8 @@ import big
 import csv
 import json { Json }
 import ./amounts
-import ./entries { Entry, Uncovered }
+import ./entries { Entry, GoodsInShipping, Uncovered }
+import ./goods
 import ./pricing
 import ./products { Product }
 import ./shipping { Units }
@@ -168,6 +169,18 @@ pub spec fn is_sold_uncovered(
   units > 0 and entries.is_gap(gap, product, units, fee_table)
 }
 
+// Whether they're the first goods in the shipping layers of a product that the market has units of.
+pub spec fn is_sold_in_shipping(
+  stray: GoodsInShipping,
+  market: Text,
+  catalog: Catalog,
+  sales: [Sale],
+) -> Bool {
+  product = catalog.get(stray.product) else return false
+  units_of(sales, market, stray.product) > 0
+    and goods.paths_in(product.shipping).first() == stray.path
+}
+
 // Declares the sales that are for this table's market, and ignores the others.
 pub fn declare(fee_table: FeeTable, catalog: Catalog, sales: [Sale]) -> Declaration {
   claim if succeeds { result.market == fee_table.market }
@@ -183,6 +196,9 @@ pub fn declare(fee_table: FeeTable, catalog: Catalog, sales: [Sale]) -> Declarat
   }
 
   claim if fails Uncovered(gap) { is_sold_uncovered(gap, fee_table, catalog, sales) }
+  claim if fails GoodsInShipping(stray) {
+    is_sold_in_shipping(stray, fee_table.market, catalog, sales)
+  }
 
   fee_table.validate()
   sold = units_sold(fee_table.market, catalog, sales)

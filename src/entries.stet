@@ -1,6 +1,7 @@
 // Assigns each share of a product to a fee category or an exemption.
 import json { Json }
 import ./amounts { Grams }
+import ./goods
 import ./pricing
 import ./products { Product }
 import ./shipping { Pieces, Share, Units }
@@ -19,6 +20,9 @@ pub data Entry is Json {
 
 // No rule matches this. It isn't taken to be exempt, since a gap in a table would then underpay.
 pub data Uncovered { product: Text, path: Text, subject: Subject }
+
+// A shipping layer has a device or a battery, which would be declared on top of the units sold.
+pub data GoodsInShipping { product: Text, path: Text }
 
 // The table has to have been validated.
 pub fn assign(name: Str, product: Product, units: Units, fee_table: FeeTable) -> List<Entry> {
@@ -46,6 +50,12 @@ pub fn assign(name: Str, product: Product, units: Units, fee_table: FeeTable) ->
   claim if fails Uncovered(gap) {
     gap.product == name and is_gap(gap, product, units, fee_table)
   }
+
+  claim if fails GoodsInShipping(stray) {
+    stray.product == name and goods.paths_in(product.shipping).first() == stray.path
+  }
+
+  if goods.first_in(product.shipping) is some(path) { fail GoodsInShipping { product: name, path } }
 
   var assigned = List<Entry>()
   shares = shipping.shares(product, units, fee_table)

@@ -271,11 +271,28 @@ data Figures {
   unit_fees: List<(Text, Int, Int)> = [],  // product, units, fee
 }
 
+fn units_sold(market: Market, article: Article, rows: [Row]) -> Int {
+  rows.filter(row => row.market == market and row.article == article).sum(row => Int(row.units))
+}
+
+// The first device or battery that's picked out of the cartons.
+fn first_stray(goods: Goods, law: Law) -> Object? {
+  for carton in goods.cartons {
+    (_, _, things) = carton else continue
+    for at, thing in things {
+      for picked in objects("{at}", thing, law) {
+        if picked.what is :device | :battery { return picked }
+      }
+    }
+  }
+
+  none
+}
+
 fn modeled(market: Market, law: Law, range: [Goods], rows: [Row]) -> Figures {
   var figures = Figures {}, shipped = List<Pile>()
   for article in Article.all {
-    units =
-      rows.filter(row => row.market == market and row.article == article).sum(row => Int(row.units))
+    units = units_sold(market, article, rows)
     if units == 0 { continue }
     own = piles(article, range[Int(article)], units, law)
     figures.unit_fees.push((article.name, units, nearest(cost(own), units * 10.pow(10))))
@@ -478,6 +495,11 @@ fn figures_of(declared: Declaration) -> Figures {
   }
 }
 
+fn refusal(fee_tables: [FeeTable], listed: fees.Catalog, sales: [Sale]) -> fees.Refusal? {
+  _ = fees.declare_all(fee_tables, listed, sales) catch e { return e }
+  none
+}
+
 fn can_match(filter: Filter, law: Law) -> Bool {
   is_renamed = filter.what is :packaging | :composite and filter.name == :pet and law.pet_is_plastic
   not is_renamed and (filter.what is :battery or filter.is_built_in != true)
@@ -497,16 +519,42 @@ fn accepted_table(market: Market, law: Law) -> FeeTable {
   fee_table(market, Law { ..law, filters })
 }
 
-fn expect_agreement(range: [Goods; 2], laws: [Law; 2], rows: [Row]) {
+// Puts a leaflet in the place of each device and battery.
+fn without_goods(things: [Thing]) -> List<Thing> {
+  things.map(thing => match thing {
+    :wrap(wrap) => Thing.wrap(Wrap { ..wrap, inside: without_goods(wrap.inside) })
+    :gadget(plain, _) | :cell(plain) | :leaflet(plain) => Thing.leaflet(plain)
+  })
+}
+
+fn catalog(range: [Goods]) -> fees.Catalog {
+  Map.of(Article.all, article => (Text(article.name), product(range[Int(article)])))
+}
+
+fn expect_agreement(take range: [Goods; 2], laws: [Law; 2], rows: [Row]) {
   fee_tables = Market.all.map(market => accepted_table(market, laws[Int(market)]))
-  catalog = Map.of(Article.all, article => (Text(article.name), product(range[Int(article)])))
   sales = rows.map(row => Sale {
     market: row.market.name,
     product: row.article.name,
     units: Int(row.units),
   })
 
-  declarations = fees.declare_all(fee_tables, catalog, sales)
+  // An article that's sold is refused until the goods are out of its cartons. Any other keeps them.
+  for at, market in Market.all {
+    for article in Article.all {
+      if units_sold(market, article, rows) == 0 { continue }
+      stray = first_stray(range[Int(article)], laws[at]) else continue
+      goods = fees.GoodsInShipping { product: article.name, path: stray.path }
+      expect refusal(fee_tables, catalog(range), sales)
+        == fees.Refusal { market: market.name, reason: :goods_in_shipping(goods) }
+
+      for edit carton in range[Int(article)].cartons {
+        carton = carton.map(((holds, level, things)) => (holds, level, without_goods(things)))
+      }
+    }
+  }
+
+  declarations = fees.declare_all(fee_tables, catalog(range), sales)
   for at, market in Market.all {
     expect figures_of(declarations[at]) == modeled(market, laws[at], range, rows)
   }

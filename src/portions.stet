@@ -2,6 +2,7 @@
 import ./amounts { Grams }
 import ./bonded { Policy }
 import ./division
+import ./goods
 import ./products { Battery, Count, Device, Item, Level, Materials, Packaging, Part, Weight }
 import ./tables { BuiltInBatteries, FeeTable, Subject, What }
 
@@ -23,6 +24,10 @@ pub fn divide(items: [Item], level: Level, fee_table: FeeTable) -> List<Portion>
 
   claim if succeeds {
     division.is_divided(result, products.parts_of(items, "", 1), level, fee_table)
+  }
+
+  claim if succeeds and goods.are_absent(items) {
+    every portion in result { portion.subject.what is not :device | :battery }
   }
 
   var portions = List<Portion>()

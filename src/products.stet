@@ -15,7 +15,7 @@ pub data Product is Json {
 }
 
 // A layer of shipping packaging, which `holds` that many of the layer before it. The first layer
-// holds units. Its items are what it's made of, such as a box and its tape.
+// holds units. Its items are what it's made of, such as a box and its tape, and never goods.
 pub data Carton { holds: Count, level: Level = :transport, items: List<Item> }
 
 pub type Level = sales | grouped | transport
@@ -79,7 +79,7 @@ pub fn battery_weight(batteries: [Battery]) -> Grams {
   total
 }
 
-fn Item.name(self) -> Str {
+internal fn Item.name(self) -> Str {
   match self {
     :packaging(packaging) => packaging.name
     :device(device) => device.name
@@ -132,7 +132,7 @@ pub spec data Unpacked { path: Text, count: Int, item: Item }
 pub spec fn Part.unpacked(self) -> Unpacked { Unpacked { path: @path, count: @count, item: @item } }
 
 // An item, followed by all that's inside it.
-spec fn with_contents(item: Item, prefix: Text, copies: Int) -> List<Unpacked> {
+pub spec fn with_contents(item: Item, prefix: Text, copies: Int) -> List<Unpacked> {
   match item {
     :packaging(packaging) => {
       outer = Unpacked { path: prefix + packaging.name, count: copies * packaging.count, item }

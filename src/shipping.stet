@@ -2,6 +2,7 @@
 import big
 import ./amounts { Grams, TooLarge }
 import ./division
+import ./goods
 import ./portions { Portion }
 import ./products { Carton, Count, Item, Level, Product }
 import ./tables { FeeTable, Subject }
@@ -77,6 +78,8 @@ spec fn is_layer(
 }
 
 pub fn shares(product: Product, units: Units, fee_table: FeeTable) -> List<Share> {
+  proved require every carton in product.shipping { goods.are_absent(carton.items) }
+
   claim if succeeds {
     result.sum(share => share.grams.units) == shipped_milligrams(product, units)
   }
@@ -114,6 +117,9 @@ fn layer_shares(
   fee_table: FeeTable,
 ) -> List<Share> {
   claim if succeeds { is_layer(result, items, level, units, shared_by, fee_table) }
+  claim if succeeds and goods.are_absent(items) {
+    every share in result { share.subject.what is not :device | :battery }
+  }
 
   claim if succeeds {
     every share in result { share.grams >= 0 and share.pieces >= 0 }
