@@ -1,6 +1,7 @@
 // These tests run the real main on a simulated machine, with the files in example/.
 import server/scenarios { CommandResult, run_command, write_file }
 import ./declaration { Declaration }
+import ./tables { Condition, Rule }
 
 const products_json: Str = embed "../example/products.json"
 const sales_csv: Str = embed "../example/sales.csv"
@@ -207,5 +208,83 @@ test "a leaflet in a shipping layer is declared" with scenarios {
     expect owed("north south") == [2970.76, 49_610]
     exemptions = declared("north south")[0].exemptions
     expect exemptions.has(fees.Exemption { reason: "not packaging", grams: 154_000 })
+  })
+}
+
+fn rule(when: Condition, category: Str) -> Rule { Rule { when, then: :category(category) } }
+
+// Writes the table with these rules added, so that the first has this place, counted from 1.
+fn write_with_rules(file: Str, source: Str, place: Int, rules: [Rule]) {
+  var fee_table = json.decode_strict<FeeTable>(source)
+  for at, added in rules { fee_table.rules.insert(place - 1 + at, added) }
+  write_file(file, json.encode(fee_table))
+}
+
+test "weight bands that are listed heaviest first are refused, even with no sales" with scenarios {
+  var north = json.decode_strict<FeeTable>(north_json)
+  north.rules.swap(4, 5)
+
+  with_tool(() => {
+    write_file("north", json.encode(north))
+    expect run_command(arguments) == refused("market Northland: rule 6 is hidden by rule 5")
+
+    write_sales("")
+    expect run_command(arguments) == refused("market Northland: rule 6 is hidden by rule 5")
+  })
+}
+
+test "an exemption is refused after a wider rule, and applies before it" with scenarios {
+  exemption = Rule {
+    when: Condition { what: :packaging, kind: "paper", level: :transport },
+    then: :exempt("business packaging"),
+  }
+
+  with_tool(() => {
+    write_with_rules("north", north_json, 9, [exemption])
+    expect run_command(arguments) == refused("market Northland: rule 9 is hidden by rule 2")
+
+    write_with_rules("north", north_json, 1, [exemption])
+    north = declared("north south")[0]
+    expect north.total == 2843.71
+    expect north.exemptions.has(fees.Exemption { reason: "business packaging", grams: 670_000 })
+  })
+}
+
+fn band(limit: fees.Weight) -> Rule {
+  rule(Condition { what: :battery, up_to_grams: limit }, "small cells")
+}
+
+test "a weight band is hidden unless its limit is higher than the one before" with scenarios {
+  with_tool(() => {
+    for hidden in [band(50), band(49.999)] {
+      write_with_rules("north", north_json, 6, [hidden])
+      expect run_command(arguments) == refused("market Northland: rule 6 is hidden by rule 5")
+    }
+
+    write_with_rules("north", north_json, 6, [band(50.001)])
+    expect owed("north south") == [2970.76, 49_592]
+  })
+}
+
+test "a rule for devices that aren't built in hides one for every device" with scenarios {
+  north = north_json.replace(`"device"`, `"device", "is_built_in": false`)
+  every_device = rule(Condition { what: :device }, "small equipment")
+  with_tool(() => {
+    write_with_rules("north", north, 9, [every_device])
+    expect run_command(arguments) == refused("market Northland: rule 9 is hidden by rule 7")
+  })
+}
+
+test "a rule that only several hide, or that the settings leave idle, is accepted" with scenarios {
+  with_tool(() => {
+    write_with_rules("north", north_json, 6, [
+      rule(Condition { what: :battery, is_built_in: true }, "large cells"),
+      rule(Condition { what: :battery, is_built_in: false }, "large cells"),
+    ])
+    write_with_rules("south", south_json, 6, [
+      rule(Condition { what: :composite }, "other packaging"),
+      rule(Condition { what: :battery, is_built_in: true }, "other packaging"),
+    ])
+    expect owed("north south") == [2970.76, 49_592]
   })
 }
