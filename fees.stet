@@ -146,6 +146,10 @@ pub fn declare_all(fee_tables: [FeeTable], catalog: Catalog, sales: [Sale]) -> L
     }
   }
 
+  claim if succeeds {
+    every fee_table in fee_tables { tables.are_none_hidden(fee_table.rules) }
+  }
+
   claim if fails Refusal(refusal) { is_justified(refusal, fee_tables, catalog, sales) }
   claim never panics except ["deep recursion"]
   claim terminates

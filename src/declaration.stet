@@ -190,6 +190,7 @@ pub fn declare(fee_table: FeeTable, catalog: Catalog, sales: [Sale]) -> Declarat
   claim if succeeds { is_payable(result, fee_table) }
   claim if succeeds { is_traced(result, fee_table) }
   claim if succeeds { has_unit_fees(result, fee_table, catalog, sales) }
+  claim if succeeds { tables.are_none_hidden(fee_table.rules) }
   claim if fails tables.TableError(fault) { tables.has_fault(fee_table, fault) }
   claim if fails UnknownProduct(product) {
     is_unknown(product.name, fee_table.market, catalog, sales)

@@ -133,6 +133,7 @@ internal fn FeeTable.validate(self) {
     every _, scheme in @schemes { is_payable(scheme.minimum, @currency_decimals) }
   }
 
+  claim if succeeds { are_none_hidden(@rules) }
   claim if fails TableError(fault) { has_fault(self, fault) }
 
   for rule in @rules {
@@ -186,6 +187,24 @@ pub spec fn is_sent_to(destination: Destination, subject: Subject, rules: [Rule]
 
 pub spec fn is_uncovered(subject: Subject, rules: [Rule]) -> Bool {
   every rule in rules { not is_met(rule.when, subject) }
+}
+
+// Whether all that could meet the later condition meets the earlier one too. Only a battery can be
+// built in, and something could weigh more than any limit, even the most that a Weight holds.
+spec fn takes_all(earlier: Condition, later: Condition) -> Bool {
+  (every subject: Subject {
+    if (subject.what is :battery or not subject.is_built_in) and is_met(later, subject) {
+      is_met(earlier, subject)
+    }
+  }) and if later.up_to_grams is none { earlier.up_to_grams is none }
+}
+
+spec fn is_hidden(rule: Rule, before: [Rule]) -> Bool {
+  any earlier in before { takes_all(earlier.when, rule.when) }
+}
+
+pub spec fn are_none_hidden(rules: [Rule]) -> Bool {
+  every at, rule in rules { not is_hidden(rule, rules[..at]) }
 }
 
 fn Condition.matches(self, subject: Subject) -> Bool {
