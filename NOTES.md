@@ -1,11 +1,11 @@
 # Notes
 
 ## Open questions about the spec
-- **Should a table be refused for any rule that can't be reached?** Here it's refused only if the
-  rule asks for a material that's been renamed, or for something built in that isn't a battery. A
-  rule is silently unused if an earlier one hides it, as when weight bands are listed heaviest
-  first, or if the table's settings never give a composite or take a battery out. Refusing those
-  would catch more slips, but would also refuse an override, or a spare rule from a template.
+- **Should `level: sales` count as left out of a rule for a device or a battery?** Shipping layers
+  hold no goods, so every device and battery that's declared is at the `sales` level. A rule for
+  devices at that level thus leaves nothing for a later one for audio devices at any level, and a
+  rule for devices at another level is never met. Both tables are accepted, since the owner's
+  definition of hiding doesn't cover them, and other input has to keep its answer.
 
 ## Rules that must always hold
 1. Every gram that I ship to a market is in exactly one fee category, or is listed as exempt. What
@@ -20,6 +20,9 @@
 6. I pay each scheme its fees or its minimum, whichever is more, and never both.
 7. The devices and batteries that I declare come only from the units that I sold, never from their
    cartons.
+8. No table is accepted in which one rule takes everything that a later rule could match.
+9. A table is refused for a hidden rule, or a product for goods in a shipping layer, only if it
+   really has that slip.
 
 ## Other rules that a user would notice
 - One run is one reporting period, so a minimum applies once to all the sales that are given.
@@ -39,6 +42,7 @@
   piece.
 - `up_to_grams` includes its limit, and is compared with what one piece is declared at: a device
   without the batteries that were taken out, or one material of packaging that's counted separately.
+- A rule with `up_to_grams`, however high, never hides one that has no limit.
 - A battery that's left in its device has no piece, rule or adjustment of its own.
 - Features aren't inherited from the packaging or the device around an item.
 - Adjustments add up and don't compound. Together they take off at most 100%.

@@ -86,6 +86,7 @@ Refusal is Shown {
         "a rule asks for {name}, which counts_as gives another name"
       :bad_table(:never_built_in(what)) =>
         "a rule for {what.name} asks for is_built_in, which is only true of batteries"
+      :bad_table(:hidden_rule(place, hidden_by)) => "rule {place} is hidden by rule {hidden_by}"
       :unknown_product(name) => "it has sales of {name}, which isn't among the products"
       :uncovered(gap) => "no rule covers {gap.path} in {gap.product} ({gap.subject.describe()})"
       :goods_in_shipping(goods) =>

@@ -53,11 +53,11 @@ data Row { market: Market, article: Article, units: u8 }
 
 data Filter {
   what: What,
-  name: Name?,
-  level: Level?,
-  feature: Feature?,
-  is_built_in: Bool?,
-  limit: Small?,
+  name: Name? = none,
+  level: Level? = none,
+  feature: Feature? = none,
+  is_built_in: Bool? = none,
+  limit: Small? = none,
   bin: Bin,
 }
 
@@ -410,8 +410,8 @@ fn rule(when: Condition, bin: Bin) -> Rule {
   }
 }
 
-fn fee_table(market: Market, law: Law) -> FeeTable {
-  rules = law.filters.map(
+fn fee_table(market: Market, law: Law, filters: [Filter]) -> FeeTable {
+  rules = filters.map(
     filter => rule(
       Condition {
         what: filter.what,
@@ -455,7 +455,7 @@ fn fee_table(market: Market, law: Law) -> FeeTable {
         },
       ),
     ),
-    rules: rules + What.all.map(what => rule(Condition { what }, law.defaults[Int(what)])),
+    rules,
   }
 }
 
@@ -505,18 +505,47 @@ fn can_match(filter: Filter, law: Law) -> Bool {
   not is_renamed and (filter.what is :battery or filter.is_built_in != true)
 }
 
-// A law is refused until the filters that can't match are taken out. The model keeps them, which
-// shows that taking them out changes no figure.
+// What a filter asks for, apart from its limit, and from what everything of its sort meets.
+fn demands(filter: Filter) -> Set<Text> {
+  var found = Set<Text>.of(["what {filter.what}"])
+  if filter.name is some(name) { found.add("name {name}") }
+  if filter.level is some(level) { found.add("level {level}") }
+  if filter.feature is some(feature) { found.add("feature {feature}") }
+  if filter.is_built_in == true { found.add("built in") }
+  if filter.is_built_in == false and filter.what is :battery { found.add("loose") }
+  found
+}
+
+fn hides(earlier: Filter, later: Filter) -> Bool {
+  no_limit = Int.max_value()
+  demands(later).has_all(demands(earlier))
+    and (later.limit else no_limit) <= (earlier.limit else no_limit)
+}
+
+// A law is refused until the filters that can't match are taken out, and then each that's hidden.
+// The model keeps them, which shows that taking them out changes no figure.
 fn accepted_table(market: Market, law: Law) -> FeeTable {
-  filters = law.filters.filter(filter => can_match(filter, law))
-  if filters.size < law.filters.size {
-    expect fees.declare_all([fee_table(market, law)], Map(), []) fails fees.Refusal {
+  listed = law.filters + What.all.map(what => Filter { what, bin: law.defaults[Int(what)] })
+  filters = listed.filter(filter => can_match(filter, law))
+  if filters.size < listed.size {
+    expect fees.declare_all([fee_table(market, law, listed)], Map(), []) fails fees.Refusal {
       reason: :bad_table(:renamed_material("pet") | :never_built_in(_)),
       ..,
     }
   }
 
-  fee_table(market, Law { ..law, filters })
+  var kept = List<Filter>()
+  for at, filter in filters {
+    if kept.find_where(earlier => hides(earlier, filter)) is some(earlier_at) {
+      reason: fees.Reason = :bad_table(:hidden_rule(kept.size + 1, earlier_at + 1))
+      expect refusal([fee_table(market, law, kept + filters[at..])], Map(), [])
+        == fees.Refusal { market: market.name, reason }
+    } else {
+      kept.push(filter)
+    }
+  }
+
+  fee_table(market, law, kept)
 }
 
 // Puts a leaflet in the place of each device and battery.
@@ -586,17 +615,7 @@ test "every small laminate agrees with the model" {
     has_composites: true,
     splits_separable: true,
     removes_cells: true,
-    filters: [
-      Filter {
-        what: :packaging,
-        name: :paper,
-        level: none,
-        feature: none,
-        is_built_in: none,
-        limit: none,
-        bin: :first,
-      },
-    ],
+    filters: [Filter { what: :packaging, name: :paper, bin: :first }],
     defaults: [:second, :third, :reused, :reused, :reused],
     minimums: [1, 2],
     decimals: 2,

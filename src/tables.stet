@@ -81,6 +81,7 @@ pub type TableError =
   | minimum_too_fine(scheme: Text)
   | renamed_material(Text)
   | never_built_in(What)
+  | hidden_rule(place: Int, hidden_by: Int)  // Places in the list of rules, counted from 1.
 
 // The currency's smallest coin, in Money's units.
 pub table coin_units(decimals: CurrencyDecimals) -> Int {
@@ -112,6 +113,7 @@ pub spec fn has_fault(fee_table: FeeTable, fault: TableError) -> Bool {
       }
     :never_built_in(what) => what is not :battery
       and any rule in fee_table.rules { rule.when.what == what and rule.when.is_built_in == true }
+    :hidden_rule(place, hidden_by) => is_first_hidden(fee_table.rules, place - 1, hidden_by - 1)
   }
 }
 
@@ -126,7 +128,8 @@ pub spec fn is_payable(amount: Money, decimals: CurrencyDecimals) -> Bool {
 }
 
 // Fails if the table names something that it doesn't define, has a minimum that can't be paid, or
-// has a rule that no part can meet. What that rule was meant for would get a later rule's rate.
+// has a rule that no part can meet or an earlier one hides. What that rule was meant for would get
+// another rule's rate.
 internal fn FeeTable.validate(self) {
   claim if succeeds { is_consistent(self) }
   claim if succeeds {
@@ -160,6 +163,25 @@ internal fn FeeTable.validate(self) {
   for name, scheme in @schemes {
     if scheme.minimum.units % coin_units(@currency_decimals) != 0 {
       fail TableError.minimum_too_fine(name)
+    }
+  }
+
+  check_none_hidden(@rules)
+}
+
+fn check_none_hidden(rules: [Rule]) {
+  proved require every rule in rules { rule.when.what is :battery or rule.when.is_built_in != true }
+
+  claim if succeeds { are_none_hidden(rules) }
+  claim if fails TableError(fault) {
+    fault is :hidden_rule(place, hidden_by) and is_first_hidden(rules, place - 1, hidden_by - 1)
+  }
+
+  for at, rule in rules {
+    invariant every done in 0..at { not is_hidden(rules[done], rules[..done]) }
+
+    if rules[..at].find_where(earlier => earlier.when.hides(rule.when)) is some(earlier_at) {
+      fail TableError.hidden_rule(at + 1, earlier_at + 1)
     }
   }
 }
@@ -205,6 +227,49 @@ spec fn is_hidden(rule: Rule, before: [Rule]) -> Bool {
 
 pub spec fn are_none_hidden(rules: [Rule]) -> Bool {
   every at, rule in rules { not is_hidden(rule, rules[..at]) }
+}
+
+// Whether `at` is the first hidden rule, and `earlier_at` the first rule that hides it.
+spec fn is_first_hidden(rules: [Rule], at: Int, earlier_at: Int) -> Bool {
+  0 <= earlier_at < at < rules.size
+    and takes_all(rules[earlier_at].when, rules[at].when)
+    and are_none_hidden(rules[..at])
+    and not is_hidden(rules[at], rules[..earlier_at])
+}
+
+fn Condition.hides(self, later: Condition) -> Bool {
+  claim if later.what is :battery or later.is_built_in != true { result == takes_all(self, later) }
+
+  prove is_met(later, outlier(self, later))
+
+  @what == later.what
+    and (@kind is none or @kind == later.kind)
+    and (@level is none or @level == later.level)
+    and (@feature is none or @feature == later.feature)
+    and (@is_built_in is none
+      or @is_built_in == later.is_built_in
+      or (@is_built_in == false and @what is not :battery))
+    and (@up_to_grams is not some(limit) or (later.up_to_grams is some(lower) and lower <= limit))
+}
+
+// Something that meets the later condition, and differs from the earlier one where it can. It's the
+// proof's example of a part that the earlier rule doesn't take.
+spec fn outlier(earlier: Condition, later: Condition) -> Subject {
+  Subject {
+    what: later.what,
+    kind: later.kind,
+    level: later.level else if earlier.level == :sales { :transport } else { :sales },
+    features: feature_set(later.feature),
+    is_built_in: later.is_built_in else (later.what is :battery and earlier.is_built_in == false),
+    grams_each: later.up_to_grams else 1,
+  }
+}
+
+// `outlier` can't use `Set.of`, which a proof doesn't know to return.
+fn feature_set(feature: Text?) -> Features {
+  var features: Features = Set()
+  if feature is some(name) { features.add(name) }
+  features
 }
 
 fn Condition.matches(self, subject: Subject) -> Bool {
