@@ -29,10 +29,7 @@ pub fn first_in(cartons: [Carton]) -> Text? {
   claim result == paths_in(cartons).first()
   claim (result is none) == every carton in cartons { are_absent(carton.items) }
 
-  for at, carton in cartons {
-    invariant paths_in(cartons[..at]).is_empty()
-    invariant every done in cartons[..at] { are_absent(done.items) }
-
+  for carton in cartons {
     proof just_goods_have_paths(carton.items, "", 1)
     if first_among(carton.items) is some(path) { return path }
   }

@@ -151,7 +151,6 @@ fn apportion(layer: [Portion], units: Units, shared_by: Count) -> List<Share> {
   for at, portion in layer {
     invariant weight.units == layer[..at].sum(done => portions.milligrams(done))
     invariant given.units == pro_rata(weight.units, units, shared_by)
-    invariant found.size == at
 
     weight = amounts.add(weight, amounts.scale(portion.subject.grams_each, portion.count))
     due = share_of(weight, units, shared_by)

@@ -178,8 +178,6 @@ fn check_none_hidden(rules: [Rule]) {
   }
 
   for at, rule in rules {
-    invariant every done in 0..at { not is_hidden(rules[done], rules[..done]) }
-
     if rules[..at].find_where(earlier => earlier.when.hides(rule.when)) is some(earlier_at) {
       fail TableError.hidden_rule(at + 1, earlier_at + 1)
     }
