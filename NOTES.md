@@ -1,34 +1,42 @@
 # Notes
 
 ## Open questions about the spec
-- **Should `level: sales` count as left out of a rule for a device or a battery?** Shipping layers
-  hold no goods, so every device and battery that's declared is at the `sales` level. A rule for
-  devices at that level thus leaves nothing for a later one for audio devices at any level, and a
-  rule for devices at another level is never met. Both tables are accepted, since the owner's
-  definition of hiding doesn't cover them, and other input has to keep its answer.
+- **Should returns that are still uncredited in December carry into the next year?** Units to date
+  start from January, so they don't: a unit that's sold in December and comes back in January is
+  only credited against the new year's sales. To carry a balance over, enter it as a January return.
 
 ## Rules that must always hold
 1. Every gram that I ship to a market is in exactly one fee category, or is listed as exempt. What
-   the table doesn't cover is refused, and never dropped.
+   the table doesn't cover is refused, and never dropped. In a year's filings, that's net of returns.
 2. A built-in battery is never counted twice.
 3. Bonded material takes its main ingredient's rate only when that ingredient meets the market's
    threshold.
 4. My units carry their share of a shipping carton, no more and no less, however my sales are split
-   into rows.
+   into rows. In a year's filings, this holds of the year to date.
 5. A fee is exactly what the declared weight, pieces, rates and adjustment come to, rounded once,
-   and a discount never makes it negative.
-6. I pay each scheme its fees or its minimum, whichever is more, and never both.
+   and a discount never makes it negative. In a year's filings, this holds of the year to date.
+6. I pay each scheme its fees or its minimum, whichever is more, and never both. But I pay it nothing
+   while its lines weigh no more than its `free_up_to_kg`, and no top-up before a year's last period.
 7. The devices and batteries that I declare come only from the units that I sold, never from their
    cartons.
 8. No table is accepted in which one rule takes everything that a later rule could match.
 9. A table is refused for a hidden rule, or a product for goods in a shipping layer, only if it
    really has that slip.
+10. A market's filings add up exactly to its year's declaration, in every weight, piece count and
+    amount. That declaration is what a plain run on the year's final units to date gives, however
+    often I file.
+11. Sales and returns dated after a period never change its filing.
+12. Up to any period, I'm never credited more weight or money by a scheme than I've declared or been
+    billed there that year.
 
 ## Other rules that a user would notice
-- One run is one reporting period, so a minimum applies once to all the sales that are given.
-- Units can't be negative. Returns have to be taken off beforehand.
-- A sale of an unknown product, or in a market that has no table, is refused, as are two tables for
-  one market. If any market is refused, none is printed.
+- Without `--year`, one run is one reporting period, so a minimum or a small-producer limit applies
+  once to all the sales that are given, and units can't be negative.
+- With `--year`, only the units at the end of each period are declared. A product that's sold and
+  all returned within one period needs no rule, so filing more often can bring a refusal to light.
+- Any four digits are a year, and it keeps its leading zeros, as in 0026-Q1.
+- A sale or a return of an unknown product, or in a market that has no table, is refused, as are two
+  tables for one market. If any market is refused, none is printed.
 - A market with no sales gets a declaration for 0. A product with no units sold there needs no rule.
 - Names are compared exactly, so "PET" isn't "pet". A JSON field that's unknown or repeated is refused.
 - `counts_as` is applied once. If "rpet" counts as "pet" and "pet" as "plastic", rpet is "pet".
@@ -43,6 +51,8 @@
 - `up_to_grams` includes its limit, and is compared with what one piece is declared at: a device
   without the batteries that were taken out, or one material of packaging that's counted separately.
 - A rule with `up_to_grams`, however high, never hides one that has no limit.
+- A rule for goods at the `sales` level hides all that it would with no level, which includes a later
+  rule for those goods at another level.
 - A battery that's left in its device has no piece, rule or adjustment of its own.
 - Features aren't inherited from the packaging or the device around an item.
 - Adjustments add up and don't compound. Together they take off at most 100%.
@@ -53,6 +63,7 @@
 - A minimum applies after adjustments, even if the scheme's lines come to 0. It has to be a whole
   number of coins.
 - No minimum is owed when nothing is declared to the scheme.
+- A `free_up_to_kg` of 0 differs from none: it waives a scheme whose lines round to 0 mg.
 - A part-filled carton is declared pro rata: 10 units from a carton of 24 carry 10/24 of it. A carton
   holds one product only.
 - A layer of cartons is rounded to the milligram as a whole, with a half going up. What's left over
