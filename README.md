@@ -94,7 +94,8 @@ device.
 A table is also refused if one earlier rule hides a later one, even if its market has no sales. That's
 when both have the same `what`, and each other condition of the earlier rule is also in the later
 one: with the same value, or for `up_to_grams` with the same limit or a lower one. On anything but a
-battery, `is_built_in: false` counts as left out. Where the rules send things makes no difference.
+battery, `is_built_in: false` counts as left out, and so does `level: sales` on a device or a battery.
+Where the rules send things makes no difference.
 The refusal names the first hidden rule and the first that hides it, counting from 1, as in "rule 6
 is hidden by rule 5". Put the narrower rule first, or delete it. Each rule is compared with all
 those before it, so 10,000 rules take about 0.1 s, and 100,000 about 20 s.
@@ -102,7 +103,7 @@ those before it, so 10,000 rules take about 0.1 s, and 100,000 about 20 s.
 That doesn't catch every unused rule. These are accepted, with no warning:
 - A rule that only several earlier ones hide between them.
 - A rule that the table's settings leave idle, such as one for composites where none are counted.
-- A rule that's idle only because every device and battery is at the `sales` level.
+- A rule for devices or batteries at the `grouped` or `transport` level, where there are none.
 
 Packaging that has several materials is counted in the first of these ways that applies:
 1. Separately, if it `is_separable`, unless the table sets `splits_separable` to false.
@@ -137,8 +138,9 @@ These are proved of what `fees.declare_all` returns, for every input:
   is only ever sorted by a rule for composites. Its adjustment is what that category gives for its
   own features.
 - **Hidden rules.** In a table that's accepted, no one rule matches everything that meets a later
-  rule's conditions, at any level and under any settings. A refusal for that names the first hidden
-  rule, and the first that hides it.
+  rule's conditions, under any settings. Goods are taken to be at the `sales` level, and also at any
+  other that the later rule asks for. A refusal for that names the first hidden rule, and the first
+  that hides it.
 - **Lines and exemptions.** Each entry is in exactly one line, or under its own reason for
   exemption, and each of those is the sum of its entries.
 - **Fees.** A line's fee is what the table's rates and the line's adjustment come to, to the nearest

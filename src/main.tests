@@ -288,3 +288,31 @@ test "a rule that only several hide, or that the settings leave idle, is accepte
     expect owed("north south") == [2970.76, 49_592]
   })
 }
+
+fn batteries_at(level: fees.Level) -> Rule {
+  rule(Condition { what: :battery, level }, "large cells")
+}
+
+test "a rule for goods at the sales level hides what one with no level would" with scenarios {
+  with_tool(() => {
+    write_with_rules("north", north_json, 5, [batteries_at(:sales)])
+    expect run_command(arguments) == refused("market Northland: rule 6 is hidden by rule 5")
+
+    write_with_rules("north", north_json, 1, [batteries_at(:sales), batteries_at(:transport)])
+    expect run_command(arguments) == refused("market Northland: rule 2 is hidden by rule 1")
+
+    devices = rule(Condition { what: :device, level: :sales }, "small equipment")
+    write_with_rules("north", north_json, 1, [devices])
+    expect run_command(arguments) == refused("market Northland: rule 8 is hidden by rule 1")
+  })
+}
+
+test "a rule for goods at another level is accepted, unless it's hidden" with scenarios {
+  with_tool(() => {
+    write_with_rules("north", north_json, 5, [batteries_at(:transport)])
+    expect owed("north south") == [2970.76, 49_592]
+
+    write_with_rules("north", north_json, 7, [batteries_at(:transport)])
+    expect run_command(arguments) == refused("market Northland: rule 7 is hidden by rule 6")
+  })
+}

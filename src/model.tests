@@ -509,7 +509,10 @@ fn can_match(filter: Filter, law: Law) -> Bool {
 fn demands(filter: Filter) -> Set<Text> {
   var found = Set<Text>.of(["what {filter.what}"])
   if filter.name is some(name) { found.add("name {name}") }
-  if filter.level is some(level) { found.add("level {level}") }
+  if filter.level is some(level) and not (level is :sales and filter.what is :device | :battery) {
+    found.add("level {level}")
+  }
+
   if filter.feature is some(feature) { found.add("feature {feature}") }
   if filter.is_built_in == true { found.add("built in") }
   if filter.is_built_in == false and filter.what is :battery { found.add("loose") }

@@ -209,12 +209,23 @@ pub spec fn is_uncovered(subject: Subject, rules: [Rule]) -> Bool {
   every rule in rules { not is_met(rule.when, subject) }
 }
 
-// Whether all that could meet the later condition meets the earlier one too. Only a battery can be
-// built in, and something could weigh more than any limit, even the most that a Weight holds.
+// Only a battery can be built in, and goods are at the sales level. A rule for goods at another
+// level is judged as if there were some, or any rule at all would hide it.
+spec fn could_meet(when: Condition, subject: Subject) -> Bool {
+  is_met(when, subject)
+    and (subject.what is :battery or not subject.is_built_in)
+    and if subject.what is :device | :battery and when.level is none { subject.level is :sales }
+}
+
+// Whether all that could meet the later condition meets the earlier one too, where goods always
+// count as meeting `level: sales`. Something could weigh more than any limit, even the most that a
+// Weight holds.
 spec fn takes_all(earlier: Condition, later: Condition) -> Bool {
   (every subject: Subject {
-    if (subject.what is :battery or not subject.is_built_in) and is_met(later, subject) {
+    if could_meet(later, subject) {
       is_met(earlier, subject)
+        or (subject.what is :device | :battery
+          and is_met(earlier, Subject { ..subject, level: :sales }))
     }
   }) and if later.up_to_grams is none { earlier.up_to_grams is none }
 }
@@ -242,7 +253,9 @@ fn Condition.hides(self, later: Condition) -> Bool {
 
   @what == later.what
     and (@kind is none or @kind == later.kind)
-    and (@level is none or @level == later.level)
+    and (@level is none
+      or @level == later.level
+      or (@level == :sales and @what is :device | :battery))
     and (@feature is none or @feature == later.feature)
     and (@is_built_in is none
       or @is_built_in == later.is_built_in
@@ -253,10 +266,11 @@ fn Condition.hides(self, later: Condition) -> Bool {
 // Something that meets the later condition, and differs from the earlier one where it can. It's the
 // proof's example of a part that the earlier rule doesn't take.
 spec fn outlier(earlier: Condition, later: Condition) -> Subject {
+  can_avoid_sales = earlier.level == :sales and later.what is not :device | :battery
   Subject {
     what: later.what,
     kind: later.kind,
-    level: later.level else if earlier.level == :sales { :transport } else { :sales },
+    level: later.level else if can_avoid_sales { :transport } else { :sales },
     features: feature_set(later.feature),
     is_built_in: later.is_built_in else (later.what is :battery and earlier.is_built_in == false),
     grams_each: later.up_to_grams else 1,
