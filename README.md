@@ -79,7 +79,7 @@ twice can't be detected, and is declared twice.
 | `counts_as` | Optional: the market's names for your materials. Those that get one name count as one material |
 | `bonded` | `otherwise`, and optionally `threshold_percent` and `splits_separable`: see below |
 | `built_in_batteries` | `as_batteries` takes them out of the device's weight, and `with_device` leaves them in it |
-| `schemes` | Who is paid, each with an optional `minimum` |
+| `schemes` | Who is paid, each with an optional `minimum` and `free_up_to_kg` |
 | `categories` | Each has a `scheme`, and may have `per_kg`, `per_piece` and `adjustments`, which are percentages by feature |
 | `rules` | Each has a `when`, and a `then` that gives a `category` or an `exempt` reason. The first that matches decides |
 
@@ -115,6 +115,11 @@ In the third, the materials share it by weight, so a cup that's 90% paper is 0.9
 
 A line's fee is (kg × `per_kg` + pieces × `per_piece`) × (100% + its adjustments).
 
+A bill's due is its fees, less what's `waived`, plus its top-up to the scheme's minimum.
+`free_up_to_kg` is a small-producer limit, of 0 or more, to six places. While the scheme's lines
+together weigh no more than that, all its fees are waived and no minimum applies. Exempt weight
+doesn't count. Above the limit, everything is owed, from the first kilogram.
+
 ## What's proved, and what's tested
 
 These are proved of what `fees.declare_all` returns, for every input:
@@ -147,7 +152,8 @@ These are proved of what `fees.declare_all` returns, for every input:
   coin, and is never negative. A product's fee per unit is what its entries cost, over its units, to
   six places.
 - **Bills.** Each scheme that has a line is billed once, for its fees or its minimum, whichever is
-  more. The total is the sum of the bills. All are whole coins of the table's currency.
+  more. But its fees are waived, and it's due 0, just when its lines are within its small-producer
+  limit. The total is the sum of the bills. All are whole coins of the table's currency.
 - **Refusals.** Unless a refusal says that something is too large, the input really has the fault
   that it names.
 - **Finishing.** The call ends, and never panics, short of running out of stack or memory. The

@@ -25,6 +25,7 @@ pub type Features = products.Features
 pub type Count = products.Count
 pub type Weight = products.Weight
 pub type Grams = amounts.Grams
+pub type Kilograms = amounts.Kilograms
 pub type Sale = declaration.Sale
 pub type Units = shipping.Units
 
@@ -38,6 +39,7 @@ pub type Percent = bonded.Percent
 pub type BuiltInBatteries = tables.BuiltInBatteries
 pub type Scheme = tables.Scheme
 pub type Minimum = tables.Minimum
+pub type WeightLimit = tables.WeightLimit
 pub type Category = tables.Category
 pub type Rate = tables.Rate
 pub type Adjustment = tables.Adjustment

@@ -1,7 +1,9 @@
 // Exact weights, and arithmetic that fails if a result is too large to hold.
 import big
 
+// Both count in milligrams.
 pub type Grams = Decimal(3)
+pub type Kilograms = Decimal(6)
 
 pub data TooLarge {}
 

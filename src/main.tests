@@ -316,3 +316,33 @@ test "a rule for goods at another level is accepted, unless it's hidden" with sc
     expect run_command(arguments) == refused("market Northland: rule 7 is hidden by rule 6")
   })
 }
+
+fn write_pack_loop_limit(limit: Str) {
+  write_file(
+    "north",
+    north_json.replace(`"minimum": 75`, `"minimum": 75, "free_up_to_kg": ` + limit),
+  )
+}
+
+test "a small producer's fees are waived up to the limit, and all owed above it" with scenarios {
+  with_tool(() => {
+    write_pack_loop_limit("2536.5")
+    printed = run_command(arguments).stdout
+    expect printed.starts_with("Northland: 2,067.70 EUR due") and printed.count("Waived") == 1
+    expect printed.contains("""
+      Scheme         Fees  Waived  Top-up to minimum       Due
+      CellBack     924.00    0.00              76.00  1,000.00
+      PackLoop     903.06  903.06               0.00      0.00
+      """)
+
+    write_pack_loop_limit("2536.499999")
+    expect run_command("{arguments} --explain") == CommandResult { stdout: explained }
+
+    write_pack_loop_limit("-1")
+    expect run_command(arguments)
+      == refused("north: schemes.PackLoop.free_up_to_kg: can't be negative")
+
+    write_pack_loop_limit("0.0000001")
+    expect run_command(arguments).stderr.contains("free_up_to_kg: must have at most 6 digits")
+  })
+}

@@ -68,8 +68,9 @@ data Law {
   splits_separable: Bool,
   removes_cells: Bool,
   filters: List<Filter>,
-  defaults: [Bin; 5],    // One for each `What`, in order.
-  minimums: [Small; 2],  // One for each `Payee`, in whole units of the currency.
+  defaults: [Bin; 5],        // One for each `What`, in order.
+  minimums: [Small; 2],      // One for each `Payee`, in whole units of the currency.
+  free_kilograms: [u8?; 2],  // One for each `Payee`.
   decimals: tables.CurrencyDecimals,
 }
 
@@ -266,7 +267,7 @@ data Figures {
   // scheme, category, adjustment, weight, pieces, fee
   lines: List<(Text, Text, Int, Int, Int, Int)> = [],
   exemptions: List<(Text, Int)> = [],
-  bills: List<(Text, Int, Int, Int)> = [],  // scheme, fees, top-up, due
+  bills: List<(Text, Int, Int, Int, Int)> = [],  // scheme, fees, waived, top-up, due
   total: Int = 0,
   unit_fees: List<(Text, Int, Int)> = [],  // product, units, fee
 }
@@ -328,8 +329,14 @@ fn modeled(market: Market, law: Law, range: [Goods], rows: [Row]) -> Figures {
 
   for payee in Payee.all {
     charged = owed.get(payee) else continue
+    milligrams = figures.lines.filter(line => line.0 == payee.name).sum(line => line.3)
+    if law.free_kilograms[Int(payee)] is some(limit) and milligrams <= 1_000_000 * Int(limit) {
+      figures.bills.push((payee.name, charged, charged, 0, 0))
+      continue
+    }
+
     due = max(charged, 1000 * law.minimums[Int(payee)])
-    figures.bills.push((payee.name, charged, due - charged, due))
+    figures.bills.push((payee.name, charged, 0, due - charged, due))
     figures.total += due
   }
 
@@ -438,7 +445,15 @@ fn fee_table(market: Market, law: Law, filters: [Filter]) -> FeeTable {
     built_in_batteries: if law.removes_cells { :as_batteries } else { :with_device },
     schemes: Map.of(
       Payee.all,
-      payee => (Text(payee.name), Scheme { minimum: Money(law.minimums[Int(payee)]) }),
+      payee => (
+        Text(payee.name),
+        Scheme {
+          minimum: Money(law.minimums[Int(payee)]),
+          free_up_to_kg: law.free_kilograms[Int(payee)].map(
+            limit => tables.WeightLimit(Int(limit))
+          ),
+        },
+      ),
     ),
     categories: Map.of(
       Tariff.all,
@@ -488,7 +503,7 @@ fn figures_of(declared: Declaration) -> Figures {
     ),
     exemptions: declared.exemptions.map(exemption => (exemption.reason, exemption.grams.units)),
     bills: declared.bills.map(
-      bill => (bill.scheme, bill.fees.units, bill.top_up.units, bill.due.units)
+      bill => (bill.scheme, bill.fees.units, bill.waived.units, bill.top_up.units, bill.due.units)
     ),
     total: declared.total.units,
     unit_fees: declared.unit_fees.map(row => (row.product, Int(row.units), row.fee.units)),
@@ -621,6 +636,7 @@ test "every small laminate agrees with the model" {
     filters: [Filter { what: :packaging, name: :paper, bin: :first }],
     defaults: [:second, :third, :reused, :reused, :reused],
     minimums: [1, 2],
+    free_kilograms: [none, none],
     decimals: 2,
   }
 

@@ -1,9 +1,8 @@
 // Lays a declaration out for people to read.
-import fees { Adjustment, CurrencyDecimals, Declaration, Entry, Grams, Money, Pieces }
+import fees { Adjustment, CurrencyDecimals, Declaration, Entry, Grams, Kilograms, Money, Pieces }
 import printf
 import unicode { Align }
 
-type Kilograms = Decimal(6)
 type Row = List<Text>
 
 // With `explains`, it also lists where each part of each product went.
@@ -45,13 +44,19 @@ fn exemptions(declared: Declaration) -> Text {
 
 fn bills(declared: Declaration) -> Text {
   decimals = declared.currency_decimals
-  rows: List<Row> = declared.bills.map(bill => [
+  var header: Row = ["Scheme", "Fees", "Top-up to minimum", "Due"]
+  var rows: List<Row> = declared.bills.map(bill => [
     bill.scheme,
     money(bill.fees, decimals),
     money(bill.top_up, decimals),
     money(bill.due, decimals),
   ])
-  section(["Scheme", "Fees", "Top-up to minimum", "Due"], rows, 1)
+  if declared.bills.any(bill => bill.waived != 0) {
+    header.insert(2, "Waived")
+    for at, bill in declared.bills { rows[at].insert(2, money(bill.waived, decimals)) }
+  }
+
+  section(header, rows, 1)
 }
 
 fn unit_fees(declared: Declaration) -> Text {

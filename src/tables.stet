@@ -1,5 +1,6 @@
 // One market's fee table: its schemes, its categories and the rules that sort things into them.
 import json { Json }
+import ./amounts { Kilograms }
 import ./bonded { Percent }
 import ./products { Features, Level, Weight }
 
@@ -11,6 +12,7 @@ pub type CurrencyDecimals = Int where 0 <= it <= 3
 pub type Price = Decimal(6)
 pub type Rate = Price where it >= 0, "can't be negative"
 pub type Minimum = Money where it >= 0, "can't be negative"
+pub type WeightLimit = Kilograms where it >= 0, "can't be negative"
 pub type Adjustment = Percent where it >= -100, "can't take off more than 100%"
 
 pub data FeeTable is Json {
@@ -28,7 +30,10 @@ pub data FeeTable is Json {
 // Whether a built-in battery is taken out of its device's weight, or paid for as a part of it.
 pub type BuiltInBatteries = as_batteries | with_device
 
-pub data Scheme { minimum: Minimum = 0 }
+pub data Scheme {
+  minimum: Minimum = 0,
+  free_up_to_kg: WeightLimit? = none,  // Nothing is due while its lines weigh no more than this.
+}
 
 pub data Category {
   scheme: Text,

@@ -4,7 +4,7 @@ import ./amounts { Grams }
 import ./entries { Entry }
 import ./pricing
 import ./shipping { Pieces }
-import ./tables { Adjustment, CurrencyDecimals, FeeTable, Money }
+import ./tables { Adjustment, CurrencyDecimals, FeeTable, Money, WeightLimit }
 
 // All that's in one category with one adjustment.
 pub data Line is Json {
@@ -18,8 +18,9 @@ pub data Line is Json {
 
 pub data Exemption is Json { reason: Text, grams: Grams }
 
-// `top_up` is what it takes to bring the fees up to the scheme's minimum.
-pub data Bill is Json { scheme: Text, fees: Money, top_up: Money, due: Money }
+// `waived` is what a small producer is let off, and `top_up` is what it takes to bring the fees up
+// to the scheme's minimum.
+pub data Bill is Json { scheme: Text, fees: Money, waived: Money = 0, top_up: Money, due: Money }
 
 data Load { grams: Grams = 0, pieces: Pieces = 0 }
 
@@ -219,17 +220,28 @@ pub fn exemptions(entries: [Entry]) -> List<Exemption> {
   listed.sorted_by(exemption => exemption.reason[..])
 }
 
-// Whether the bill is for the scheme's fees or its minimum, whichever is more.
+// Whether the bill is for the scheme's fees or its minimum, whichever is more, or for nothing if
+// its lines are within its small-producer limit.
 pub spec fn is_settled(bill: Bill, priced: [Line], fee_table: FeeTable) -> Bool {
   fee_table.schemes.get(bill.scheme) is some(scheme)
     and bill.fees.units
       == priced.sum(line => if line.scheme == bill.scheme { line.fee.units } else { 0 })
-    and bill.due == max(bill.fees, scheme.minimum)
-    and bill.fees + bill.top_up == bill.due
+    and bill.fees - bill.waived + bill.top_up == bill.due
+    and if scheme.free_up_to_kg is some(limit)
+        and milligrams_for(priced, bill.scheme) <= limit.units {
+          bill.waived == bill.fees and bill.due == 0
+        } else {
+          bill.waived == 0 and bill.due == max(bill.fees, scheme.minimum)
+        }
+}
+
+spec fn milligrams_for(priced: [Line], scheme: Text) -> Int {
+  priced.sum(line => if line.scheme == scheme { line.grams.units } else { 0 })
 }
 
 pub spec fn is_payable(bill: Bill, decimals: CurrencyDecimals) -> Bool {
   tables.is_payable(bill.fees, decimals)
+    and tables.is_payable(bill.waived, decimals)
     and tables.is_payable(bill.top_up, decimals)
     and tables.is_payable(bill.due, decimals)
 }
@@ -295,6 +307,18 @@ fn bill_for(scheme: Text, priced: [Line], fee_table: FeeTable) -> Bill {
     if line.scheme == scheme { fees = amounts.add(fees, line.fee) }
   }
 
-  due = max(fees, fee_table.schemes[scheme].minimum)
+  terms = fee_table.schemes[scheme]
+  if terms.free_up_to_kg is some(limit) and is_within(limit, scheme, priced) {
+    return Bill { scheme, fees, waived: fees, top_up: 0, due: 0 }
+  }
+
+  due = max(fees, terms.minimum)
   Bill { scheme, fees, top_up: due - fees, due }
+}
+
+fn is_within(limit: WeightLimit, scheme: Text, priced: [Line]) -> Bool {
+  claim result == (milligrams_for(priced, scheme) <= limit.units)
+
+  // Together, the lines may weigh more than Grams can hold.
+  priced.sum(line => if line.scheme == scheme { i128(line.grams.units) } else { 0 }) <= limit.units
 }

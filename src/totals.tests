@@ -53,3 +53,40 @@ test "each scheme has its own minimum, which is owed only if something is declar
   ]
   expect billed([entry(:exempt("manual"), 1)]).is_empty()
 }
+
+fn billed_with_limit(limit: WeightLimit, found: [Entry]) -> List<Bill> {
+  var fee_table = market()
+  fee_table.schemes["Loop"].free_up_to_kg = limit
+  bills(lines(found, fee_table), fee_table)
+}
+
+test "a small-producer limit counts all of its own scheme's lines, and nothing else" {
+  found = [
+    entry(:category("paper"), 1000),
+    entry(:category("glass"), 2000),
+    entry(:category("cells"), 1),
+    entry(:exempt("manual"), 1),
+  ]
+  volt = Bill { scheme: "Volt", fees: 3, top_up: 2, due: 5 }
+  expect billed_with_limit(3, found)
+    == [Bill { scheme: "Loop", fees: 5, waived: 5, top_up: 0, due: 0 }, volt]
+  expect billed_with_limit(2.999999, found)
+    == [Bill { scheme: "Loop", fees: 5, top_up: 5, due: 10 }, volt]
+}
+
+test "lines that weigh nothing are waived by a limit of 0, but not if there's no limit" {
+  speck = Entry { ..entry(:category("paper"), 1), grams: 0 }
+  expect billed_with_limit(0, [speck])[0].due == 0
+  expect billed([speck])[0].due == 10
+}
+
+test "lines that together weigh more than any limit are billed" {
+  most = Grams.units(Int.max_value())
+  found = [entry(:category("paper"), most), entry(:category("glass"), most)]
+  expect billed_with_limit(amounts.Kilograms.units(most.units), found)[0].waived == 0
+}
+
+test "a bill that was written with no `waived` can still be read" {
+  expect json.decode_strict<Bill>(`{"scheme": "Loop", "fees": 4, "top_up": 6, "due": 10}`).waived
+    == 0
+}

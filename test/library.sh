@@ -27,6 +27,6 @@ STET
 # 500 kg at 0.14, and 1,000 pieces at 0.02.
 stet run > printed
 diff - printed <<'TEXT'
-[{"scheme":"VoltCycle","fees":90.000,"top_up":0.000,"due":90.000}]
+[{"scheme":"VoltCycle","fees":90.000,"waived":0.000,"top_up":0.000,"due":90.000}]
 market Northland: it has sales, but no fee table
 TEXT
