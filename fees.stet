@@ -5,6 +5,7 @@ import ./src/amounts { TooLarge }
 import ./src/bonded
 import ./src/declaration { UnknownProduct }
 import ./src/entries
+import ./src/periods
 import ./src/products
 import ./src/shipping
 import ./src/tables
@@ -32,6 +33,7 @@ pub type Units = shipping.Units
 // Fee tables.
 pub type FeeTable = tables.FeeTable
 pub type CurrencyDecimals = tables.CurrencyDecimals
+pub type Frequency = periods.Frequency
 pub type Policy = bonded.Policy
 pub type Threshold = bonded.Threshold
 pub type Fallback = bonded.Fallback

@@ -346,3 +346,19 @@ test "a small producer's fees are waived up to the limit, and all owed above it"
     expect run_command(arguments).stderr.contains("free_up_to_kg: must have at most 6 digits")
   })
 }
+
+fn with_filing(source: Str, filing: Str) -> Text {
+  source.replace(`"bonded"`, `"filing": "` + filing + `", "bonded"`)
+}
+
+test "a table's filing has to be a known one, and changes nothing in a plain run" with scenarios {
+  with_tool(() => {
+    for filing in ["monthly", "quarterly", "yearly"] {
+      write_file("north", with_filing(north_json, filing))
+      expect run_command("{arguments} --explain") == CommandResult { stdout: explained }
+    }
+
+    write_file("north", with_filing(north_json, "weekly"))
+    expect run_command(arguments) == refused("north: filing: must be monthly, quarterly or yearly")
+  })
+}

@@ -2,6 +2,7 @@
 import json { Json }
 import ./amounts { Kilograms }
 import ./bonded { Percent }
+import ./periods { Frequency }
 import ./products { Features, Level, Weight }
 
 // An amount in the market's currency. Three places are enough for every currency.
@@ -19,6 +20,7 @@ pub data FeeTable is Json {
   market: Text,
   currency: Text,
   currency_decimals: CurrencyDecimals = 2,
+  filing: Frequency = :yearly,
   counts_as: Map<Text, Text> = Map(),  // The market's name for a material, if it has its own.
   bonded: bonded.Policy,
   built_in_batteries: BuiltInBatteries,
