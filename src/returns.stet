@@ -1,0 +1,53 @@
+// Nets one market's returns against its sales, from January to the end of a month.
+import csv
+import json { Json }
+import time { Month, YearMonth }
+import ./amounts { TooLarge }
+import ./shipping { Units }
+
+// Negative units are returns.
+pub data DatedSale is csv.Csv { market: Text, product: Text, units: Int, month: YearMonth }
+
+// `uncredited_returns` are those that outnumber the sales so far.
+pub data ProductUnits is Json { product: Text, units: Int, uncredited_returns: Units }
+
+pub spec fn net_units(sales: [DatedSale], product: Text, last_month: Int) -> Int {
+  sales.sum(sale => if sale.product == product and sale.month.month <= last_month {
+    sale.units
+  } else {
+    0
+  })
+}
+
+// Returns a row for each of these products, in the same order.
+pub fn units_to_date(
+  products: [Text],
+  sales: [DatedSale],
+  last_month: Month,
+) -> List<ProductUnits> {
+  claim if succeeds { result.map(row => row.product) == products }
+  claim if succeeds {
+    every row in result {
+      row.units == max(net_units(sales, row.product, last_month), 0)
+        and row.uncredited_returns == max(-net_units(sales, row.product, last_month), 0)
+    }
+  }
+
+  // The sums are wide, so that the order of the rows can't decide whether one is too large.
+  var sums = Map<Text, i128>()
+  for sale in sales {
+    if sale.month.month <= last_month { sums.get_or_insert(sale.product, 0) += sale.units }
+  }
+
+  var found = List<ProductUnits>()
+  for product in products {
+    net = sums.get(product) else 0
+    found.push(ProductUnits {
+      product,
+      units: Int.of(max(net, 0)) else fail TooLarge {},
+      uncredited_returns: Int.of(max(-net, 0)) else fail TooLarge {},
+    })
+  }
+
+  found
+}
