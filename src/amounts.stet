@@ -9,6 +9,10 @@ pub data TooLarge {}
 
 pub fn add<D: Decimal>(amount: D, other: D) -> D { amount.checked_add(other) else fail TooLarge {} }
 
+pub fn subtract<D: Decimal>(amount: D, other: D) -> D {
+  amount.checked_sub(other) else fail TooLarge {}
+}
+
 pub fn multiply(count: Int, factor: Int) -> Int { count.checked_mul(factor) else fail TooLarge {} }
 
 pub fn scale<D: Decimal>(amount: D, factor: Int) -> D { D.units(multiply(amount.units, factor)) }
@@ -26,5 +30,6 @@ test "a result that doesn't fit is refused" {
   most = Grams.units(Int.max_value())
   expect add(most, Grams(0)) == most and scale(most, 1) == most
   expect add(most, Grams.units(1)) fails TooLarge {}
+  expect subtract(Grams(-1), most) fails TooLarge {}
   expect scale(most, 2) fails TooLarge {}
 }
