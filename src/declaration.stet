@@ -86,12 +86,14 @@ spec fn is_product_itemized(
 }
 
 // Whether each line has the table's price, and is in the total by way of exactly one bill.
-pub spec fn is_billed(declaration: Declaration, fee_table: FeeTable) -> Bool {
+pub spec fn is_billed(declaration: Declaration, fee_table: FeeTable, tops_up: Bool) -> Bool {
   (every line in declaration.lines {
     totals.is_priced(line, fee_table)
       and declaration.bills.count(bill => bill.scheme == line.scheme) == 1
   })
-    and (every bill in declaration.bills { totals.is_settled(bill, declaration.lines, fee_table) })
+    and (every bill in declaration.bills {
+      totals.is_settled(bill, declaration.lines, fee_table, tops_up)
+    })
     and (every bill in declaration.bills {
       any line in declaration.lines { line.scheme == bill.scheme }
     })
@@ -183,15 +185,29 @@ pub spec fn is_sold_in_shipping(
 
 // Declares the sales that are for this table's market, and ignores the others.
 pub fn declare(fee_table: FeeTable, catalog: Catalog, sales: [Sale]) -> Declaration {
+  claim if succeeds { tables.are_none_hidden(fee_table.rules) }
+  claim if fails tables.TableError(fault) { tables.has_fault(fee_table, fault) }
+
+  fee_table.validate()
+  declare_validated(fee_table, catalog, sales, tops_up: true)
+}
+
+// Lets a year's periods share one check of the table. Minimums apply only with `tops_up`.
+pub fn declare_validated(
+  fee_table: FeeTable,
+  catalog: Catalog,
+  sales: [Sale],
+  tops_up: Bool,
+) -> Declaration {
+  proved require tables.is_consistent(fee_table) and tables.has_payable_minimums(fee_table)
+
   claim if succeeds { result.market == fee_table.market }
   claim if succeeds { is_complete(result, catalog, sales) }
   claim if succeeds { is_itemized(result.entries, fee_table, catalog, sales) }
-  claim if succeeds { is_billed(result, fee_table) }
+  claim if succeeds { is_billed(result, fee_table, tops_up) }
   claim if succeeds { is_payable(result, fee_table) }
   claim if succeeds { is_traced(result, fee_table) }
   claim if succeeds { has_unit_fees(result, fee_table, catalog, sales) }
-  claim if succeeds { tables.are_none_hidden(fee_table.rules) }
-  claim if fails tables.TableError(fault) { tables.has_fault(fee_table, fault) }
   claim if fails UnknownProduct(product) {
     is_unknown(product.name, fee_table.market, catalog, sales)
   }
@@ -201,7 +217,6 @@ pub fn declare(fee_table: FeeTable, catalog: Catalog, sales: [Sale]) -> Declarat
     is_sold_in_shipping(stray, fee_table.market, catalog, sales)
   }
 
-  fee_table.validate()
   sold = units_sold(fee_table.market, catalog, sales)
 
   var found = List<Entry>(), unit_fees = List<UnitFee>()
@@ -260,10 +275,10 @@ pub fn declare(fee_table: FeeTable, catalog: Catalog, sales: [Sale]) -> Declarat
   }
 
   lines = totals.lines(found, fee_table)
-  bills = totals.bills(lines, fee_table)
+  bills = totals.bills(lines, fee_table, tops_up)
   var total = Money(0)
   prove every bill in bills { totals.is_payable(bill, fee_table.currency_decimals) } by {
-    totals.settled_is_payable(bill, lines, fee_table)
+    totals.settled_is_payable(bill, lines, fee_table, tops_up)
   }
 
   for bill in bills {

@@ -104,6 +104,10 @@ pub spec fn is_consistent(fee_table: FeeTable) -> Bool {
   }) and every _, category in fee_table.categories { fee_table.schemes.has(category.scheme) }
 }
 
+pub spec fn has_payable_minimums(fee_table: FeeTable) -> Bool {
+  every _, scheme in fee_table.schemes { is_payable(scheme.minimum, fee_table.currency_decimals) }
+}
+
 pub spec fn has_fault(fee_table: FeeTable, fault: TableError) -> Bool {
   match fault {
     :unknown_category(name) => not fee_table.categories.has(name)
@@ -139,10 +143,7 @@ pub spec fn is_payable(amount: Money, decimals: CurrencyDecimals) -> Bool {
 // another rule's rate.
 internal fn FeeTable.validate(self) {
   claim if succeeds { is_consistent(self) }
-  claim if succeeds {
-    every _, scheme in @schemes { is_payable(scheme.minimum, @currency_decimals) }
-  }
-
+  claim if succeeds { has_payable_minimums(self) }
   claim if succeeds { are_none_hidden(@rules) }
   claim if fails TableError(fault) { has_fault(self, fault) }
 

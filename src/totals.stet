@@ -221,8 +221,8 @@ pub fn exemptions(entries: [Entry]) -> List<Exemption> {
 }
 
 // Whether the bill is for the scheme's fees or its minimum, whichever is more, or for nothing if
-// its lines are within its small-producer limit.
-pub spec fn is_settled(bill: Bill, priced: [Line], fee_table: FeeTable) -> Bool {
+// its lines are within its small-producer limit. There's no minimum without `tops_up`.
+pub spec fn is_settled(bill: Bill, priced: [Line], fee_table: FeeTable, tops_up: Bool) -> Bool {
   fee_table.schemes.get(bill.scheme) is some(scheme)
     and bill.fees.units
       == priced.sum(line => if line.scheme == bill.scheme { line.fee.units } else { 0 })
@@ -231,7 +231,8 @@ pub spec fn is_settled(bill: Bill, priced: [Line], fee_table: FeeTable) -> Bool 
         and milligrams_for(priced, bill.scheme) <= limit.units {
           bill.waived == bill.fees and bill.due == 0
         } else {
-          bill.waived == 0 and bill.due == max(bill.fees, scheme.minimum)
+          bill.waived == 0
+            and bill.due == if tops_up { max(bill.fees, scheme.minimum) } else { bill.fees }
         }
 }
 
@@ -246,10 +247,10 @@ pub spec fn is_payable(bill: Bill, decimals: CurrencyDecimals) -> Bool {
     and tables.is_payable(bill.due, decimals)
 }
 
-pub proof fn settled_is_payable(bill: Bill, priced: [Line], fee_table: FeeTable) {
+pub proof fn settled_is_payable(bill: Bill, priced: [Line], fee_table: FeeTable, tops_up: Bool) {
   spec decimals = fee_table.currency_decimals
 
-  require is_settled(bill, priced, fee_table)
+  require is_settled(bill, priced, fee_table, tops_up)
   require every line in priced { is_priced(line, fee_table) }
   require every _, scheme in fee_table.schemes { tables.is_payable(scheme.minimum, decimals) }
 
@@ -271,11 +272,11 @@ proof fn fees_are_payable(priced: [Line], scheme: Text, decimals: CurrencyDecima
 }
 
 // Returns a bill for each scheme that has a line.
-pub fn bills(priced: [Line], fee_table: FeeTable) -> List<Bill> {
+pub fn bills(priced: [Line], fee_table: FeeTable, tops_up: Bool = true) -> List<Bill> {
   proved require every line in priced { line.fee >= 0 and fee_table.schemes.has(line.scheme) }
 
   claim if succeeds {
-    every bill in result { is_settled(bill, priced, fee_table) }
+    every bill in result { is_settled(bill, priced, fee_table, tops_up) }
   }
 
   claim if succeeds {
@@ -291,15 +292,15 @@ pub fn bills(priced: [Line], fee_table: FeeTable) -> List<Bill> {
   var found = List<Bill>()
   for line in priced {
     if found.any(bill => bill.scheme == line.scheme) { continue }
-    found.push(bill_for(line.scheme, priced, fee_table))
+    found.push(bill_for(line.scheme, priced, fee_table, tops_up))
   }
 
   found
 }
 
-fn bill_for(scheme: Text, priced: [Line], fee_table: FeeTable) -> Bill {
+fn bill_for(scheme: Text, priced: [Line], fee_table: FeeTable, tops_up: Bool) -> Bill {
   claim if succeeds {
-    result.scheme == scheme and is_settled(result, priced, fee_table)
+    result.scheme == scheme and is_settled(result, priced, fee_table, tops_up)
   }
 
   var fees = Money(0)
@@ -312,7 +313,7 @@ fn bill_for(scheme: Text, priced: [Line], fee_table: FeeTable) -> Bill {
     return Bill { scheme, fees, waived: fees, top_up: 0, due: 0 }
   }
 
-  due = max(fees, terms.minimum)
+  due = if tops_up { max(fees, terms.minimum) } else { fees }
   Bill { scheme, fees, top_up: due - fees, due }
 }
 

@@ -90,3 +90,8 @@ test "a bill that was written with no `waived` can still be read" {
   expect json.decode_strict<Bill>(`{"scheme": "Loop", "fees": 4, "top_up": 6, "due": 10}`).waived
     == 0
 }
+
+test "before the year's last period, nothing is topped up" {
+  expect bills(lines([entry(:category("paper"), 4000)], market()), market(), tops_up: false)
+    == [Bill { scheme: "Loop", fees: 4, top_up: 0, due: 4 }]
+}
