@@ -1,15 +1,19 @@
 // The library's entry point, which declares sales in every market. It uses no ports.
 pub module
 
+import time
 import ./src/amounts { TooLarge }
 import ./src/bonded
 import ./src/declaration { UnknownProduct }
 import ./src/entries
+import ./src/filings
 import ./src/periods
 import ./src/products
+import ./src/returns
 import ./src/shipping
 import ./src/tables
 import ./src/totals
+import ./src/years
 
 // Products and sales.
 pub type Catalog = declaration.Catalog
@@ -29,6 +33,9 @@ pub type Grams = amounts.Grams
 pub type Kilograms = amounts.Kilograms
 pub type Sale = declaration.Sale
 pub type Units = shipping.Units
+pub type DatedSale = returns.DatedSale
+pub type YearMonth = time.YearMonth
+pub type Year = time.Year
 
 // Fee tables.
 pub type FeeTable = tables.FeeTable
@@ -50,8 +57,11 @@ pub type Condition = tables.Condition
 pub type What = tables.What
 pub type Destination = tables.Destination
 
-// Declarations and refusals.
+// Declarations, filings and refusals.
 pub type Declaration = declaration.Declaration
+pub type FiledYear = years.FiledYear
+pub type Filing = filings.Filing
+pub type ProductUnits = returns.ProductUnits
 pub type Line = totals.Line
 pub type Exemption = totals.Exemption
 pub type Bill = totals.Bill
@@ -73,6 +83,7 @@ pub type Reason =
   | two_tables
   | bad_table(TableError)
   | unknown_product(Text)
+  | another_year(product: Text, month: YearMonth)
   | uncovered(Uncovered)
   | goods_in_shipping(GoodsInShipping)
   | too_large
@@ -92,6 +103,8 @@ Refusal is Shown {
         "a rule for {what.name} asks for is_built_in, which is only true of batteries"
       :bad_table(:hidden_rule(place, hidden_by)) => "rule {place} is hidden by rule {hidden_by}"
       :unknown_product(name) => "it has sales of {name}, which isn't among the products"
+      :another_year(product, month) =>
+        "it has sales of {product} in {month}, which is in another year"
       :uncovered(gap) => "no rule covers {gap.path} in {gap.product} ({gap.subject.describe()})"
       :goods_in_shipping(goods) =>
         "a shipping layer of {goods.product} has a device or a battery at {goods.path}, "
@@ -121,6 +134,7 @@ spec fn is_justified(
       fee_table.market == market and tables.has_fault(fee_table, fault)
     }
     :unknown_product(name) => declaration.is_unknown(name, market, catalog, sales)
+    :another_year(_, _) => false  // These sales have no months.
     :uncovered(gap) => any fee_table in fee_tables {
       fee_table.market == market and declaration.is_sold_uncovered(gap, fee_table, catalog, sales)
     }
@@ -159,17 +173,51 @@ pub fn declare_all(fee_tables: [FeeTable], catalog: Catalog, sales: [Sale]) -> L
   claim never panics except ["deep recursion"]
   claim terminates
 
-  check_markets(fee_tables, sales)
+  markets = markets_of(fee_tables)
+  for sale in sales {
+    if not markets.has(sale.market) { fail Refusal { market: sale.market, reason: :no_table } }
+  }
 
   var declarations = List<Declaration>()
-  for fee_table in fee_tables { declarations.push(declare(fee_table, catalog, sales)) }
+  for fee_table in fee_tables {
+    declarations.push(
+      in_market(fee_table.market, () => declaration.declare(fee_table, catalog, sales))
+    )
+  }
+
   declarations
 }
 
-fn check_markets(fee_tables: [FeeTable], sales: [Sale]) {
+// Returns the year's filings for each table, in the same order.
+pub fn file_year(
+  fee_tables: [FeeTable],
+  catalog: Catalog,
+  sales: [DatedSale],
+  year: Year,
+) -> List<FiledYear> fails Refusal {
+  markets = markets_of(fee_tables)
+  for sale in sales {
+    if not markets.has(sale.market) { fail Refusal { market: sale.market, reason: :no_table } }
+    if sale.month.year != year {
+      fail Refusal { market: sale.market, reason: :another_year(sale.product, sale.month) }
+    }
+  }
+
+  var filed = List<FiledYear>()
+  for fee_table in fee_tables {
+    own = sales.filter(sale => sale.market == fee_table.market)
+    filed.push(in_market(fee_table.market, () => years.file(fee_table, catalog, own, year)))
+  }
+
+  filed
+}
+
+// Fails if two tables are for one market.
+fn markets_of(fee_tables: [FeeTable]) -> Set<Text> {
   claim if succeeds {
-    every sale in sales {
-      fee_tables.count(fee_table => fee_table.market == sale.market) == 1
+    every market: Text {
+      fee_tables.count(fee_table => fee_table.market == market)
+        == if result.has(market) { 1 } else { 0 }
     }
   }
 
@@ -187,13 +235,15 @@ fn check_markets(fee_tables: [FeeTable], sales: [Sale]) {
     markets.add(fee_table.market)
   }
 
-  for sale in sales {
-    if not markets.has(sale.market) { fail Refusal { market: sale.market, reason: :no_table } }
-  }
+  markets
 }
 
-fn declare(fee_table: FeeTable, catalog: Catalog, sales: [Sale]) -> Declaration {
-  declaration.declare(fee_table, catalog, sales) catch e {
+// Does one market's work, and turns its failure into a refusal that names the market.
+fn in_market<T: Owned>(
+  market: Text,
+  work: fn() -> T fails TableError | UnknownProduct | Uncovered | GoodsInShipping | TooLarge,
+) -> T {
+  work() catch e {
     reason: Reason = match e {
       TableError(error) => :bad_table(error)
       UnknownProduct(product) => :unknown_product(product.name)
@@ -202,6 +252,6 @@ fn declare(fee_table: FeeTable, catalog: Catalog, sales: [Sale]) -> Declaration 
       TooLarge(_) => :too_large
     }
 
-    fail Refusal { market: fee_table.market, reason }
+    fail Refusal { market, reason }
   }
 }

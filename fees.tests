@@ -169,3 +169,51 @@ test "goods are found at the bottom of very deep packaging" {
 
   panic("it was accepted")
 }
+
+// Returns what each period of 2026 owes, or the refusal.
+fn filed(sources: [Text], rows: Str) -> Text {
+  fee_tables = sources.map(source => json.decode_strict<FeeTable>(source))
+  catalog = json.decode_strict<Catalog>(catalog_source)
+  sales = csv.decode<DatedSale>("market,product,units,month\n{rows}", ',')
+  markets = file_year(fee_tables, catalog, sales, 2026) catch e { return "{e}" }
+  markets.flat_map(year => year.filings.map(filing => "{filing.period} {filing.total}")).join(", ")
+}
+
+fn quarterly() -> Text {
+  table_source.replace(`"bonded"`, `"filing": "quarterly", "bonded"`)
+}
+
+test "each period gets a filing of its own market's sales, even if there are none" {
+  markets: List<Text> = [quarterly(), table_source.replace("north", "south")]
+  expect filed(markets, "north,box,-4,2026-07\nsouth,box,5,2026-01\nnorth,box,10,2026-03")
+    == "2026-Q1 1.000, 2026-Q2 0.000, 2026-Q3 -0.400, 2026-Q4 0.000, 2026 0.500"
+  expect filed([table_source], "") == "2026 0.000"
+}
+
+test "a year is refused for a row that can't be filed, even if it adds no units" {
+  units = each(-1, 0, 1)
+  expect filed([table_source], "south,box,{units},2026-01")
+    == "market south: it has sales, but no fee table"
+  expect filed([table_source], "north,bag,{units},2026-01")
+    == "market north: it has sales of bag, which isn't among the products"
+  expect filed([table_source], "north,box,{units},2027-01")
+    == "market north: it has sales of box in 2027-01, which is in another year"
+}
+
+test "a year is refused for its tables, as a plain run is" {
+  expect filed([table_source, table_source], "") == "market north: it has more than one fee table"
+  expect filed([quarterly().replace(`{}`, `{"minimum": 0.001}`)], "")
+    == "market north: the minimum of Loop has more decimals than the currency"
+}
+
+test "a year is refused if any period's year to date is, even if those units come back" {
+  cups = "north,cup,1,2026-03\nnorth,cup,-1,2026-04"
+  expect filed([quarterly()], cups)
+    == "market north: no rule covers wall in cup (composite, paper, sales level, 10 g)"
+  expect filed([table_source], cups) == "2026 0.000"
+
+  crates = "north,crate,9223372037,2026-03\nnorth,crate,-1,2026-04"
+  expect filed([quarterly()], crates)
+    == "market north: a weight, a count or a fee is too large to work out"
+  expect filed([table_source], crates) == "2026 9223372036000.000"
+}

@@ -32,7 +32,7 @@ pub type Figure =
   | units(product: Text)
 
 // The figure in its smallest unit, which is 0 if it has no row.
-pub spec fn Filing.amount(self, figure: Figure) -> Int {
+internal spec fn Filing.amount(self, figure: Figure) -> Int {
   @lines.sum(line => line.amount(figure))
     + @exemptions.sum(exemption => exemption.amount(figure))
     + @bills.sum(bill => bill.amount(figure))

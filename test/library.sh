@@ -21,6 +21,11 @@ fn main() {
   fee_table = json.decode_strict<fees.FeeTable>(table_json)
   Console.print(json.encode(fees.declare_all([fee_table], catalog, sales)[0].bills))
   _ = fees.declare_all([], catalog, sales) catch refusal { Console.print("{refusal}") }
+
+  month = fees.YearMonth { year: 2026, month: 3 }
+  returned = [fees.DatedSale { market: "Northland", product: "radio", units: -5, month }]
+  filed: List<fees.FiledYear> = fees.file_year([fee_table], catalog, returned, 2026)
+  Console.print(json.encode(filed[0].filings[0].products))
 }
 STET
 
@@ -29,4 +34,5 @@ stet run > printed
 diff - printed <<'TEXT'
 [{"scheme":"VoltCycle","fees":90.000,"waived":0.000,"top_up":0.000,"due":90.000}]
 market Northland: it has sales, but no fee table
+[{"product":"radio","units":0,"uncredited_returns":5}]
 TEXT
