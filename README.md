@@ -3,7 +3,8 @@
 A library, with a small command, that works out the recycling fees owed on devices in each market.
 You give it what your products are made of, what you sold, and each market's fee table. It gives
 you a declaration for each market: weights, pieces and fees by category, what's exempt, what each
-scheme is due, the fee per unit, and an audit trail.
+scheme is due, the fee per unit, and an audit trail. Given dated sales and returns, it also gives a
+year's monthly, quarterly or yearly filings.
 
 It comes with no real rates. The two markets in example/ are made up.
 
@@ -26,10 +27,32 @@ That starts with:
 JSON. It exits with 1 if the input is refused, with 2 for a wrong or repeated option or a file that
 can't be read, and with 3 if the output couldn't be written. A closed pipe ends it by SIGPIPE.
 
+## Filing a year
+
+    tmp/main --products example/products.json --sales example/returns.csv --year 2026 example/*land.json
+
+That prints each market's filings for the calendar year, and then its declaration for the whole year.
+example/filed.txt shows it with Northland's `filing` set to `quarterly`. Periods are named like
+2026-03, 2026-Q1 and 2026, and each gets a filing, even without sales.
+
+- **Units to date** are the sum of a product's rows in a market, from January to the period's end.
+  Returns are negative units. A negative sum counts as 0, and its size is shown as uncredited
+  returns, which later sales use up.
+- **The year to date** is an ordinary declaration of those units, but with no top-up to a minimum
+  before the last period. If any period's is refused, so is the whole run.
+- **A filing** is the year to date less the previous period's, so its figures may be negative, and
+  it's the year to date that's rounded. Uncredited returns are the balance at the period's end. Rows
+  whose figures are all 0 are left out.
+
+`--explain` applies to the year's declaration alone. In JSON, each market has `market`, `filings` and
+`declaration`. A filing has `period`, `lines`, `exemptions`, `bills`, `total` and `products`, whose
+rows have `product`, `units` and `uncredited_returns`.
+
 ## The library
 
 Add it to your Stet project with `stet add DIR recycling/fees`, where DIR is this folder.
 `fees.declare_all` takes plain values, and returns the declarations or fails with a `Refusal`.
+`fees.file_year` does the same for a year's filings, from `DatedSale`s and the year.
 fees.stet lists their types. Build the values in code, or decode them:
 
 ```stet
@@ -47,7 +70,8 @@ pub fn due_on_speakers(products_json: Str, table_json: Str) -> Money {
 ## The input
 
 **Sales** are a CSV file with the columns `market`, `product` and `units`. Other columns are ignored,
-but no two may have the same name.
+but no two may have the same name. With `--year`, each row also needs a `month` in that year, written
+like 2026-03, and its units may be negative. Rows can come in any order.
 
 **Products** are a JSON object, by name, as in example/products.json. Each has `items`, which make
 up one unit as it's sold. An item has a `type` and a `name`, and may have a `count` and a list of
@@ -76,6 +100,7 @@ twice can't be detected, and is declared twice.
 | Field | Meaning |
 |-|-|
 | `market`, `currency` | Their names. `currency_decimals` is from 0 to 3, and 2 if it's left out |
+| `filing` | `monthly`, `quarterly` or, if it's left out, `yearly`. It only matters with `--year` |
 | `counts_as` | Optional: the market's names for your materials. Those that get one name count as one material |
 | `bonded` | `otherwise`, and optionally `threshold_percent` and `splits_separable`: see below |
 | `built_in_batteries` | `as_batteries` takes them out of the device's weight, and `with_device` leaves them in it |

@@ -1,7 +1,7 @@
-// The command, which reads the files, calls the library and prints the declarations.
+// The command, which reads the files, calls the library and prints the declarations and filings.
 import cli
 import csv
-import fees { Catalog, FeeTable, Sale }
+import fees { Catalog, DatedSale, FeeTable, Sale }
 import io
 import json { Json }
 import system
@@ -12,13 +12,21 @@ data Options {
   products: cli.File,      // what each product is made of, in JSON
   sales: cli.File,         // a CSV file with the columns market, product and units
   fee_tables: TableFiles,  // one market's fee table, in JSON
+  year: FourDigits?,       // give this year's filings, from sales that also have a month
   json: Bool,              // print JSON, which always has the audit trail
   explain: Bool,           // also list where each part of each product went
 }
 
 type TableFiles = List<cli.File> where it.size > 0
 
+type FourDigits = Text
+  where it.size == 4 and it.bytes.all(byte => byte.is_digit()), "must be four digits"
+
 Options is cli.Cli { fee_tables as "TABLE" }
+
+// A DatedSale as it's read, so that an empty month isn't reported as a malformed one.
+data DatedRow is csv.Csv { market: Text, product: Text, units: Int, month: fees.YearMonth? }
+  where month is not none, "the month is missing"
 
 // Each case holds the message for the user.
 type Failure = refused(Text) | read_failed(Text) | write_failed(Text)
@@ -39,25 +47,54 @@ fn describe(error: json.Error) -> Text {
   if error.path.is_empty() { "{error.reason}" } else { "{error.path}: {error.reason}" }
 }
 
-fn read_sales(file: cli.File) -> List<Sale> {
+fn read_sales<T: csv.Csv + Owned>(file: cli.File) -> List<T> {
   source = read_text(file)
-  csv.decode<Sale>(source, ',') catch e { fail Failure.refused("{file}: {e}") }
+  csv.decode<T>(source, ',') catch e { fail Failure.refused("{file}: {e}") }
 }
 
-fn run(options: Options) {
-  catalog = read_json<Catalog>(options.products)
-  sales = read_sales(options.sales)
-  var fee_tables = List<FeeTable>()
-  for file in options.fee_tables { fee_tables.push(read_json<FeeTable>(file)) }
+fn read_dated_sales(file: cli.File) -> List<DatedSale> {
+  read_sales<DatedRow>(file).map(row => DatedSale {
+    market: row.market,
+    product: row.product,
+    units: row.units,
+    month: row.month else panic("a DatedRow has a month"),
+  })
+}
 
+fn read_tables(files: [cli.File]) -> List<FeeTable> {
+  var fee_tables = List<FeeTable>()
+  for file in files { fee_tables.push(read_json<FeeTable>(file)) }
+  fee_tables
+}
+
+fn plain_output(options: Options, catalog: Catalog) -> Text {
+  sales = read_sales<Sale>(options.sales)
+  fee_tables = read_tables(options.fee_tables)
   declarations = fees.declare_all(fee_tables, catalog, sales) catch e {
     fail Failure.refused("{e}")
   }
 
-  output = if options.json {
-    json.pretty(json.encode(declarations)) + "\n"
+  if options.json { return json_output(declarations) }
+  declarations.map(declared => report.text(declared, options.explain)).join("\n\n")
+}
+
+fn year_output(options: Options, catalog: Catalog, year: fees.Year) -> Text {
+  sales = read_dated_sales(options.sales)
+  fee_tables = read_tables(options.fee_tables)
+  markets = fees.file_year(fee_tables, catalog, sales, year) catch e { fail Failure.refused("{e}") }
+
+  if options.json { return json_output(markets) }
+  markets.map(filed => report.year_text(filed, year, options.explain)).join("\n\n")
+}
+
+fn json_output<T: Json>(markets: List<T>) -> Text { json.pretty(json.encode(markets)) + "\n" }
+
+fn run(options: Options) {
+  catalog = read_json<Catalog>(options.products)
+  output = if options.year is some(digits) {
+    year_output(options, catalog, digits.to_int() else panic("four digits are a number"))
   } else {
-    declarations.map(declared => report.text(declared, options.explain)).join("\n\n")
+    plain_output(options, catalog)
   }
 
   io.with_stdout(print => print(output)) catch e {

@@ -362,3 +362,95 @@ test "a table's filing has to be a known one, and changes nothing in a plain run
     expect run_command(arguments) == refused("north: filing: must be monthly, quarterly or yearly")
   })
 }
+
+// The tests below file a year.
+
+const year_arguments = "--products products --sales sales --year 2026"
+
+fn write_dated_sales(rows: Str) { write_file("sales", "market,product,units,month\n{rows}") }
+
+const filed_text: Str = embed "../example/filed.txt"
+const returns_csv: Str = embed "../example/returns.csv"
+
+test "the filings are printed in order, and then the year's declaration" with scenarios {
+  with_tool(() => {
+    write_file("north", with_filing(north_json, "quarterly"))
+    write_file("sales", returns_csv)
+    expect run_command("{year_arguments} north south") == CommandResult { stdout: filed_text }
+  })
+}
+
+test "the audit trail is only added to the year's declaration" with scenarios {
+  with_tool(() => {
+    write_sales("Northland,speaker,9000")
+    plain = run_command("--products products --sales sales --explain north").stdout
+
+    write_file("north", with_filing(north_json, "quarterly"))
+    write_file("sales", returns_csv)
+    title = "Northland, all of 2026"
+    expect run_command("{year_arguments} --explain north south").stdout.starts_with(
+      filed_text.cut_text(title).0 + plain.replace("Northland", title) + "\n\nSouthland 2026:"
+    )
+  })
+}
+
+fn member_names(node: json.Node) -> Text {
+  node.entries().map(member => Text(member.name)).join(" ")
+}
+
+test "a year's JSON has each market's filings and declaration" with scenarios {
+  with_tool(() => {
+    printed = run_command("{year_arguments} --json north south").stdout
+    parsed = json.parse(printed)
+    market = parsed.root().item(0)
+    filing = market.at("filings").item(0)
+    expect member_names(market) == "market filings declaration"
+    expect member_names(filing) == "period lines exemptions bills total products"
+    expect member_names(filing.at("bills").item(0)) == "scheme fees waived top_up due"
+    expect member_names(filing.at("products").item(0)) == "product units uncredited_returns"
+    expect market.at("declaration").decode<Declaration>() == declared("north south")[0]
+  })
+}
+
+test "a month that can't be filed is refused, but only with --year" with scenarios {
+  malformed = "sales: month: must be a year and month, such as 2026-01, on line 3"
+  (month, why) = each(
+    ("2025-12", "market Northland: it has sales of speaker in 2025-12, which is in another year"),
+    ("2026-13", malformed),
+    ("2026-3", malformed),
+    ("", "sales: the month is missing, on line 3"),
+  )
+  with_tool(() => {
+    write_dated_sales("Northland,speaker,11995,2026-01\nNorthland,speaker,5,{month}")
+    expect run_command("{year_arguments} north") == refused(why)
+    expect owed("north") == [2875.88]
+  })
+}
+
+test "a year needs a month column, and its returns need a known product" with scenarios {
+  with_tool(() => {
+    write_sales("Northland,speaker,5")
+    expect run_command("{year_arguments} north")
+      == refused("sales: month: there's no column with this name, on line 1")
+
+    write_dated_sales("Northland,radio,-5,2026-01")
+    expect run_command("{year_arguments} north")
+      == refused("market Northland: it has sales of radio, which isn't among the products")
+
+    write_dated_sales("Northland,speaker,-5,2026-01")
+    expect run_on("north") == refused("sales: units: can't be negative, on line 2")
+  })
+}
+
+test "a year is four digits, and anything else exits with 2" with scenarios {
+  with_tool(() => {
+    for year in ["26", "02026", "+026", "20x6", "2026 --year 2026"] {
+      ended = run_command("--year {year} {arguments}")
+      expect ended.exit_code == 2 and ended.stdout == ""
+    }
+
+    write_dated_sales("Northland,speaker,0,0026-01")
+    expect run_command("--products products --sales sales --year 0026 north").stdout
+      == "Northland 0026: 0.00 EUR due\n\n\nNorthland, all of 0026: 0.00 EUR due\n"
+  })
+}

@@ -1,5 +1,7 @@
-// Lays a declaration out for people to read.
-import fees { Adjustment, CurrencyDecimals, Declaration, Entry, Grams, Kilograms, Money, Pieces }
+// Lays declarations and filings out for people to read.
+import fees {
+  Adjustment, CurrencyDecimals, Declaration, Entry, Filing, Grams, Kilograms, Money, Pieces,
+}
 import printf
 import unicode { Align }
 
@@ -7,10 +9,34 @@ type Row = List<Text>
 
 // With `explains`, it also lists where each part of each product went.
 pub fn text(declared: Declaration, explains: Bool = false) -> Text {
-  total = money(declared.total, declared.currency_decimals)
-  var out =
-    printf.replace_control_chars("{declared.market}: {total} {declared.currency} due") + "\n"
-  out += lines(declared) + exemptions(declared) + bills(declared) + unit_fees(declared)
+  declaration_text(declared.market, declared, explains)
+}
+
+// Each filing in turn, and then the year's declaration, which is all that `explains` applies to.
+pub fn year_text(filed: fees.FiledYear, year: fees.Year, explains: Bool) -> Text {
+  declared = filed.declaration
+  var parts = filed.filings.map(filing => filing_text(filing, declared))
+  parts.push(declaration_text("{filed.market}, all of {year.zero_pad(4)}", declared, explains))
+  parts.join("\n\n")
+}
+
+// The year's declaration gives the market and its currency.
+fn filing_text(filing: Filing, declared: Declaration) -> Text {
+  decimals = declared.currency_decimals
+  heading("{declared.market} {filing.period}", filing.total, declared)
+    + lines(filing.lines, decimals)
+    + exemptions(filing.exemptions)
+    + bills(filing.bills, decimals)
+    + product_units(filing.products)
+}
+
+fn declaration_text(title: Str, declared: Declaration, explains: Bool) -> Text {
+  decimals = declared.currency_decimals
+  var out = heading(title, declared.total, declared)
+    + lines(declared.lines, decimals)
+    + exemptions(declared.exemptions)
+    + bills(declared.bills, decimals)
+    + unit_fees(declared)
   out += section(
     ["Features that the table doesn't use"],
     declared.unused_features.map(feature => [feature]),
@@ -24,36 +50,39 @@ pub fn text(declared: Declaration, explains: Bool = false) -> Text {
   out
 }
 
-fn lines(declared: Declaration) -> Text {
-  rows: List<Row> = declared.lines.map(line => [
+fn heading(title: Str, total: Money, declared: Declaration) -> Text {
+  due = money(total, declared.currency_decimals)
+  printf.replace_control_chars("{title}: {due} {declared.currency} due") + "\n"
+}
+
+fn lines(listed: [fees.Line], decimals: CurrencyDecimals) -> Text {
+  rows: List<Row> = listed.map(line => [
     line.scheme,
     line.category,
     percent(line.adjustment_percent),
     kilograms(line.grams),
     pieces(line.pieces),
-    money(line.fee, declared.currency_decimals),
+    money(line.fee, decimals),
   ])
   section(["Scheme", "Category", "Adjustment", "kg", "Pieces", "Fee"], rows, 2)
 }
 
-fn exemptions(declared: Declaration) -> Text {
-  rows: List<Row> =
-    declared.exemptions.map(exemption => [exemption.reason, kilograms(exemption.grams)])
+fn exemptions(listed: [fees.Exemption]) -> Text {
+  rows: List<Row> = listed.map(exemption => [exemption.reason, kilograms(exemption.grams)])
   section(["Exempt", "kg"], rows, 1)
 }
 
-fn bills(declared: Declaration) -> Text {
-  decimals = declared.currency_decimals
+fn bills(listed: [fees.Bill], decimals: CurrencyDecimals) -> Text {
   var header: Row = ["Scheme", "Fees", "Top-up to minimum", "Due"]
-  var rows: List<Row> = declared.bills.map(bill => [
+  var rows: List<Row> = listed.map(bill => [
     bill.scheme,
     money(bill.fees, decimals),
     money(bill.top_up, decimals),
     money(bill.due, decimals),
   ])
-  if declared.bills.any(bill => bill.waived != 0) {
+  if listed.any(bill => bill.waived != 0) {
     header.insert(2, "Waived")
-    for at, bill in declared.bills { rows[at].insert(2, money(bill.waived, decimals)) }
+    for at, bill in listed { rows[at].insert(2, money(bill.waived, decimals)) }
   }
 
   section(header, rows, 1)
@@ -66,6 +95,12 @@ fn unit_fees(declared: Declaration) -> Text {
     row.fee.text().with_commas(),
   ])
   section(["Product", "Units", "Fee per unit"], rows, 1)
+}
+
+fn product_units(listed: [fees.ProductUnits]) -> Text {
+  rows: List<Row> =
+    listed.map(row => [row.product, row.units.with_commas(), row.uncredited_returns.with_commas()])
+  section(["Product", "Units", "Uncredited returns"], rows, 1)
 }
 
 fn entry_row(entry: Entry) -> Row {
@@ -113,7 +148,13 @@ fn percent(adjustment: Adjustment) -> Text {
 }
 
 expect money(1234.5, 2) == "1,234.50" and money(1230, 0) == "1,230" and money(0.125, 3) == "0.125"
+
+expect money(-684.97, 2) == "-684.97"
+  and money(-0.05, 2) == "-0.05"
+  and money(-123_000, 0) == "-123,000"
+
 expect kilograms(1_234_567.891) == "1,234.567891"
+expect kilograms(-0.001) == "-0.000001" and pieces(-300) == "-300" and pieces(-0.25) == "-0.25"
 expect pieces(1200) == "1,200" and pieces(0) == "0" and pieces(0.25) == "0.25"
 expect percent(-12.5) == "-12.5%" and percent(100) == "+100%"
 
