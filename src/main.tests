@@ -454,3 +454,121 @@ test "a year is four digits, and anything else exits with 2" with scenarios {
       == "Northland 0026: 0.00 EUR due\n\n\nNorthland, all of 0026: 0.00 EUR due\n"
   })
 }
+
+fn filed(tables: Str) -> List<fees.FiledYear> {
+  ended = run_command("{year_arguments} --json {tables}")
+  expect ended.stderr == "" and ended.exit_code == 0
+  json.decode_strict<List<fees.FiledYear>>(ended.stdout)
+}
+
+fn filed_quarterly(rows: Str, north: Str = north_json) -> fees.FiledYear {
+  write_file("north", with_filing(north, "quarterly"))
+  write_dated_sales(rows)
+  filed("north")[0]
+}
+
+fn period_totals(year: fees.FiledYear) -> List<fees.Money> {
+  year.filings.map(filing => filing.total)
+}
+
+const four_runs = """
+  Northland,speaker,3000,2026-03
+  Northland,speaker,3000,2026-04
+  Northland,speaker,3000,2026-09
+  Northland,speaker,3000,2026-12
+  """
+
+test "a minimum is owed once, in the year's last period" with scenarios {
+  with_tool(() => {
+    write_file("north", with_filing(north_json, "quarterly"))
+    write_dated_sales("{four_runs}\nSouthland,speaker,100,2026-05")
+    [north, south] = filed("north south") else panic("there are two tables")
+    expect period_totals(north) == [684.97, 684.98, 684.96, 820.97]
+    expect north.declaration.total == 2875.88
+
+    top_ups = north.filings.flat_map(
+      filing => filing.bills
+        .filter(bill => bill.top_up != 0)
+        .map(bill => "{filing.period} {bill.scheme} {bill.top_up}")
+    )
+    expect top_ups == ["2026-Q4 CellBack 136.000"]
+    expect south.filings.map(filing => filing.period) == ["2026"]
+    expect south.filings[0].bills
+      == [fees.Bill { scheme: "Green Ring", fees: 4959, top_up: 15_041, due: 20_000 }]
+  })
+}
+
+test "it's the year to date that's rounded, and not each month" with scenarios {
+  with_tool(() => {
+    write_file("south", with_filing(south_json, "monthly"))
+    write_dated_sales([1, 2, 3].map(month => "Southland,speaker,1,2026-0{month}").join("\n"))
+    months = filed("south")[0].filings
+    expect months.size == 12
+    expect months[..3].map(filing => filing.total) == [50, 49, 50]
+    expect months[..3].map(filing => filing.exemptions[0].grams) == [100.416, 100.418, 100.416]
+    for month in 4..=11 {
+      expect months[month - 1] == fees.Filing { period: "2026-{month.zero_pad(2)}" }
+    }
+
+    top_up = fees.Bill { scheme: "Green Ring", fees: 0, top_up: 19_851, due: 19_851 }
+    expect months[11] == fees.Filing { period: "2026-12", bills: [top_up], total: 19_851 }
+  })
+}
+
+test "returns are credited in their own period" with scenarios {
+  rows = "Northland,speaker,12000,2026-01\nNorthland,speaker,-3000,2026-05"
+  with_tool(() => {
+    some_back = filed_quarterly(rows)
+    expect period_totals(some_back) == [2739.88, -684.97, 0, 352]
+    expect some_back.declaration.total == 2406.91
+    second = some_back.filings[1]
+    cells = second.lines[0]
+    expect cells.category == "large cells" and cells.grams == -270_000
+    expect cells.pieces == -3000 and cells.fee == -216
+    expect second.exemptions.has(fees.Exemption { reason: "not packaging", grams: -36_000 })
+
+    all_back = filed_quarterly(rows.replace("-3000", "-12000"))
+    expect period_totals(all_back) == [2739.88, -2739.88, 0, 0]
+    expect all_back.declaration.total == 0 and all_back.declaration.bills.is_empty()
+  })
+}
+
+test "returns that come before any sale are only credited against later ones" with scenarios {
+  with_tool(() => {
+    north = filed_quarterly(
+      "Northland,remote,2700,2026-08\nNorthland,remote,-200,2026-01\nNorthland,speaker,3000,2026-02"
+    )
+    expect period_totals(north) == [684.97, 0, 154.88, 724] and north.declaration.total == 1563.85
+
+    products = north.filings.map(
+      filing => filing.products
+        .map(row => "{row.product} {row.units} {row.uncredited_returns}")
+        .join(", ")
+    )
+    expect products == ["speaker 3000 0, remote 0 200", "remote 0 200", "remote 2500 0", ""]
+  })
+}
+
+fn cell_back_bills(year: fees.FiledYear) -> List<fees.Bill> {
+  year.filings.flat_map(filing => filing.bills.filter(bill => bill.scheme == "CellBack"))
+}
+
+test "a waiver is taken back above the limit, and given again after returns" with scenarios {
+  north = north_json.replace(`"minimum": 1000`, `"minimum": 1000, "free_up_to_kg": 540`)
+  free = fees.Bill { scheme: "CellBack", fees: 216, waived: 216, top_up: 0, due: 0 }
+  with_tool(() => {
+    above = filed_quarterly(four_runs, north)
+    expect period_totals(above) == [468.97, 468.98, 1116.96, 820.97]
+    expect cell_back_bills(above) == [
+      free,
+      free,
+      fees.Bill { ..free, waived: -432, due: 648 },
+      fees.Bill { ..free, waived: 0, top_up: 136, due: 352 },
+    ]
+
+    below = filed_quarterly(four_runs.replace("3000,2026-12", "-3000,2026-12"), north)
+    expect below.filings[..3] == above.filings[..3]
+    expect cell_back_bills(below)[3] == fees.Bill { ..free, fees: -216, waived: 432, due: -648 }
+    expect below.filings[3].total == -1116.96 and below.declaration.total == 937.95
+  })
+}
