@@ -290,10 +290,11 @@ fn first_stray(goods: Goods, law: Law) -> Object? {
   none
 }
 
-fn modeled(market: Market, law: Law, range: [Goods], rows: [Row]) -> Figures {
+// `sold` has the units of each `Article`.
+fn modeled(law: Law, range: [Goods], sold: [Int]) -> Figures {
   var figures = Figures {}, shipped = List<Pile>()
   for article in Article.all {
-    units = units_sold(market, article, rows)
+    units = sold[Int(article)]
     if units == 0 { continue }
     own = piles(article, range[Int(article)], units, law)
     figures.unit_fees.push((article.name, units, nearest(cost(own), units * 10.pow(10))))
@@ -574,6 +575,12 @@ fn without_goods(things: [Thing]) -> List<Thing> {
   })
 }
 
+fn mend_cartons(edit goods: Goods) {
+  for edit carton in goods.cartons {
+    carton = carton.map(((holds, level, things)) => (holds, level, without_goods(things)))
+  }
+}
+
 fn catalog(range: [Goods]) -> fees.Catalog {
   Map.of(Article.all, article => (Text(article.name), product(range[Int(article)])))
 }
@@ -595,15 +602,14 @@ fn expect_agreement(take range: [Goods; 2], laws: [Law; 2], rows: [Row]) {
       expect refusal(fee_tables, catalog(range), sales)
         == fees.Refusal { market: market.name, reason: :goods_in_shipping(goods) }
 
-      for edit carton in range[Int(article)].cartons {
-        carton = carton.map(((holds, level, things)) => (holds, level, without_goods(things)))
-      }
+      mend_cartons(edit range[Int(article)])
     }
   }
 
   declarations = fees.declare_all(fee_tables, catalog(range), sales)
   for at, market in Market.all {
-    expect figures_of(declarations[at]) == modeled(market, laws[at], range, rows)
+    sold = Article.all.map(article => units_sold(market, article, rows))
+    expect figures_of(declarations[at]) == modeled(laws[at], range, sold)
   }
 }
 
@@ -646,4 +652,144 @@ test "every small laminate agrees with the model" {
     [law, Law { ..law, has_composites: false }],
     Market.all.map(market => Row { market, article: :lamp, units: 7 }),
   )
+}
+
+// The model of a year
+
+type Month = Int where 1 <= it <= 12
+data DatedRow { market: Market, article: Article, units: i8, month: Month }
+
+// A row of a filing: its table, the names and the adjustment that put it in order, and its figures.
+type Section = lines | exemptions | bills | total | products
+type Heading = (Section, Text, Text, Int)
+type Sheet = List<(Heading, List<Int>)>
+
+// `products` have a name, units and uncredited returns.
+fn sheet(figures: Figures, products: [(Text, Int, Int)]) -> Sheet {
+  var rows: Sheet = []
+  for (scheme, category, adjustment, weight, pieces, fee) in figures.lines {
+    rows.push(((:lines, scheme, category, adjustment), [weight, pieces, fee]))
+  }
+
+  for (reason, weight) in figures.exemptions { rows.push(((:exemptions, reason, "", 0), [weight])) }
+  for (scheme, charged, waived, top_up, due) in figures.bills {
+    rows.push(((:bills, scheme, "", 0), [charged, waived, top_up, due]))
+  }
+
+  if figures.total != 0 { rows.push(((:total, "", "", 0), [figures.total])) }
+  for (name, units, uncredited) in products {
+    rows.push(((:products, name, "", 0), [units, uncredited]))
+  }
+
+  rows
+}
+
+fn filed_sheet(filing: fees.Filing, declared: Declaration) -> Sheet {
+  figures = figures_of(Declaration {
+    ..declared,
+    lines: filing.lines,
+    exemptions: filing.exemptions,
+    bills: filing.bills,
+    total: filing.total,
+  })
+
+  sheet(figures, filing.products.map(row => (row.product, row.units, Int(row.uncredited_returns))))
+}
+
+fn net_units(market: Market, rows: [DatedRow], last_month: Int) -> List<Int> {
+  Article.all.map(
+    article => rows
+      .filter(row => row.market == market and row.article == article and row.month <= last_month)
+      .sum(row => Int(row.units))
+  )
+}
+
+fn modeled_to_date(law: Law, range: [Goods], net: [Int], last_month: Int) -> Sheet {
+  var figures = modeled(law, range, net.map(units => max(units, 0)))
+  if last_month < 12 {
+    figures.total -= figures.bills.sum(bill => bill.3)
+    figures.bills = figures.bills.map(
+      ((scheme, charged, waived, _, _)) => (scheme, charged, waived, 0, charged - waived)
+    )
+  }
+
+  sheet(
+    figures,
+    Article.all.map(
+      article => (Text(article.name), max(net[Int(article)], 0), max(-net[Int(article)], 0))
+    ),
+  )
+}
+
+fn modeled_filing(now: Sheet, before: Sheet) -> Sheet {
+  var rows = now
+  for (heading, figures) in before {
+    if not rows.any(row => row.0 == heading) { rows.push((heading, List.filled(figures.size, 0))) }
+    for edit row in rows {
+      for at, figure in figures {
+        is_balance = heading.0 is :products and at == 1
+        if row.0 == heading and not is_balance { row.1[at] -= figure }
+      }
+    }
+  }
+
+  rows
+    .filter(((_, figures)) => figures.any(figure => figure != 0))
+    .sorted_by(
+      (((section, name, category, adjustment), _)) => (Int(section), name, category, adjustment)
+    )
+}
+
+fn filed(fee_tables: [FeeTable], range: [Goods], rows: [DatedRow]) -> List<fees.FiledYear> {
+  sales = rows.map(row => fees.DatedSale {
+    market: row.market.name,
+    product: row.article.name,
+    units: Int(row.units),
+    month: fees.YearMonth { year: 2026, month: row.month },
+  })
+
+  fees.file_year(fee_tables, catalog(range), sales, 2026)
+}
+
+table period_ends(filing: fees.Frequency) -> List<Int> {
+  :monthly   => [1, 2, 3, 4, 5, 6, 7, 8, 9, 10, 11, 12]
+  :quarterly => [3, 6, 9, 12]
+  :yearly    => [12]
+}
+
+test "each filing agrees with the model, and the year with a plain run, however often it's filed" (
+  drawn: [Goods; 2],
+  laws: [Law; 2],
+  rows: List<DatedRow>,
+  cutoff: Month,
+) {
+  var range = drawn
+  for edit goods in range { mend_cartons(edit goods) }
+  accepted = Market.all.map(market => accepted_table(market, laws[Int(market)]))
+  final_sales = Market.all.flat_map(market => Article.all.map(article => Sale {
+    market: market.name,
+    product: article.name,
+    units: max(net_units(market, rows, 12)[Int(article)], 0),
+  }))
+
+  plain = fees.declare_all(accepted, catalog(range), final_sales)
+
+  for filing in fees.Frequency.all {
+    fee_tables = accepted.map(listed => FeeTable { ..listed, filing })
+    whole = filed(fee_tables, range, rows)
+    so_far = filed(fee_tables, range, rows.filter(row => row.month <= cutoff))
+    for at, market in Market.all {
+      expect whole[at].declaration == plain[at]
+      expect whole[at].filings.size == period_ends(filing).size
+
+      var before: Sheet = []
+      for place, last_month in period_ends(filing) {
+        found = whole[at].filings[place]
+        now = modeled_to_date(laws[at], range, net_units(market, rows, last_month), last_month)
+        expect filed_sheet(found, plain[at]) == modeled_filing(now, before)
+        if last_month <= cutoff { expect found == so_far[at].filings[place] }
+        before = now
+      }
+    }
+  }
 }
