@@ -37,7 +37,15 @@ internal spec fn Filing.amount(self, figure: Figure) -> Int {
     + @exemptions.sum(exemption => exemption.amount(figure))
     + @bills.sum(bill => bill.amount(figure))
     + (if figure is :total { @total.units } else { 0 })
-    + @products.sum(row => if figure == :units(row.product) { row.units } else { 0 })
+    + units_in(@products, figure)
+}
+
+pub spec fn units_in(products: [ProductUnits], figure: Figure) -> Int {
+  products.sum(row => if figure == :units(row.product) { row.units } else { 0 })
+}
+
+pub spec fn uncredited(products: [ProductUnits], product: Text) -> Int {
+  products.sum(row => if row.product == product { row.uncredited_returns } else { 0 })
 }
 
 // A line, an exemption or a bill. A declaration has them in the order of their keys.
@@ -127,6 +135,12 @@ pub fn difference(now: Filing, before: Filing) -> Filing {
     }
   }
 
+  claim if succeeds {
+    every name: Text {
+      uncredited(result.products, name) == uncredited(now.products, name)
+    }
+  }
+
   Filing {
     period: now.period,
     lines: changed_rows<LineKey, Line>(now.lines, before.lines),
@@ -150,7 +164,14 @@ fn changed_rows<K: Key + Ordered + Copy, R: Row<K> + Equal + Copy + Owned>(
   }
 
   var changes = Map.of(now, row => (row.key(), row))
-  for earlier in before {
+  prove identical(changes.values(), now)
+  for at, earlier in before {
+    invariant every key, row in changes { row.key() == key }
+    invariant every figure: Figure {
+      changes.values().sum(row => row.amount(figure))
+        == now.sum(row => row.amount(figure)) - before[..at].sum(row => row.amount(figure))
+    }
+
     // A row that returns have taken out of the year to date is credited in full.
     edit change = changes.get_or_insert(earlier.key(), earlier.zeroed())
     change = change.less(earlier)
@@ -160,8 +181,25 @@ fn changed_rows<K: Key + Ordered + Copy, R: Row<K> + Equal + Copy + Owned>(
 }
 
 fn changed_products(now: [ProductUnits], before: [ProductUnits]) -> List<ProductUnits> {
+  proved require now.map(row => row.product) == before.map(row => row.product)
+  claim if succeeds {
+    every figure: Figure {
+      units_in(result, figure) == units_in(now, figure) - units_in(before, figure)
+    }
+  }
+
+  claim if succeeds {
+    every name: Text { uncredited(result, name) == uncredited(now, name) }
+  }
+
   var changes = List<ProductUnits>()
   for at, row in now {
+    invariant every figure: Figure {
+      units_in(changes, figure) == units_in(now[..at], figure) - units_in(before[..at], figure)
+    }
+
+    invariant every name: Text { uncredited(changes, name) == uncredited(now[..at], name) }
+
     units = row.units.checked_sub(before[at].units) else fail TooLarge {}
     if units != 0 or row.uncredited_returns != 0 { changes.push(ProductUnits { ..row, units }) }
   }

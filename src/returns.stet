@@ -19,6 +19,11 @@ pub spec fn net_units(sales: [DatedSale], product: Text, last_month: Int) -> Int
   })
 }
 
+pub spec fn is_to_date(row: ProductUnits, sales: [DatedSale], last_month: Int) -> Bool {
+  net = net_units(sales, row.product, last_month)
+  row.units == max(net, 0) and row.uncredited_returns == max(-net, 0)
+}
+
 // Returns a row for each of these products, in the same order.
 pub fn units_to_date(
   products: [Text],
@@ -27,20 +32,23 @@ pub fn units_to_date(
 ) -> List<ProductUnits> {
   claim if succeeds { result.map(row => row.product) == products }
   claim if succeeds {
-    every row in result {
-      row.units == max(net_units(sales, row.product, last_month), 0)
-        and row.uncredited_returns == max(-net_units(sales, row.product, last_month), 0)
-    }
+    every row in result { is_to_date(row, sales, last_month) }
   }
 
   // The sums are wide, so that the order of the rows can't decide whether one is too large.
   var sums = Map<Text, i128>()
-  for sale in sales {
+  for at, sale in sales {
+    invariant every name: Text {
+      (sums.get(name) else 0) == net_units(sales[..at], name, last_month)
+    }
+
     if sale.month.month <= last_month { sums.get_or_insert(sale.product, 0) += sale.units }
   }
 
   var found = List<ProductUnits>()
   for product in products {
+    invariant every row in found { is_to_date(row, sales, last_month) }
+
     net = sums.get(product) else 0
     found.push(ProductUnits {
       product,
