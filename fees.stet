@@ -155,13 +155,7 @@ pub fn declare_all(fee_tables: [FeeTable], catalog: Catalog, sales: [Sale]) -> L
 
   claim if succeeds {
     result.size == fee_tables.size and every at in 0..result.size {
-      result[at].market == fee_tables[at].market
-        and declaration.is_complete(result[at], catalog, sales)
-        and declaration.is_itemized(result[at].entries, fee_tables[at], catalog, sales)
-        and declaration.is_billed(result[at], fee_tables[at], tops_up: true)
-        and declaration.is_payable(result[at], fee_tables[at])
-        and declaration.is_traced(result[at], fee_tables[at])
-        and declaration.has_unit_fees(result[at], fee_tables[at], catalog, sales)
+      declaration.is_declared(result[at], fee_tables[at], catalog, sales, tops_up: true)
     }
   }
 

@@ -155,6 +155,25 @@ spec fn names_sold(listing: [MapEntry<Text, Product>], sales: [Sale], market: Te
   listing.filter(listed => units_of(sales, market, listed.key) > 0).map(listed => listed.key)
 }
 
+// All that's promised of a declaration of these sales.
+pub spec fn is_declared(
+  declaration: Declaration,
+  fee_table: FeeTable,
+  catalog: Catalog,
+  sales: [Sale],
+  tops_up: Bool,
+) -> Bool {
+  opaque
+
+  declaration.market == fee_table.market
+    and is_complete(declaration, catalog, sales)
+    and is_itemized(declaration.entries, fee_table, catalog, sales)
+    and is_billed(declaration, fee_table, tops_up)
+    and is_payable(declaration, fee_table)
+    and is_traced(declaration, fee_table)
+    and has_unit_fees(declaration, fee_table, catalog, sales)
+}
+
 pub spec fn is_unknown(name: Text, market: Text, catalog: Catalog, sales: [Sale]) -> Bool {
   not catalog.has(name) and any sale in sales { sale.market == market and sale.product == name }
 }
@@ -208,6 +227,13 @@ pub fn declare_validated(
   claim if succeeds { is_payable(result, fee_table) }
   claim if succeeds { is_traced(result, fee_table) }
   claim if succeeds { has_unit_fees(result, fee_table, catalog, sales) }
+  claim if succeeds { is_declared(result, fee_table, catalog, sales, tops_up) }
+  claim if succeeds { result.bills.all_distinct(bill => bill.scheme) }
+  claim if succeeds {
+    result.lines.all(line => line.grams >= 0 and line.pieces >= 0)
+  }
+
+  claim if succeeds { result.exemptions.all(exemption => exemption.grams >= 0) }
   claim if fails UnknownProduct(product) {
     is_unknown(product.name, fee_table.market, catalog, sales)
   }

@@ -121,12 +121,16 @@ Bill is Row<Text> {
   }
 }
 
+pub spec fn has_distinct_rows(filing: Filing) -> Bool {
+  filing.lines.all_distinct(line => (line.scheme, line.category, line.adjustment_percent))
+    and filing.exemptions.all_distinct(exemption => exemption.reason)
+    and filing.bills.all_distinct(bill => bill.scheme)
+}
+
 // Returns what has changed from one year to date to the next.
 pub fn difference(now: Filing, before: Filing) -> Filing {
   proved require now.products.map(row => row.product) == before.products.map(row => row.product)
-  proved require now.lines.all_distinct(line => line.key())
-  proved require now.exemptions.all_distinct(exemption => exemption.reason)
-  proved require now.bills.all_distinct(bill => bill.scheme)
+  proved require has_distinct_rows(now)
 
   claim if succeeds { result.period == now.period }
   claim if succeeds {

@@ -289,6 +289,8 @@ pub fn bills(priced: [Line], fee_table: FeeTable, tops_up: Bool = true) -> List<
     }
   }
 
+  claim if succeeds { result.all_distinct(bill => bill.scheme) }
+
   var found = List<Bill>()
   for line in priced {
     if found.any(bill => bill.scheme == line.scheme) { continue }

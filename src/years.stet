@@ -2,7 +2,7 @@
 import json { Json }
 import time { Year }
 import ./declaration { Catalog, Declaration, Sale, UnknownProduct }
-import ./filings { Filing }
+import ./filings { Figure, Filing }
 import ./periods { Period }
 import ./returns { DatedSale, ProductUnits }
 import ./tables { FeeTable }
@@ -10,26 +10,128 @@ import ./tables { FeeTable }
 // The filings add up to the declaration, which is for the whole year.
 pub data FiledYear is Json { market: Text, filings: List<Filing>, declaration: Declaration }
 
+// `figures` are the declaration's, with the units to date.
+data YearToDate { declaration: Declaration, figures: Filing }
+
+spec fn sum_of(filed: [Filing], figure: Figure) -> Int {
+  filed.sum(filing => filing.amount(figure))
+}
+
+spec fn declared_amount(declared: Declaration, figure: Figure) -> Int {
+  Filing {
+    period: "",
+    lines: declared.lines,
+    exemptions: declared.exemptions,
+    bills: declared.bills,
+    total: declared.total,
+  }.amount(figure)
+}
+
+// Whether the filings add up to the declaration in every weight, piece count and amount.
+pub spec fn adds_up(filed: FiledYear) -> Bool {
+  every figure: Figure {
+    figure is :units(_)
+      or sum_of(filed.filings, figure) == declared_amount(filed.declaration, figure)
+  }
+}
+
+// Whether, up to any period, no more of any figure has been credited than was declared or billed.
+pub spec fn never_overcredits(filed: [Filing]) -> Bool {
+  every count in 0..=filed.size {
+    every figure: Figure { sum_of(filed[..count], figure) >= 0 }
+  }
+}
+
+// Whether these filings add up to that year to date, and the last has its name and its balances.
+spec fn reach(filed: [Filing], to_date: Filing) -> Bool {
+  last = filed.last() else return false
+  last.period == to_date.period
+    and (every figure: Figure { sum_of(filed, figure) == to_date.amount(figure) })
+    and every name: Text {
+      filings.uncredited(last.products, name) == filings.uncredited(to_date.products, name)
+    }
+}
+
+// Whether `plain` has one sale for each product, of its units to date.
+pub spec fn are_sales_to_date(
+  plain: [Sale],
+  market: Text,
+  catalog: Catalog,
+  sales: [DatedSale],
+  last_month: Int,
+) -> Bool {
+  plain.map(sale => sale.product) == catalog.keys() and every sale in plain {
+    sale.market == market
+      and sale.units == max(returns.net_units(sales, sale.product, last_month), 0)
+  }
+}
+
+// Whether it's an ordinary declaration of the units to date, with top-ups only in December.
+pub spec fn is_declared_to_date(
+  declared: Declaration,
+  fee_table: FeeTable,
+  catalog: Catalog,
+  sales: [DatedSale],
+  last_month: Int,
+) -> Bool {
+  any plain: List<Sale> {
+    are_sales_to_date(plain, fee_table.market, catalog, sales, last_month)
+      and declaration.is_declared(declared, fee_table, catalog, plain, tops_up: last_month == 12)
+  }
+}
+
 // The sales have to be for this table's market, and in this year.
 pub fn file(fee_table: FeeTable, catalog: Catalog, sales: [DatedSale], year: Year) -> FiledYear {
+  claim if succeeds { result.market == fee_table.market and adds_up(result) }
+  claim if succeeds {
+    is_declared_to_date(result.declaration, fee_table, catalog, sales, 12)
+  }
+
+  claim if succeeds { never_overcredits(result.filings) }
+  claim if succeeds {
+    tables.is_consistent(fee_table) and tables.has_payable_minimums(fee_table)
+  }
+
+  claim if succeeds { tables.are_none_hidden(fee_table.rules) }
+  claim if succeeds {
+    every sale in sales { catalog.has(sale.product) }
+  }
+
+  claim if succeeds {
+    result.filings.size == periods.of_year(year, fee_table.filing).size
+  }
+
+  claim if succeeds {
+    every at, period in periods.of_year(year, fee_table.filing) {
+      reach(result.filings[..at + 1], year_to_date(fee_table, catalog, sales, period).figures)
+    }
+  }
+
   fee_table.validate()
   for sale in sales {
     if not catalog.has(sale.product) { fail UnknownProduct { name: sale.product } }
   }
 
-  names = catalog.keys()
-  var filed = List<Filing>(), before = opening(names), latest: Declaration? = none
-  for period in periods.of_year(year, fee_table.filing) {
-    products = returns.units_to_date(names, sales, period.last_month)
-    declared = declaration.declare_validated(
-      fee_table,
-      catalog,
-      as_sales(fee_table.market, products),
-      tops_up: period.last_month == 12,
-    )
-    now = year_to_date(period, declared, products)
-    filed.push(filings.difference(now, before))
-    before = now
+  calendar = periods.of_year(year, fee_table.filing)
+  var filed = List<Filing>(), before = opening(catalog), latest: Declaration? = none
+  for at, period in calendar {
+    invariant filed.size == at
+    invariant before.products.map(row => row.product) == catalog.keys()
+    invariant every figure: Figure { sum_of(filed, figure) == before.amount(figure) }
+    invariant never_overcredits(filed)
+    invariant every done in 0..at {
+      reach(filed[..done + 1], year_to_date(fee_table, catalog, sales, calendar[done]).figures)
+    }
+
+    invariant if at > 0 {
+      latest is some(declared)
+        and is_declared_to_date(declared, fee_table, catalog, sales, calendar[at - 1].last_month)
+        and has_figures_of(before, declared)
+    }
+
+    YearToDate { declaration: declared, figures } = year_to_date(fee_table, catalog, sales, period)
+    filed.push(filings.difference(figures, before))
+    before = figures
     latest = declared
   }
 
@@ -41,19 +143,56 @@ pub fn file(fee_table: FeeTable, catalog: Catalog, sales: [DatedSale], year: Yea
 }
 
 // The year to date before its first period.
-fn opening(names: [Text]) -> Filing {
+fn opening(catalog: Catalog) -> Filing {
   Filing {
     period: "",
-    products: names.map(product => ProductUnits { product, units: 0, uncredited_returns: 0 }),
+    products: catalog.keys()
+      .map(product => ProductUnits { product, units: 0, uncredited_returns: 0 }),
   }
 }
 
-fn as_sales(market: Text, products: [ProductUnits]) -> List<Sale> {
-  products.map(row => Sale { market, product: row.product, units: row.units })
+spec fn has_figures_of(figures: Filing, declared: Declaration) -> Bool {
+  every figure: Figure {
+    figure is :units(_) or figures.amount(figure) == declared_amount(declared, figure)
+  }
 }
 
-fn year_to_date(period: Period, declared: Declaration, products: [ProductUnits]) -> Filing {
-  Filing {
+fn year_to_date(
+  fee_table: FeeTable,
+  catalog: Catalog,
+  sales: [DatedSale],
+  period: Period,
+) -> YearToDate {
+  proved require tables.is_consistent(fee_table) and tables.has_payable_minimums(fee_table)
+
+  claim if succeeds {
+    is_declared_to_date(result.declaration, fee_table, catalog, sales, period.last_month)
+  }
+
+  claim if succeeds {
+    result.figures.period == period.name and has_figures_of(result.figures, result.declaration)
+  }
+
+  claim if succeeds {
+    result.figures.products.map(row => row.product) == catalog.keys()
+  }
+
+  claim if succeeds {
+    every row in result.figures.products { returns.is_to_date(row, sales, period.last_month) }
+  }
+
+  claim if succeeds { filings.has_distinct_rows(result.figures) }
+  claim if succeeds {
+    every figure: Figure { result.figures.amount(figure) >= 0 }
+  }
+
+  products = returns.units_to_date(catalog.keys(), sales, period.last_month)
+  plain =
+    products.map(row => Sale { market: fee_table.market, product: row.product, units: row.units })
+  prove are_sales_to_date(plain, fee_table.market, catalog, sales, period.last_month)
+  declared =
+    declaration.declare_validated(fee_table, catalog, plain, tops_up: period.last_month == 12)
+  figures = Filing {
     period: period.name,
     lines: declared.lines,
     exemptions: declared.exemptions,
@@ -61,4 +200,6 @@ fn year_to_date(period: Period, declared: Declaration, products: [ProductUnits])
     total: declared.total,
     products,
   }
+
+  YearToDate { declaration: declared, figures }
 }
