@@ -182,6 +182,36 @@ pub fn declare_all(fee_tables: [FeeTable], catalog: Catalog, sales: [Sale]) -> L
   declarations
 }
 
+spec fn sales_in(market: Text, sales: [DatedSale]) -> List<DatedSale> {
+  sales.filter(sale => sale.market == market)
+}
+
+// Whether the rows, the tables or some period's units to date really have that fault.
+spec fn is_justified_in_year(
+  refusal: Refusal,
+  fee_tables: [FeeTable],
+  catalog: Catalog,
+  sales: [DatedSale],
+  year: Year,
+) -> Bool {
+  own = sales_in(refusal.market, sales)
+  match refusal.reason {
+    :no_table => not own.is_empty()
+      and every fee_table in fee_tables { fee_table.market != refusal.market }
+    :unknown_product(name) => not catalog.has(name) and any sale in own { sale.product == name }
+    :another_year(product, month) => month.year != year
+      and any sale in own { sale.product == product and sale.month == month }
+    :two_tables | :bad_table(_) | :too_large => is_justified(refusal, fee_tables, catalog, [])
+    :uncovered(gap) => any fee_table in fee_tables {
+      fee_table.market == refusal.market and years.is_sold_uncovered(gap, fee_table, catalog, own)
+    }
+    :goods_in_shipping(goods) => any fee_table in fee_tables {
+      fee_table.market == refusal.market
+        and years.is_sold_in_shipping(goods, fee_table, catalog, own)
+    }
+  }
+}
+
 // Returns the year's filings for each table, in the same order.
 pub fn file_year(
   fee_tables: [FeeTable],
@@ -189,6 +219,36 @@ pub fn file_year(
   sales: [DatedSale],
   year: Year,
 ) -> List<FiledYear> fails Refusal {
+  // Each row is in the year, and in exactly one market's filings.
+  claim if succeeds {
+    every sale in sales {
+      sale.month.year == year
+        and catalog.has(sale.product)
+        and fee_tables.count(fee_table => fee_table.market == sale.market) == 1
+    }
+  }
+
+  claim if succeeds { result.size == fee_tables.size }
+  claim if succeeds {
+    every filed in result {
+      years.adds_up(filed) and years.never_overcredits(filed.filings)
+    }
+  }
+
+  // So the other claims and the lemmas about `years.file` hold here too.
+  claim if succeeds {
+    every at, fee_table in fee_tables {
+      identical(result[at], years.file(fee_table, catalog, sales_in(fee_table.market, sales), year))
+    }
+  }
+
+  claim if fails Refusal(refusal) {
+    is_justified_in_year(refusal, fee_tables, catalog, sales, year)
+  }
+
+  claim never panics except ["deep recursion"]
+  claim terminates
+
   markets = markets_of(fee_tables)
   for sale in sales {
     if not markets.has(sale.market) { fail Refusal { market: sale.market, reason: :no_table } }
@@ -197,8 +257,19 @@ pub fn file_year(
     }
   }
 
+  prove every sale in sales { sale.month.year == year and markets.has(sale.market) }
+  prove every sale in sales {
+    any fee_table in fee_tables { fee_table.market == sale.market }
+  }
+
   var filed = List<FiledYear>()
-  for fee_table in fee_tables {
+  for at, fee_table in fee_tables {
+    invariant every done in fee_tables[..at] {
+      every sale in sales {
+        if sale.market == done.market { catalog.has(sale.product) }
+      }
+    }
+
     own = sales.filter(sale => sale.market == fee_table.market)
     filed.push(in_market(fee_table.market, () => years.file(fee_table, catalog, own, year)))
   }

@@ -9,9 +9,12 @@ pub table Frequency | months: Month {
 
 pub data Period { name: Text, last_month: Month }
 
+pub spec fn is_end(month: Int, frequency: Frequency) -> Bool { month % frequency.months == 0 }
+
 pub fn of_year(year: Year, frequency: Frequency) -> List<Period> {
   claim result.size * frequency.months == 12
   claim every at, period in result { period.last_month == (at + 1) * frequency.months }
+  claim every period in result { is_end(period.last_month, frequency) }
 
   List.filled_by(12 / frequency.months, at => Period {
     name: name(year, frequency, at + 1),

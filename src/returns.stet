@@ -42,6 +42,8 @@ pub fn units_to_date(
       (sums.get(name) else 0) == net_units(sales[..at], name, last_month)
     }
 
+    invariant every name: Text { -(at << 63) <= (sums.get(name) else 0) <= at << 63 }
+
     if sale.month.month <= last_month { sums.get_or_insert(sale.product, 0) += sale.units }
   }
 

@@ -2,7 +2,9 @@
 import json { Json }
 import time { Year }
 import ./declaration { Catalog, Declaration, Sale, UnknownProduct }
+import ./entries { GoodsInShipping, Uncovered }
 import ./filings { Figure, Filing }
+import ./goods
 import ./periods { Period }
 import ./returns { DatedSale, ProductUnits }
 import ./tables { FeeTable }
@@ -80,6 +82,45 @@ pub spec fn is_declared_to_date(
   }
 }
 
+// Whether the gap is in a product that has units at the end of one of the table's periods.
+pub spec fn is_sold_uncovered(
+  gap: Uncovered,
+  fee_table: FeeTable,
+  catalog: Catalog,
+  sales: [DatedSale],
+) -> Bool {
+  any month in 1..=12 {
+    periods.is_end(month, fee_table.filing) and is_gap_by(month, gap, fee_table, catalog, sales)
+  }
+}
+
+spec fn is_gap_by(
+  month: Int,
+  gap: Uncovered,
+  fee_table: FeeTable,
+  catalog: Catalog,
+  sales: [DatedSale],
+) -> Bool {
+  opaque
+
+  product = catalog.get(gap.product) else return false
+  units = returns.net_units(sales, gap.product, month)
+  units > 0 and entries.is_gap(gap, product, units, fee_table)
+}
+
+// Whether they're the first goods in the shipping layers of such a product.
+pub spec fn is_sold_in_shipping(
+  stray: GoodsInShipping,
+  fee_table: FeeTable,
+  catalog: Catalog,
+  sales: [DatedSale],
+) -> Bool {
+  product = catalog.get(stray.product) else return false
+  goods.paths_in(product.shipping).first() == stray.path and any month in 1..=12 {
+    periods.is_end(month, fee_table.filing) and returns.net_units(sales, stray.product, month) > 0
+  }
+}
+
 // The sales have to be for this table's market, and in this year.
 pub fn file(fee_table: FeeTable, catalog: Catalog, sales: [DatedSale], year: Year) -> FiledYear {
   claim if succeeds { result.market == fee_table.market and adds_up(result) }
@@ -106,6 +147,15 @@ pub fn file(fee_table: FeeTable, catalog: Catalog, sales: [DatedSale], year: Yea
       reach(result.filings[..at + 1], year_to_date(fee_table, catalog, sales, period).figures)
     }
   }
+
+  claim if fails tables.TableError(fault) { tables.has_fault(fee_table, fault) }
+  claim if fails UnknownProduct(product) {
+    not catalog.has(product.name) and any sale in sales { sale.product == product.name }
+  }
+
+  claim if fails Uncovered(gap) { is_sold_uncovered(gap, fee_table, catalog, sales) }
+
+  claim if fails GoodsInShipping(stray) { is_sold_in_shipping(stray, fee_table, catalog, sales) }
 
   fee_table.validate()
   for sale in sales {
@@ -185,6 +235,8 @@ fn year_to_date(
   claim if succeeds {
     every figure: Figure { result.figures.amount(figure) >= 0 }
   }
+
+  claim if fails Uncovered(gap) { is_gap_by(period.last_month, gap, fee_table, catalog, sales) }
 
   products = returns.units_to_date(catalog.keys(), sales, period.last_month)
   plain =
