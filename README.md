@@ -44,6 +44,8 @@ example/filed.txt shows it with Northland's `filing` set to `quarterly`. Periods
   it's the year to date that's rounded. Uncredited returns are the balance at the period's end. Rows
   whose figures are all 0 are left out.
 
+Each period takes about as long as a plain run of its market.
+
 `--explain` applies to the year's declaration alone. In JSON, each market has `market`, `filings` and
 `declaration`. A filing has `period`, `lines`, `exemptions`, `bills`, `total` and `products`, whose
 rows have `product`, `units` and `uncredited_returns`.
@@ -185,6 +187,21 @@ These are proved of what `fees.declare_all` returns, for every input:
   command refuses JSON that's nested too deeply, but nothing limits the depth of items that you
   build in code.
 
+These are proved of `fees.file_year`:
+- **Rows.** Each row is in the year, is for a known product, and has exactly one table.
+- **Filings.** Each period has one. Those up to any period add up, in every figure, to a declaration
+  of its units to date. What's said above of a declaration holds of that one too, except that it has
+  no top-ups before the last period. Uncredited returns are the balance at the period's end.
+- **The year.** A market's filings add up exactly to its year's declaration, in every weight, piece
+  count and amount. If a plain run on the final units to date is accepted, it gives that same
+  declaration, however often you file.
+- **Later rows.** If two accepted runs have the same rows up to a period's end, in the same order,
+  every figure in its filing is the same. A later row can still get the whole run refused.
+- **Credits.** Up to any period, no line's weight, pieces or fee adds up to less than 0, and nor does
+  any exemption or any figure of a bill. So no scheme credits more than was declared or billed there.
+- **Hidden rules, refusals and finishing** are as above, where the fault may be in any period's year
+  to date.
+
 The proofs start from values and end at values, and they don't say how long a call takes. These are
 only tested:
 - That input isn't refused as too large when it fits. Examples try the limits of weight, pieces and
@@ -194,8 +211,12 @@ only tested:
 - Which entry gets the milligram that rounding a carton leaves over, and the order of a
   declaration's rows. The model checks these, along with every figure, on generated products, tables
   and sales in two markets.
-- The list of features that a table doesn't use, reading the files, and printing the declarations
-  and refusals. These have examples, and printing money also has generated amounts.
+- That a filing has each row once, in order, and leaves out those that are all 0, and that a plain
+  run accepts a filed year's final units. The model checks these too, along with every figure of
+  monthly, quarterly and yearly filings.
+- The list of features that a table doesn't use, the names of periods, reading the files, and
+  printing the declarations, filings and refusals. These have examples, and printing money also has
+  generated amounts.
 
 The ranges of weights, counts and rates, and that a device outweighs its batteries, are checked at
 run time. A file that breaks one is refused, and code that builds such a value panics.

@@ -1,4 +1,5 @@
-// The library's entry point, which declares sales in every market. It uses no ports.
+// The library's entry point, which declares sales, or files a year, in every market. It uses no
+// ports.
 pub module
 
 import time
@@ -238,7 +239,9 @@ pub fn file_year(
   // So the other claims and the lemmas about `years.file` hold here too.
   claim if succeeds {
     every at, fee_table in fee_tables {
-      identical(result[at], years.file(fee_table, catalog, sales_in(fee_table.market, sales), year))
+      own = sales_in(fee_table.market, sales)
+      years.file(fee_table, catalog, own, year) returns _
+        and identical(result[at], years.file(fee_table, catalog, own, year))
     }
   }
 

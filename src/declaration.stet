@@ -218,7 +218,7 @@ pub fn declare_validated(
   sales: [Sale],
   tops_up: Bool,
 ) -> Declaration {
-  proved require tables.is_consistent(fee_table) and tables.has_payable_minimums(fee_table)
+  proved require tables.is_usable(fee_table)
 
   claim if succeeds { result.market == fee_table.market }
   claim if succeeds { is_complete(result, catalog, sales) }

@@ -24,6 +24,10 @@ pub spec fn is_to_date(row: ProductUnits, sales: [DatedSale], last_month: Int) -
   row.units == max(net, 0) and row.uncredited_returns == max(-net, 0)
 }
 
+pub spec fn up_to(sales: [DatedSale], last_month: Int) -> List<DatedSale> {
+  sales.filter(sale => sale.month.month <= last_month)
+}
+
 // Returns a row for each of these products, in the same order.
 pub fn units_to_date(
   products: [Text],
@@ -60,4 +64,29 @@ pub fn units_to_date(
   }
 
   found
+}
+
+pub proof fn same_units_to_date(
+  products: [Text],
+  sales: [DatedSale],
+  others: [DatedSale],
+  last_month: Month,
+  cutoff: Int,
+) {
+  require last_month <= cutoff and up_to(sales, cutoff) == up_to(others, cutoff)
+
+  claim if units_to_date(products, sales, last_month) returns one
+      and units_to_date(products, others, last_month) returns other {
+    identical(one, other)
+  }
+
+  later_rows_add_nothing(sales, last_month, cutoff)
+  later_rows_add_nothing(others, last_month, cutoff)
+}
+
+proof fn later_rows_add_nothing(sales: [DatedSale], last_month: Int, cutoff: Int) {
+  require last_month <= cutoff
+  claim every name: Text {
+    net_units(sales, name, last_month) == net_units(up_to(sales, cutoff), name, last_month)
+  }
 }

@@ -104,8 +104,11 @@ pub spec fn is_consistent(fee_table: FeeTable) -> Bool {
   }) and every _, category in fee_table.categories { fee_table.schemes.has(category.scheme) }
 }
 
-pub spec fn has_payable_minimums(fee_table: FeeTable) -> Bool {
-  every _, scheme in fee_table.schemes { is_payable(scheme.minimum, fee_table.currency_decimals) }
+// What declaring needs of a table.
+pub spec fn is_usable(fee_table: FeeTable) -> Bool {
+  is_consistent(fee_table) and every _, scheme in fee_table.schemes {
+    is_payable(scheme.minimum, fee_table.currency_decimals)
+  }
 }
 
 pub spec fn has_fault(fee_table: FeeTable, fault: TableError) -> Bool {
@@ -142,8 +145,7 @@ pub spec fn is_payable(amount: Money, decimals: CurrencyDecimals) -> Bool {
 // has a rule that no part can meet or an earlier one hides. What that rule was meant for would get
 // another rule's rate.
 internal fn FeeTable.validate(self) {
-  claim if succeeds { is_consistent(self) }
-  claim if succeeds { has_payable_minimums(self) }
+  claim if succeeds { is_usable(self) }
   claim if succeeds { are_none_hidden(@rules) }
   claim if fails TableError(fault) { has_fault(self, fault) }
 

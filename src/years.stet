@@ -1,4 +1,6 @@
 // Files a whole year in one market.
+part year_laws
+
 import json { Json }
 import time { Year }
 import ./declaration { Catalog, Declaration, Sale, UnknownProduct }
@@ -52,6 +54,33 @@ spec fn reach(filed: [Filing], to_date: Filing) -> Bool {
     and every name: Text {
       filings.uncredited(last.products, name) == filings.uncredited(to_date.products, name)
     }
+}
+
+// In these two, only `returns _` tells the lemmas that the call comes to an end.
+spec fn reach_end_of(
+  period: Period,
+  filed: [Filing],
+  fee_table: FeeTable,
+  catalog: Catalog,
+  sales: [DatedSale],
+) -> Bool {
+  tables.is_usable(fee_table)
+    and year_to_date(fee_table, catalog, sales, period) returns _
+    and year_to_date(fee_table, catalog, sales, period) returns to_date
+    and reach(filed, to_date.figures)
+}
+
+spec fn is_declaration_at(
+  period: Period,
+  declared: Declaration,
+  fee_table: FeeTable,
+  catalog: Catalog,
+  sales: [DatedSale],
+) -> Bool {
+  tables.is_usable(fee_table)
+    and year_to_date(fee_table, catalog, sales, period) returns _
+    and year_to_date(fee_table, catalog, sales, period) returns to_date
+    and identical(declared, to_date.declaration)
 }
 
 // Whether `plain` has one sale for each product, of its units to date.
@@ -129,9 +158,7 @@ pub fn file(fee_table: FeeTable, catalog: Catalog, sales: [DatedSale], year: Yea
   }
 
   claim if succeeds { never_overcredits(result.filings) }
-  claim if succeeds {
-    tables.is_consistent(fee_table) and tables.has_payable_minimums(fee_table)
-  }
+  claim if succeeds { tables.is_usable(fee_table) }
 
   claim if succeeds { tables.are_none_hidden(fee_table.rules) }
   claim if succeeds {
@@ -144,8 +171,13 @@ pub fn file(fee_table: FeeTable, catalog: Catalog, sales: [DatedSale], year: Yea
 
   claim if succeeds {
     every at, period in periods.of_year(year, fee_table.filing) {
-      reach(result.filings[..at + 1], year_to_date(fee_table, catalog, sales, period).figures)
+      reach_end_of(period, result.filings[..at + 1], fee_table, catalog, sales)
     }
+  }
+
+  claim if succeeds {
+    periods.of_year(year, fee_table.filing).last() is some(last)
+      and is_declaration_at(last, result.declaration, fee_table, catalog, sales)
   }
 
   claim if fails tables.TableError(fault) { tables.has_fault(fee_table, fault) }
@@ -170,13 +202,14 @@ pub fn file(fee_table: FeeTable, catalog: Catalog, sales: [DatedSale], year: Yea
     invariant every figure: Figure { sum_of(filed, figure) == before.amount(figure) }
     invariant never_overcredits(filed)
     invariant every done in 0..at {
-      reach(filed[..done + 1], year_to_date(fee_table, catalog, sales, calendar[done]).figures)
+      reach_end_of(calendar[done], filed[..done + 1], fee_table, catalog, sales)
     }
 
     invariant if at > 0 {
       latest is some(declared)
         and is_declared_to_date(declared, fee_table, catalog, sales, calendar[at - 1].last_month)
         and has_figures_of(before, declared)
+        and is_declaration_at(calendar[at - 1], declared, fee_table, catalog, sales)
     }
 
     YearToDate { declaration: declared, figures } = year_to_date(fee_table, catalog, sales, period)
@@ -213,7 +246,7 @@ fn year_to_date(
   sales: [DatedSale],
   period: Period,
 ) -> YearToDate {
-  proved require tables.is_consistent(fee_table) and tables.has_payable_minimums(fee_table)
+  proved require tables.is_usable(fee_table)
 
   claim if succeeds {
     is_declared_to_date(result.declaration, fee_table, catalog, sales, period.last_month)
@@ -239,8 +272,7 @@ fn year_to_date(
   claim if fails Uncovered(gap) { is_gap_by(period.last_month, gap, fee_table, catalog, sales) }
 
   products = returns.units_to_date(catalog.keys(), sales, period.last_month)
-  plain =
-    products.map(row => Sale { market: fee_table.market, product: row.product, units: row.units })
+  plain = as_sales(fee_table.market, products)
   prove are_sales_to_date(plain, fee_table.market, catalog, sales, period.last_month)
   declared =
     declaration.declare_validated(fee_table, catalog, plain, tops_up: period.last_month == 12)
@@ -254,4 +286,8 @@ fn year_to_date(
   }
 
   YearToDate { declaration: declared, figures }
+}
+
+fn as_sales(market: Text, products: [ProductUnits]) -> List<Sale> {
+  products.map(row => Sale { market, product: row.product, units: row.units })
 }
