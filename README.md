@@ -214,9 +214,9 @@ only tested:
 - That a filing has each row once, in order, and leaves out those that are all 0, and that a plain
   run accepts a filed year's final units. The model checks these too, along with every figure of
   monthly, quarterly and yearly filings.
-- The list of features that a table doesn't use, the names of periods, reading the files, and
-  printing the declarations, filings and refusals. These have examples, and printing money also has
-  generated amounts.
+- The list of features that a table doesn't use, the names and lengths of periods, reading the
+  files, and printing the declarations, filings and refusals. These have examples, and printing
+  money also has generated amounts.
 
 The ranges of weights, counts and rates, and that a device outweighs its batteries, are checked at
 run time. A file that breaks one is refused, and code that builds such a value panics.

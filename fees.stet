@@ -260,11 +260,6 @@ pub fn file_year(
     }
   }
 
-  prove every sale in sales { sale.month.year == year and markets.has(sale.market) }
-  prove every sale in sales {
-    any fee_table in fee_tables { fee_table.market == sale.market }
-  }
-
   var filed = List<FiledYear>()
   for at, fee_table in fee_tables {
     invariant every done in fee_tables[..at] {

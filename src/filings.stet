@@ -202,8 +202,6 @@ fn changed_products(now: [ProductUnits], before: [ProductUnits]) -> List<Product
       units_in(changes, figure) == units_in(now[..at], figure) - units_in(before[..at], figure)
     }
 
-    invariant every name: Text { uncredited(changes, name) == uncredited(now[..at], name) }
-
     units = row.units.checked_sub(before[at].units) else fail TooLarge {}
     if units != 0 or row.uncredited_returns != 0 { changes.push(ProductUnits { ..row, units }) }
   }

@@ -80,6 +80,7 @@ pub proof fn same_units_to_date(
     identical(one, other)
   }
 
+  // Each list nets to the same units as the rows that the two share.
   later_rows_add_nothing(sales, last_month, cutoff)
   later_rows_add_nothing(others, last_month, cutoff)
 }

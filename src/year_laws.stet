@@ -20,7 +20,6 @@ pub proof fn ends_as_a_plain_run(
 
   if file(FeeTable { ..fee_table, filing }, catalog, sales, year) returns _
       and periods.of_year(year, filing).last() is some(last) {
-    prove last.last_month == 12
     december_is_plain(fee_table, catalog, sales, filing, last, plain)
   }
 }
@@ -44,10 +43,6 @@ proof fn december_is_plain(
   if returns.units_to_date(catalog.keys(), sales, 12) returns products
       and as_sales(fee_table.market, products) returns own {
     prove are_sales_to_date(own, fee_table.market, catalog, sales, 12)
-    prove own.size == plain.size
-    prove every at in 0..own.size { own[at].product == plain[at].product }
-    prove every at in 0..own.size { identical(own[at], plain[at]) }
-    prove identical(own, plain)
   }
 }
 
@@ -74,13 +69,7 @@ pub proof fn ignores_later_rows(
   if file(fee_table, catalog, sales, year) returns one
       and file(fee_table, catalog, others, year) returns other {
     prove every done in 0..=at { agree(one.filings[..done + 1], other.filings[..done + 1]) } by {
-      prove year_to_date(fee_table, catalog, sales, calendar[done]) returns _
-      prove year_to_date(fee_table, catalog, others, calendar[done]) returns _
       same_to_date(fee_table, catalog, sales, others, calendar[done], calendar[at].last_month)
-      if year_to_date(fee_table, catalog, sales, calendar[done]) returns to_date {
-        prove reach(one.filings[..done + 1], to_date.figures)
-        prove reach(other.filings[..done + 1], to_date.figures)
-      }
     }
 
     same_last_filing(one.filings, other.filings, at)

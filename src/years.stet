@@ -197,10 +197,8 @@ pub fn file(fee_table: FeeTable, catalog: Catalog, sales: [DatedSale], year: Yea
   calendar = periods.of_year(year, fee_table.filing)
   var filed = List<Filing>(), before = opening(catalog), latest: Declaration? = none
   for at, period in calendar {
-    invariant filed.size == at
     invariant before.products.map(row => row.product) == catalog.keys()
     invariant every figure: Figure { sum_of(filed, figure) == before.amount(figure) }
-    invariant never_overcredits(filed)
     invariant every done in 0..at {
       reach_end_of(calendar[done], filed[..done + 1], fee_table, catalog, sales)
     }
