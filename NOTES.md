@@ -1,16 +1,19 @@
 # Notes
 
 ## Open questions about the spec
-- **Should returns that are still uncredited in December carry into the next year?** Units to date
-  start from January, so they don't: a unit that's sold in December and comes back in January is
-  only credited against the new year's sales. To carry a balance over, enter it as a January return.
+- **Should an exemption for one material, such as `kind: wood`, cover a composite that's mostly wood?**
+  It doesn't. A composite's main ingredient has missed the threshold, so that would break rule 3. To
+  exempt it, write a rule for `composite` with that `kind`.
+- **Should a table that already writes an exemption twice still be accepted?** If the copy for
+  `composite` comes after the one for `packaging`, it can no longer take anything, so rule 8 refuses
+  the table until the copy is deleted or put first.
 
 ## Rules that must always hold
 1. Every gram that I ship to a market is in exactly one fee category, or is listed as exempt. What
    the table doesn't cover is refused, and never dropped. In a year's filings, that's net of returns.
 2. A built-in battery is never counted twice.
 3. Bonded material takes its main ingredient's rate only when that ingredient meets the market's
-   threshold.
+   threshold. An exemption for that ingredient counts as its rate.
 4. My units carry their share of a shipping carton, no more and no less, however my sales are split
    into rows. In a year's filings, this holds of the year to date.
 5. A fee is exactly what the declared weight, pieces, rates and adjustment come to, rounded once,
@@ -28,12 +31,18 @@
 11. Sales and returns dated after a period never change its filing.
 12. Up to any period, I'm never credited more weight or money by a scheme than I've declared or been
     billed there that year.
+13. An exempt composite is listed once, with its whole weight, under its rule's reason. It adds
+    nothing to any line or bill.
+14. A composite is taken only by a rule for `composite`, or by an exemption for `packaging` that names
+    no material. Anything else is taken only by a rule for its own `what`.
 
 ## Other rules that a user would notice
 - Without `--year`, one run is one reporting period, so a minimum or a small-producer limit applies
   once to all the sales that are given, and units can't be negative.
 - With `--year`, only the units at the end of each period are declared. A product that's sold and
   all returned within one period needs no rule, so filing more often can bring a refusal to light.
+- Returns that are still uncredited in December don't carry into the next year. To carry a balance
+  over, enter it as a January return.
 - Any four digits are a year, and it keeps its leading zeros, as in 0026-Q1.
 - A sale or a return of an unknown product, or in a market that has no table, is refused, as are two
   tables for one market. If any market is refused, none is printed.
@@ -53,6 +62,8 @@
 - A rule with `up_to_grams`, however high, never hides one that has no limit.
 - A rule for goods at the `sales` level hides all that it would with no level, which includes a later
   rule for those goods at another level.
+- An exemption for `packaging` that can take composites can hide a later rule for `composite`. One
+  that's itself hidden by a rule for `packaging` is refused, even if it would still take composites.
 - A battery that's left in its device has no piece, rule or adjustment of its own.
 - Features aren't inherited from the packaging or the device around an item.
 - Adjustments add up and don't compound. Together they take off at most 100%.
