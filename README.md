@@ -37,7 +37,8 @@ example/filed.txt shows it with Northland's `filing` set to `quarterly`. Periods
 
 - **Units to date** are the sum of a product's rows in a market, from January to the period's end.
   Returns are negative units. A negative sum counts as 0, and its size is shown as uncredited
-  returns, which later sales use up.
+  returns, which later sales use up. Those left in December don't carry into the next year, so enter
+  that balance as a January return.
 - **The year to date** is an ordinary declaration of those units, but with no top-up to a minimum
   before the last period. If any period's is refused, so is the whole run.
 - **A filing** is the year to date less the previous period's, so its figures may be negative, and
@@ -114,6 +115,16 @@ A `when` has a `what`: `packaging`, `composite`, `battery`, `device` or `other`.
 a `kind` (the material, a composite's main material, the chemistry or the kind), a `level`, a
 `feature`, `is_built_in` and `up_to_grams`. Whatever no rule matches is refused.
 
+Two sorts of rule can take a composite, and the first that matches decides:
+- A rule for `composite`, which takes nothing else.
+- A rule for `packaging` that gives an `exempt` reason and asks for no `kind`. It judges the composite
+  as one piece, by its own level, its own features and its whole weight. The audit trail still shows
+  a composite.
+
+So a market that charges for composites all the same puts its rule for them before the exemption. A
+rule for `packaging` that gives a `category` never takes a composite. Nor does an exemption for one
+material, such as wood, since a composite's main material hasn't met the threshold.
+
 Rules see a material under the market's name, and only a battery is ever built in. So a table is
 refused if a rule asks for `pet` when `counts_as` leaves nothing with that name, or for a built-in
 device.
@@ -166,9 +177,10 @@ These are proved of what `fees.declare_all` returns, for every input:
 - **Goods.** No device or battery comes from a shipping layer, so they all come from the units sold.
   A refusal for goods in a shipping layer gives the path of the first, in a product that was sold in
   that market.
-- **Rules.** Each entry goes where the first rule whose conditions all hold sends it, so a composite
-  is only ever sorted by a rule for composites. Its adjustment is what that category gives for its
-  own features.
+- **Rules.** Each entry goes where the first rule whose conditions all hold sends it. A composite is
+  only ever sorted by a rule for composites, or by an exemption for packaging that names no material.
+  Anything else is only sorted by a rule for its own `what`. An entry's adjustment is what its
+  category gives for its own features.
 - **Hidden rules.** In a table that's accepted, no one rule matches everything that meets a later
   rule's conditions, under any settings. Goods are taken to be at the `sales` level, and also at any
   other that the later rule asks for. A refusal for that names the first hidden rule, and the first

@@ -86,7 +86,7 @@ pub fn assign(name: Str, product: Product, units: Units, fee_table: FeeTable) ->
 
 pub spec fn has_rule(entry: Entry, fee_table: FeeTable) -> Bool {
   any rule in fee_table.rules {
-    rule.then == entry.destination and rule.when.what == entry.subject.what
+    rule.then == entry.destination and tables.is_for(rule, entry.subject.what)
   }
 }
 

@@ -572,3 +572,134 @@ test "a waiver is taken back above the limit, and given again after returns" wit
     expect below.filings[3].total == -1116.96 and below.declaration.total == 937.95
   })
 }
+
+// The tests below bond the speaker's pallet to steel, which makes it a composite in Northland.
+
+const reused = "reusable transport packaging"
+
+fn bonded_catalog(is_reusable: Bool = true) -> Catalog {
+  source = products_json.replace(`"wood": 22000`, `"wood": 20000, "steel": 2000`)
+  json.decode_strict<Catalog>(if is_reusable { source } else { source.replace(`"reusable"`, "") })
+}
+
+fn write_catalog(catalog: Catalog) { write_file("products", json.encode_deep(catalog)) }
+
+fn composites(market: Declaration) -> List<Text> {
+  market.lines
+    .filter(line => line.category == "composites")
+    .map(line => "{line.grams} {line.pieces} {line.fee}")
+}
+
+test "an exemption for packaging covers a composite, which is still shown as one" with scenarios {
+  with_tool(() => {
+    write_catalog(bonded_catalog())
+    expect owed("north south") == [2970.76, 49_592]
+    north = declared("north south")[0]
+    expect north.exemptions.has(fees.Exemption { reason: reused, grams: 550_000 })
+    expect composites(north) == ["120000.000 12000.000000 132.000"]
+
+    printed = run_command("{arguments} --explain").stdout
+    [row] = printed.lines().filter(line => line.contains("exempt: {reused}"))
+      else panic("the pallet is listed once")
+    expect row.contains("composite, wood, transport level, 22000 g")
+  })
+}
+
+test "a composite is charged unless its own level and features are exempt" with scenarios {
+  var grouped = bonded_catalog()
+  grouped["speaker"].shipping[1].level = :grouped
+
+  with_tool(() => {
+    for catalog in [bonded_catalog(is_reusable: false), grouped] {
+      write_catalog(catalog)
+      north = declared("north south")[0]
+      expect north.total == 3575.76 and composites(north) == ["670000.000 12025.000000 737.000"]
+    }
+  })
+}
+
+// Northland's table, with one more condition in its exemption for reusable packaging.
+fn north_asking(condition: Str) -> Text {
+  north_json.replace(`"feature": "reusable"`, `"feature": "reusable", ` + condition)
+}
+
+test "an exemption's limit applies to a composite's whole weight" with scenarios {
+  with_tool(() => {
+    write_catalog(bonded_catalog())
+    write_file("north", north_asking(`"up_to_grams": 22000`))
+    expect owed("north south") == [2970.76, 49_592]
+
+    write_file("north", north_asking(`"up_to_grams": 21999.999`))
+    expect owed("north south") == [3575.76, 49_592]
+  })
+}
+
+test "an exemption for wood covers a bonded pallet only if it meets the threshold" with scenarios {
+  north = north_asking(`"kind": "wood"`)
+  with_tool(() => {
+    write_catalog(bonded_catalog())
+    write_file("north", north)
+    expect owed("north south") == [3575.76, 49_592]
+
+    write_file("north", north.replace(": 95,", ": 90,"))
+    expect owed("north south") == [2970.76, 49_592]
+  })
+}
+
+test "a rule for composites that comes before the exemption decides" with scenarios {
+  charge = rule(Condition { what: :composite, level: :transport }, "composites")
+  with_tool(() => {
+    write_catalog(bonded_catalog())
+    write_with_rules("north", north_json, 1, [charge])
+    expect owed("north south") == [3575.76, 49_592]
+  })
+}
+
+test "a category for packaging never takes a composite" with scenarios {
+  var north = json.decode_strict<FeeTable>(north_json)
+  north.rules[0].then = :category("plastic")
+
+  with_tool(() => {
+    write_catalog(bonded_catalog())
+    write_file("north", json.encode(north))
+    market = declared("north south")[0]
+    expect market.total == 3575.76 and composites(market) == ["670000.000 12025.000000 737.000"]
+  })
+}
+
+fn write_remote_on_pallet(take catalog: Catalog) {
+  catalog["remote"].shipping.push(catalog["speaker"].shipping[1])
+  write_catalog(catalog)
+}
+
+test "with no rule for composites, one is refused unless it's exempt" with scenarios {
+  var north = json.decode_strict<FeeTable>(north_json)
+  _ = north.rules.remove(3)
+
+  with_tool(() => {
+    write_file("north", json.encode(north))
+    write_sales("Northland,remote,2500")
+    write_remote_on_pallet(bonded_catalog())
+    market = declared("north")[0]
+    expect market.total == 1146.70
+    expect market.exemptions == [fees.Exemption { reason: reused, grams: 27_500 }]
+
+    write_remote_on_pallet(bonded_catalog(is_reusable: false))
+    expect run_on("north") == refused(
+      "market Northland: no rule covers pallet in remote (composite, wood, transport level, 22000 g)"
+    )
+  })
+}
+
+test "an exempt composite is filed, and doesn't count toward a small producer's limit"
+    with scenarios {
+  north = north_json.replace(`"minimum": 75`, `"minimum": 75, "free_up_to_kg": 2500`)
+  with_tool(() => {
+    write_catalog(bonded_catalog())
+    year =
+      filed_quarterly("Northland,speaker,12000,2026-01\nNorthland,speaker,-3000,2026-05", north)
+    expect period_totals(year) == [1860, -465, 0, 352] and year.declaration.total == 1747
+    expect year.filings[0].exemptions.has(fees.Exemption { reason: reused, grams: 550_000 })
+    expect year.filings[1].exemptions.has(fees.Exemption { reason: reused, grams: -137_500 })
+  })
+}

@@ -180,9 +180,22 @@ fn objects(path: Str, thing: Thing, law: Law) -> List<Object> {
   found
 }
 
+fn all_filters(law: Law) -> List<Filter> {
+  law.filters + What.all.map(what => Filter { what, bin: law.defaults[Int(what)] })
+}
+
+fn exempts_composites(filter: Filter) -> Bool {
+  filter.what is :packaging and filter.name is none and filter.bin is :reused | :out_of_scope
+}
+
 fn bin_of(found: Object, level: Level, law: Law) -> Bin {
-  for filter in law.filters {
-    if filter.what == found.what
+  filters = all_filters(law)
+  for at, filter in filters {
+    // A hidden exemption has to be taken out of its table, even if a composite could reach it.
+    is_exemptible = found.what is :composite
+      and exempts_composites(filter)
+      and not filters[..at].any(earlier => hides(earlier, filter))
+    if (filter.what == found.what or is_exemptible)
         and (filter.name is none or filter.name == found.name)
         and (filter.level else level) == level
         and (filter.is_built_in else found.is_built_in) == found.is_built_in
@@ -193,7 +206,7 @@ fn bin_of(found: Object, level: Level, law: Law) -> Bin {
     }
   }
 
-  law.defaults[Int(found.what)]
+  panic("everything has a default")
 }
 
 fn nearest(dividend: i128, divisor: i128) -> Int { Int((2 * dividend + divisor) / (2 * divisor)) }
@@ -542,9 +555,10 @@ fn hides(earlier: Filter, later: Filter) -> Bool {
 }
 
 // A law is refused until the filters that can't match are taken out, and then each that's hidden.
-// The model keeps them, which shows that taking them out changes no figure.
+// The model keeps them, which shows that taking them out changes no figure, apart from the one case
+// in `bin_of`.
 fn accepted_table(market: Market, law: Law) -> FeeTable {
-  listed = law.filters + What.all.map(what => Filter { what, bin: law.defaults[Int(what)] })
+  listed = all_filters(law)
   filters = listed.filter(filter => can_match(filter, law))
   if filters.size < listed.size {
     expect fees.declare_all([fee_table(market, law, listed)], Map(), []) fails fees.Refusal {

@@ -208,15 +208,33 @@ spec fn is_met(when: Condition, subject: Subject) -> Bool {
     and (if when.up_to_grams is some(limit) { subject.grams_each <= limit })
 }
 
-// Whether the first rule whose conditions the subject meets sends it to this destination.
+// An exemption for packaging judges a composite as a piece of packaging that's of no one material.
+spec fn takes(rule: Rule, subject: Subject) -> Bool {
+  is_met(rule.when, subject)
+    or (subject.what is :composite
+      and rule.then is :exempt(_)
+      and is_met(rule.when, Subject { ..subject, what: :packaging, kind: none }))
+}
+
+// Whether the first rule that takes the subject sends it to this destination.
 pub spec fn is_sent_to(destination: Destination, subject: Subject, rules: [Rule]) -> Bool {
   any at, rule in rules {
-    rule.then == destination and is_met(rule.when, subject) and is_uncovered(subject, rules[..at])
+    rule.then == destination and takes(rule, subject) and is_uncovered(subject, rules[..at])
   }
 }
 
 pub spec fn is_uncovered(subject: Subject, rules: [Rule]) -> Bool {
-  every rule in rules { not is_met(rule.when, subject) }
+  every rule in rules { not takes(rule, subject) }
+}
+
+// Whether the rule may decide for this sort of thing. A composite never gets a rate for packaging,
+// or an exemption for one of its materials.
+pub spec fn is_for(rule: Rule, what: What) -> Bool {
+  if what is :composite and rule.when.what is :packaging {
+    rule.then is not :category(_) and rule.when.kind is none
+  } else {
+    rule.when.what == what
+  }
 }
 
 // Only a battery can be built in, and goods are at the sales level. A rule for goods at another
@@ -294,17 +312,27 @@ fn feature_set(feature: Text?) -> Features {
   features
 }
 
-fn Condition.matches(self, subject: Subject) -> Bool {
-  claim result == is_met(self, subject)
-  claim if result { @what == subject.what }
+// An exemption for packaging covers composites too, unless it's for one material. A composite's
+// main ingredient has missed the threshold, so the whole mustn't go free on its account.
+fn Rule.applies_to(self, what: What) -> Bool {
+  @when.what == what
+    or (what is :composite
+      and @when.what is :packaging
+      and @when.kind is none
+      and @then is :exempt(_))
+}
 
-  if @kind is some(kind) and subject.kind != kind { return false }
-  if @level is some(level) and subject.level != level { return false }
-  if @feature is some(feature) and not subject.features.has(feature) { return false }
-  if @is_built_in is some(is_built_in) and subject.is_built_in != is_built_in { return false }
-  if @up_to_grams is some(limit) and subject.grams_each > limit { return false }
+fn Rule.matches(self, subject: Subject) -> Bool {
+  claim result == takes(self, subject)
 
-  @what == subject.what
+  when = @when
+  if when.kind is some(kind) and subject.kind != kind { return false }
+  if when.level is some(level) and subject.level != level { return false }
+  if when.feature is some(feature) and not subject.features.has(feature) { return false }
+  if when.is_built_in is some(is_built_in) and subject.is_built_in != is_built_in { return false }
+  if when.up_to_grams is some(limit) and subject.grams_each > limit { return false }
+
+  @applies_to(subject.what)
 }
 
 // Returns where the first rule that matches sends the subject, or none if no rule matches.
@@ -312,10 +340,10 @@ internal fn FeeTable.destination(self, subject: Subject) -> Destination? {
   claim if result is some(destination) { is_sent_to(destination, subject, @rules) }
   claim (result is none) == is_uncovered(subject, @rules)
   claim if result is some(destination) {
-    any rule in @rules { rule.then == destination and rule.when.what == subject.what }
+    any rule in @rules { rule.then == destination and is_for(rule, subject.what) }
   }
 
-  rule = try @rules.first_where(rule => rule.when.matches(subject))
+  rule = try @rules.first_where(rule => rule.matches(subject))
   rule.then
 }
 

@@ -52,6 +52,32 @@ test "a rule for paper doesn't match a composite that's mostly paper" {
   expect read(source).destination(subject(:composite, "paper")) is none
 }
 
+test "an exemption for packaging takes a composite, with or without a main ingredient" {
+  north = read(source)
+  crate = Subject {
+    ..subject(:composite, "wood"),
+    level: :transport,
+    features: Set<Text>.of(["reusable"]),
+  }
+
+  expect north.destination(crate) == :exempt("reused")
+  expect north.destination(Subject { ..crate, kind: none }) == :exempt("reused")
+  expect north.destination(Subject { ..crate, what: each(What.battery, What.device, What.other) })
+    != :exempt("reused")
+}
+
+test "only an exemption for packaging of any material takes something of another sort" {
+  var north = read(source)
+  when = Condition { what: each(What.all), kind: if each(false, true) { "wood" } else { none } }
+  then = each(Destination.exempt("free"), Destination.category("paper"))
+  north.rules = [Rule { when, then }]
+
+  what = each(What.all)
+  is_wide = north.rules[0] == Rule { when: Condition { what: :packaging }, then: :exempt("free") }
+  is_taken = what == when.what or (what is :composite and is_wide)
+  expect north.destination(subject(what, "wood")) == if is_taken { then } else { none }
+}
+
 test "a table that contradicts itself is refused" {
   expect read(source.replace(`"heavy": `, `"big": `)) fails TableError.unknown_category("heavy")
   expect read(source.replace(`{"Loop"`, `{"Ring"`)) fails TableError.unknown_scheme("Loop")
