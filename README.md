@@ -133,7 +133,9 @@ A table is also refused if one earlier rule hides a later one, even if its marke
 when both have the same `what`, and each other condition of the earlier rule is also in the later
 one: with the same value, or for `up_to_grams` with the same limit or a lower one. On anything but a
 battery, `is_built_in: false` counts as left out, and so does `level: sales` on a device or a battery.
-Where the rules send things makes no difference.
+An exemption for `packaging` that asks for no `kind` hides a later rule for `composite` in the same
+way, so don't repeat it for composites. Apart from that, where the rules send things makes no
+difference: a hidden exemption for `packaging` is refused even if it would still take composites.
 The refusal names the first hidden rule and the first that hides it, counting from 1, as in "rule 6
 is hidden by rule 5". Put the narrower rule first, or delete it. Each rule is compared with all
 those before it, so 10,000 rules take about 0.1 s, and 100,000 about 20 s.
@@ -181,10 +183,10 @@ These are proved of what `fees.declare_all` returns, for every input:
   only ever sorted by a rule for composites, or by an exemption for packaging that names no material.
   Anything else is only sorted by a rule for its own `what`. An entry's adjustment is what its
   category gives for its own features.
-- **Hidden rules.** In a table that's accepted, no one rule matches everything that meets a later
-  rule's conditions, under any settings. Goods are taken to be at the `sales` level, and also at any
-  other that the later rule asks for. A refusal for that names the first hidden rule, and the first
-  that hides it.
+- **Hidden rules.** In a table that's accepted, no one rule takes everything of a later rule's own
+  `what` that meets its conditions, under any settings. Goods are taken to be at the `sales` level,
+  and also at any other that the later rule asks for. A refusal for that names the first hidden rule,
+  and the first that hides it.
 - **Lines and exemptions.** Each entry is in exactly one line, or under its own reason for
   exemption, and each of those is the sum of its entries.
 - **Fees.** A line's fee is what the table's rates and the line's adjustment come to, to the nearest

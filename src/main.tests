@@ -703,3 +703,42 @@ test "an exempt composite is filed, and doesn't count toward a small producer's 
     expect year.filings[1].exemptions.has(fees.Exemption { reason: reused, grams: -137_500 })
   })
 }
+
+test "an exemption for packaging hides a later rule for the composites it takes" with scenarios {
+  when = Condition { what: :composite, level: :transport, feature: "reusable" }
+  with_tool(() => {
+    for later in [
+      rule(when, "composites"),
+      rule(Condition { ..when, kind: "wood" }, "composites"),
+      Rule { when, then: :exempt(reused) },
+    ] {
+      write_with_rules("north", north_json, 2, [later])
+      expect run_command(arguments) == refused("market Northland: rule 2 is hidden by rule 1")
+      expect run_command("--year 2026 {arguments}") == run_command(arguments)
+
+      write_with_rules("north", north_json, 1, [later])
+      expect owed("north south") == [2970.76, 49_592]
+    }
+  })
+}
+
+test "a rule for packaging that takes no composite hides no rule for them" with scenarios {
+  when = Condition { what: :composite, kind: "wood", level: :transport, feature: "reusable" }
+  charging = north_json.replace(`"exempt": "reusable transport packaging"`, `"category": "plastic"`)
+  with_tool(() => {
+    write_catalog(bonded_catalog())
+    for north in [north_asking(`"kind": "wood"`), charging] {
+      write_with_rules("north", north, 2, [Rule { when, then: :exempt(reused) }])
+      expect owed("north south") == [2970.76, 49_592]
+    }
+  })
+}
+
+test "a hidden exemption is refused even if it would still take composites" with scenarios {
+  all_packaging = rule(Condition { what: :packaging }, "plastic")
+  with_tool(() => {
+    write_catalog(bonded_catalog())
+    write_with_rules("north", north_json, 1, [all_packaging])
+    expect run_command(arguments) == refused("market Northland: rule 2 is hidden by rule 1")
+  })
+}

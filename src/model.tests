@@ -550,7 +550,13 @@ fn demands(filter: Filter) -> Set<Text> {
 
 fn hides(earlier: Filter, later: Filter) -> Bool {
   no_limit = Int.max_value()
-  demands(later).has_all(demands(earlier))
+  what = if later.what is :composite and exempts_composites(earlier) {
+    later.what
+  } else {
+    earlier.what
+  }
+
+  demands(later).has_all(demands(Filter { ..earlier, what }))
     and (later.limit else no_limit) <= (earlier.limit else no_limit)
 }
 

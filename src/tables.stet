@@ -188,7 +188,7 @@ fn check_none_hidden(rules: [Rule]) {
   }
 
   for at, rule in rules {
-    if rules[..at].find_where(earlier => earlier.when.hides(rule.when)) is some(earlier_at) {
+    if rules[..at].find_where(earlier => earlier.hides(rule.when)) is some(earlier_at) {
       fail TableError.hidden_rule(at + 1, earlier_at + 1)
     }
   }
@@ -245,21 +245,22 @@ spec fn could_meet(when: Condition, subject: Subject) -> Bool {
     and if subject.what is :device | :battery and when.level is none { subject.level is :sales }
 }
 
-// Whether all that could meet the later condition meets the earlier one too, where goods always
-// count as meeting `level: sales`. Something could weigh more than any limit, even the most that a
-// Weight holds.
-spec fn takes_all(earlier: Condition, later: Condition) -> Bool {
+// Whether the earlier rule takes all that could meet the later condition, where goods always count
+// as meeting `level: sales`. Something could weigh more than any limit, even the most that a Weight
+// holds. Composites that only the later rule would exempt don't save it, since it was written for
+// packaging and gets none.
+spec fn takes_all(earlier: Rule, later: Condition) -> Bool {
   (every subject: Subject {
     if could_meet(later, subject) {
-      is_met(earlier, subject)
+      takes(earlier, subject)
         or (subject.what is :device | :battery
-          and is_met(earlier, Subject { ..subject, level: :sales }))
+          and takes(earlier, Subject { ..subject, level: :sales }))
     }
-  }) and if later.up_to_grams is none { earlier.up_to_grams is none }
+  }) and if later.up_to_grams is none { earlier.when.up_to_grams is none }
 }
 
 spec fn is_hidden(rule: Rule, before: [Rule]) -> Bool {
-  any earlier in before { takes_all(earlier.when, rule.when) }
+  any earlier in before { takes_all(earlier, rule.when) }
 }
 
 pub spec fn are_none_hidden(rules: [Rule]) -> Bool {
@@ -269,26 +270,28 @@ pub spec fn are_none_hidden(rules: [Rule]) -> Bool {
 // Whether `at` is the first hidden rule, and `earlier_at` the first rule that hides it.
 spec fn is_first_hidden(rules: [Rule], at: Int, earlier_at: Int) -> Bool {
   0 <= earlier_at < at < rules.size
-    and takes_all(rules[earlier_at].when, rules[at].when)
+    and takes_all(rules[earlier_at], rules[at].when)
     and are_none_hidden(rules[..at])
     and not is_hidden(rules[at], rules[..earlier_at])
 }
 
-fn Condition.hides(self, later: Condition) -> Bool {
+fn Rule.hides(self, later: Condition) -> Bool {
   claim if later.what is :battery or later.is_built_in != true { result == takes_all(self, later) }
 
-  prove is_met(later, outlier(self, later))
+  when = @when
+  prove is_met(later, outlier(when, later))
 
-  @what == later.what
-    and (@kind is none or @kind == later.kind)
-    and (@level is none
-      or @level == later.level
-      or (@level == :sales and @what is :device | :battery))
-    and (@feature is none or @feature == later.feature)
-    and (@is_built_in is none
-      or @is_built_in == later.is_built_in
-      or (@is_built_in == false and @what is not :battery))
-    and (@up_to_grams is not some(limit) or (later.up_to_grams is some(lower) and lower <= limit))
+  @applies_to(later.what)
+    and (when.kind is none or when.kind == later.kind)
+    and (when.level is none
+      or when.level == later.level
+      or (when.level == :sales and when.what is :device | :battery))
+    and (when.feature is none or when.feature == later.feature)
+    and (when.is_built_in is none
+      or when.is_built_in == later.is_built_in
+      or (when.is_built_in == false and when.what is not :battery))
+    and (when.up_to_grams is not some(limit)
+      or (later.up_to_grams is some(lower) and lower <= limit))
 }
 
 // Something that meets the later condition, and differs from the earlier one where it can. It's the
