@@ -327,6 +327,10 @@ fn Rule.applies_to(self, what: What) -> Bool {
 
 fn Rule.matches(self, subject: Subject) -> Bool {
   claim result == takes(self, subject)
+  claim if result { is_for(self, subject.what) }
+
+  // For anything but a composite, what a rule gives has no bearing on what it takes.
+  claim if subject.what is not :composite { result == is_met(@when, subject) }
 
   when = @when
   if when.kind is some(kind) and subject.kind != kind { return false }
