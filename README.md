@@ -162,50 +162,56 @@ doesn't count. Above the limit, everything is owed, from the first kilogram.
 
 ## What's proved, and what's tested
 
-These are proved of what `fees.declare_all` returns, for every input:
-- **Weight.** Each sale is in exactly one market's declaration. Its lines and exemptions weigh
-  exactly what the units sold weigh, with their share of each layer of cartons to the nearest
-  milligram.
+The proofs take your products and tables as you wrote them. A part that's listed twice, such as a
+battery that's both in its device's `batteries` and an item of its own, is declared twice.
+
+These are proved of `fees.declare_all`, for every input. An entry is one row of the audit trail.
+- **Weight.** Each sale is in exactly one market's declaration. That declaration's lines and
+  exemptions weigh exactly what the units sold weigh, plus their share of the cartons. That share is
+  rounded to the nearest milligram for each product's layer of cartons.
 - **Parts.** The audit trail covers every part of each product that was sold, however it's nested,
   and nothing else. Each is judged by its own kind, weight, features and level.
 - **Batteries.** A device and its built-in batteries together weigh just what the device does. The
   batteries are either all taken out or all left in, as that market's table says.
 - **Bonded material.** Packaging is counted in the first of the three ways above that applies, by
-  that market's names and settings. So a material takes more than its own weight, or more than that
-  weight's share of a bonded piece, only if it's the main ingredient and meets the threshold.
-  Packaging that's split is still one piece, before each entry's pieces are rounded.
+  that market's names and settings. So bonded packaging is counted all as one material only if that
+  is its main ingredient and meets the threshold. Packaging that's split is still one piece, before
+  each entry's pieces are rounded. A composite's rate is up to the table: nothing stops a rule for
+  composites from giving the same category as their main material.
 - **Cartons.** Each entry is less than a milligram from its exact share for all the units sold,
   however they're split into rows. Its pieces are its exact share, rounded to six places.
-- **Goods.** No device or battery comes from a shipping layer, so they all come from the units sold.
-  A refusal for goods in a shipping layer gives the path of the first, in a product that was sold in
-  that market.
-- **Rules.** Each entry goes where the first rule whose conditions all hold sends it. A composite is
-  only ever sorted by a rule for composites, or by an exemption for packaging that names no material.
-  Anything else is only sorted by a rule for its own `what`. An entry's adjustment is what its
-  category gives for its own features.
-- **Hidden rules.** In a table that's accepted, no one rule takes everything of a later rule's own
-  `what` that meets its conditions, under any settings. Goods are taken to be at the `sales` level,
-  and also at any other that the later rule asks for. A refusal for that names the first hidden rule,
-  and the first that hides it.
+- **Goods.** Every device and battery that's declared comes from the units sold, and never from a
+  shipping layer. A refusal for one in a shipping layer gives the path of the first, in a product
+  that was sold in that market.
+- **Rules.** Each entry goes where the first rule that matches sends it. A composite matches only a
+  rule for composites, or an exemption for packaging that names no material. Anything else matches
+  only a rule for its own `what`. An entry's adjustment is what its category gives for its own
+  features.
+- **Hidden rules.** A table is accepted only if no rule is hidden by one earlier rule, as "The input"
+  describes. A refusal for that names the first hidden rule, and the first that hides it. This
+  compares two rules at a time and ignores the table's settings, so a table that's accepted can still
+  have a rule that's never used.
 - **Lines and exemptions.** Each entry is in exactly one line, or under its own reason for
   exemption, and each of those is the sum of its entries.
 - **Fees.** A line's fee is what the table's rates and the line's adjustment come to, to the nearest
-  coin, and is never negative. A product's fee per unit is what its entries cost, over its units, to
-  six places.
+  coin, and is never negative. A product's fee per unit is what its entries cost, divided by its
+  units, to six places. That's before any minimum or waiver, so it isn't a share of what's due.
 - **Bills.** Each scheme that has a line is billed once, for its fees or its minimum, whichever is
-  more. But its fees are waived, and it's due 0, just when its lines are within its small-producer
-  limit. The total is the sum of the bills. All are whole coins of the table's currency.
+  more. If its lines are within its small-producer limit, and only then, its fees are waived and
+  there's no minimum. The total is the sum of the bills. All are whole coins of the table's currency.
 - **Refusals.** Unless a refusal says that something is too large, the input really has the fault
-  that it names.
+  that it names. An exemption for packaging counts as hidden even if it would still take composites.
 - **Finishing.** The call ends, and never panics, short of running out of stack or memory. The
   command refuses JSON that's nested too deeply, but nothing limits the depth of items that you
   build in code.
 
 These are proved of `fees.file_year`:
-- **Rows.** Each row is in the year, is for a known product, and has exactly one table.
-- **Filings.** Each period has one. Those up to any period add up, in every figure, to a declaration
-  of its units to date. What's said above of a declaration holds of that one too, except that it has
-  no top-ups before the last period. Uncredited returns are the balance at the period's end.
+- **Rows.** A run is accepted only if each row of sales is in the year, is for a known product, and
+  is in a market that has exactly one table.
+- **Filings.** Each period has a filing. The filings up to any period add up, in every figure, to a
+  declaration of the units to date. What's said above of a declaration holds of that one too, except
+  that it has no top-ups before the last period. Uncredited returns are the balance at the period's
+  end.
 - **The year.** A market's filings add up exactly to its year's declaration, in every weight, piece
   count and amount. If a plain run on the final units to date is accepted, it gives that same
   declaration, however often you file.
