@@ -1,12 +1,7 @@
 # Notes
 
 ## Open questions about the spec
-- **Should an exemption for one material, such as `kind: wood`, cover a composite that's mostly wood?**
-  It doesn't. A composite's main ingredient has missed the threshold, so that would break rule 3. To
-  exempt it, write a rule for `composite` with that `kind`.
-- **Should a table that already writes an exemption twice still be accepted?** If the copy for
-  `composite` comes after the one for `packaging`, it can no longer take anything, so rule 8 refuses
-  the table until the copy is deleted or put first.
+None.
 
 ## Rules that must always hold
 1. Every gram that I ship to a market is in exactly one fee category, or is listed as exempt. What
@@ -62,8 +57,11 @@
 - A rule with `up_to_grams`, however high, never hides one that has no limit.
 - A rule for goods at the `sales` level hides all that it would with no level, which includes a later
   rule for those goods at another level.
-- An exemption for `packaging` that can take composites can hide a later rule for `composite`. One
-  that's itself hidden by a rule for `packaging` is refused, even if it would still take composites.
+- An exemption for one material, such as `kind: wood`, takes no composite, even one that's mostly
+  wood. To exempt that, write a rule for `composite` with that `kind`.
+- An exemption for `packaging` that can take composites can hide a later rule for `composite`, even
+  one that only repeats it. One that's itself hidden by a rule for `packaging` is refused, even if it
+  would still take composites.
 - A battery that's left in its device has no piece, rule or adjustment of its own.
 - Features aren't inherited from the packaging or the device around an item.
 - Adjustments add up and don't compound. Together they take off at most 100%.
