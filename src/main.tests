@@ -742,3 +742,66 @@ test "a hidden exemption is refused even if it would still take composites" with
     expect run_command(arguments) == refused("market Northland: rule 2 is hidden by rule 1")
   })
 }
+
+// The tests below put a loose battery in the speaker's box, as its last item.
+
+const pack = fees.Battery { name: "pack", chemistry: "lithium_ion", grams: 90 }
+
+fn catalog_with(loose: fees.Battery) -> Catalog {
+  var catalog = example_catalog()
+  if edit catalog["speaker"].items[0] is :packaging(box) { box.contents.push(:battery(loose)) }
+  catalog
+}
+
+fn refused_pack(market: Str) -> CommandResult {
+  refused(
+    "market {market}: speaker has a battery at box/pack with the name and chemistry of a built-in "
+      + "one, but a real spare needs a name of its own"
+  )
+}
+
+test "a built-in battery that's listed again is refused, whatever the table does with batteries"
+    with scenarios {
+  with_tool(() => {
+    for loose in [pack, fees.Battery { ..pack, grams: 91 }] {
+      write_catalog(catalog_with(loose))
+      for north in [Text(north_json), north_json.replace("as_batteries", "with_device")] {
+        write_file("north", north)
+        write_dated_sales("Northland,speaker,12000,2026-01")
+        expect run_on("north") == refused_pack("Northland")
+        expect run_command("{year_arguments} north") == refused_pack("Northland")
+      }
+    }
+
+    write_sales("Southland,speaker,1000")  // Southland has no rule for batteries.
+    expect run_on("north south") == refused_pack("Southland")
+  })
+}
+
+test "a spare with its own name or chemistry is declared" with scenarios {
+  with_tool(() => {
+    write_sales("Northland,speaker,12000")
+    write_catalog(catalog_with(fees.Battery { ..pack, name: "spare pack" }))
+    expect owed("north") == [3603.88]
+
+    write_catalog(catalog_with(fees.Battery { ..pack, chemistry: "alkaline" }))
+    expect owed("north") == [3603.88]
+  })
+}
+
+test "a battery that's listed again doesn't matter in a product with no units" with scenarios {
+  with_tool(() => {
+    write_catalog(catalog_with(pack))
+    write_dated_sales("Northland,remote,2500,2026-01\nNorthland,speaker,0,2026-01")
+    expect owed("north") == [1146.70] and period_totals(filed("north")[0]) == [1146.70]
+  })
+}
+
+test "a built-in battery that's listed again in a carton is refused as goods" with scenarios {
+  var catalog = example_catalog()
+  catalog["speaker"].shipping[0].items.push(:battery(pack))
+  with_tool(() => {
+    write_catalog(catalog)
+    expect run_command(arguments) == refused_goods("Northland", "pack")
+  })
+}
