@@ -8,6 +8,7 @@ import ./goods
 import ./pricing
 import ./products { Product }
 import ./shipping { Units }
+import ./spares
 import ./tables { FeeTable, Money, Price }
 import ./totals { Bill, Exemption, Line }
 
@@ -83,6 +84,13 @@ spec fn is_product_itemized(
   opaque
 
   if units == 0 { own.is_empty() } else { entries.are_entries_of(own, product, units, fee_table) }
+}
+
+// Whether nothing is declared of a product that has one battery both built in and loose.
+pub spec fn has_no_battery_twice(found: [Entry], catalog: Catalog) -> Bool {
+  every entry in found {
+    catalog.get(entry.product) is some(product) and spares.has_no_repeat(product.items)
+  }
 }
 
 // Whether each line has the table's price, and is in the total by way of exactly one bill.
@@ -168,6 +176,7 @@ pub spec fn is_declared(
   declaration.market == fee_table.market
     and is_complete(declaration, catalog, sales)
     and is_itemized(declaration.entries, fee_table, catalog, sales)
+    and has_no_battery_twice(declaration.entries, catalog)
     and is_billed(declaration, fee_table, tops_up)
     and is_payable(declaration, fee_table)
     and is_traced(declaration, fee_table)
@@ -223,6 +232,7 @@ pub fn declare_validated(
   claim if succeeds { result.market == fee_table.market }
   claim if succeeds { is_complete(result, catalog, sales) }
   claim if succeeds { is_itemized(result.entries, fee_table, catalog, sales) }
+  claim if succeeds { has_no_battery_twice(result.entries, catalog) }
   claim if succeeds { is_billed(result, fee_table, tops_up) }
   claim if succeeds { is_payable(result, fee_table) }
   claim if succeeds { is_traced(result, fee_table) }
