@@ -6,7 +6,8 @@ None.
 ## Rules that must always hold
 1. Every gram that I ship to a market is in exactly one fee category, or is listed as exempt. What
    the table doesn't cover is refused, and never dropped. In a year's filings, that's net of returns.
-2. A built-in battery is never counted twice.
+2. A built-in battery is never counted twice. No product is declared with the same named battery both
+   built in and loose.
 3. Bonded material takes its main ingredient's rate only when that ingredient meets the market's
    threshold. An exemption for that ingredient counts as its rate.
 4. My units carry their share of a shipping carton, no more and no less, however my sales are split
@@ -18,8 +19,8 @@ None.
 7. The devices and batteries that I declare come only from the units that I sold, never from their
    cartons.
 8. No table is accepted in which one rule takes everything that a later rule could match.
-9. A table is refused for a hidden rule, or a product for goods in a shipping layer, only if it
-   really has that slip.
+9. A table is refused for a hidden rule, or a product for goods in a shipping layer or a repeated
+   battery, only if it really has that slip.
 10. A market's filings add up exactly to its year's declaration, in every weight, piece count and
     amount. That declaration is what a plain run on the year's final units to date gives, however
     often I file.
@@ -35,7 +36,8 @@ None.
 - Without `--year`, one run is one reporting period, so a minimum or a small-producer limit applies
   once to all the sales that are given, and units can't be negative.
 - With `--year`, only the units at the end of each period are declared. A product that's sold and
-  all returned within one period needs no rule, so filing more often can bring a refusal to light.
+  all returned within one period needs no rule, and isn't refused for a slip in its parts, so filing
+  more often can bring a refusal to light.
 - Returns that are still uncredited in December don't carry into the next year. To carry a balance
   over, enter it as a January return.
 - Any four digits are a year, and it keeps its leading zeros, as in 0026-Q1.
@@ -47,6 +49,8 @@ None.
 - A product with no items is accepted.
 - Nesting that's built in code has no limit.
 - A device has to weigh more than its built-in batteries.
+- A battery in a shipping layer is refused as goods, even if it repeats a built-in one.
+- Only a loose battery can be a repeat. Two built-in ones may be alike, and so may two loose ones.
 - A share that equals the threshold meets it. If the two heaviest materials tie, there's no main
   ingredient, however low the threshold is.
 - Bonded materials that are counted separately share their piece by weight.

@@ -87,6 +87,12 @@ up one unit as it's sold. An item has a `type` and a `name`, and may have a `cou
 | `battery` | `chemistry` and `grams` |
 | `other` | `kind` and `grams`, as for a manual |
 
+A built-in battery is listed in its device alone. A product is refused if a `battery` item, at any
+depth, has the same `name` and `chemistry`, as you wrote them, as a built-in battery of any of its
+devices. That holds in each market where any units of it were sold, whatever the table does with
+batteries. The refusal gives the path of the first such item. A real spare needs a name of its own.
+A copy under another name can't be told from a spare, and is still declared twice.
+
 A product's `shipping` lists its cartons and pallets, innermost first. Each `holds` so many of the
 layer before it, is made of `items`, and has a `level`, which is `transport` unless you say
 `grouped` or `sales`. The unit's own items are at the `sales` level, and aren't listed again as a
@@ -163,7 +169,7 @@ doesn't count. Above the limit, everything is owed, from the first kilogram.
 ## What's proved, and what's tested
 
 The proofs take your products and tables as you wrote them. A part that's listed twice, such as a
-battery that's both in its device's `batteries` and an item of its own, is declared twice.
+built-in battery that's also an item under another name, is declared twice.
 
 These are proved of `fees.declare_all`, for every input. An entry is one row of the audit trail.
 - **Weight.** Each sale is in exactly one market's declaration. That declaration's lines and
@@ -172,7 +178,9 @@ These are proved of `fees.declare_all`, for every input. An entry is one row of 
 - **Parts.** The audit trail covers every part of each product that was sold, however it's nested,
   and nothing else. Each is judged by its own kind, weight, features and level.
 - **Batteries.** A device and its built-in batteries together weigh just what the device does. The
-  batteries are either all taken out or all left in, as that market's table says.
+  batteries are either all taken out or all left in, as that market's table says. No product is
+  declared that has a loose battery with the name and chemistry of a built-in one. A refusal for
+  that gives the path of the first, in a product that was sold in that market.
 - **Bonded material.** Packaging is counted in the first of the three ways above that applies, by
   that market's names and settings. So bonded packaging is counted all as one material only if that
   is its main ingredient and meets the threshold. Packaging that's split is still one piece, before

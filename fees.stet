@@ -75,6 +75,7 @@ pub type Price = tables.Price
 pub type TableError = tables.TableError
 pub type Uncovered = entries.Uncovered
 pub type GoodsInShipping = entries.GoodsInShipping
+pub type RepeatedBattery = entries.RepeatedBattery
 
 // Why a market couldn't be declared.
 pub data Refusal { market: Text, reason: Reason }
@@ -87,6 +88,7 @@ pub type Reason =
   | another_year(product: Text, month: YearMonth)
   | uncovered(Uncovered)
   | goods_in_shipping(GoodsInShipping)
+  | repeated_battery(RepeatedBattery)
   | too_large
 
 Refusal is Shown {
@@ -110,6 +112,9 @@ Refusal is Shown {
       :goods_in_shipping(goods) =>
         "a shipping layer of {goods.product} has a device or a battery at {goods.path}, "
           + "but goods belong in the product's own items"
+      :repeated_battery(repeat) =>
+        "{repeat.product} has a battery at {repeat.path} with the name and chemistry of a built-in "
+          + "one, but a real spare needs a name of its own"
       :too_large => "a weight, a count or a fee is too large to work out"
     }
 
@@ -140,6 +145,7 @@ spec fn is_justified(
       fee_table.market == market and declaration.is_sold_uncovered(gap, fee_table, catalog, sales)
     }
     :goods_in_shipping(goods) => declaration.is_sold_in_shipping(goods, market, catalog, sales)
+    :repeated_battery(repeat) => declaration.is_sold_repeated(repeat, market, catalog, sales)
     :too_large => true  // Where the limits lie is only tested.
   }
 }
@@ -209,6 +215,9 @@ spec fn is_justified_in_year(
     :goods_in_shipping(goods) => any fee_table in fee_tables {
       fee_table.market == refusal.market
         and years.is_sold_in_shipping(goods, fee_table, catalog, own)
+    }
+    :repeated_battery(repeat) => any fee_table in fee_tables {
+      fee_table.market == refusal.market and years.is_sold_repeated(repeat, fee_table, catalog, own)
     }
   }
 }
@@ -304,7 +313,7 @@ fn markets_of(fee_tables: [FeeTable]) -> Set<Text> {
 // Does one market's work, and turns its failure into a refusal that names the market.
 fn in_market<T: Owned>(
   market: Text,
-  work: fn() -> T fails TableError | UnknownProduct | Uncovered | GoodsInShipping | TooLarge,
+  work: fn() -> T fails TableError | UnknownProduct | Uncovered | GoodsInShipping | RepeatedBattery | TooLarge,
 ) -> T {
   work() catch e {
     reason: Reason = match e {
@@ -312,6 +321,7 @@ fn in_market<T: Owned>(
       UnknownProduct(product) => :unknown_product(product.name)
       Uncovered(gap) => :uncovered(gap)
       GoodsInShipping(goods) => :goods_in_shipping(goods)
+      RepeatedBattery(repeat) => :repeated_battery(repeat)
       TooLarge(_) => :too_large
     }
 

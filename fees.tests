@@ -106,6 +106,23 @@ fn take_goods(edit items: List<Item>) -> List<Item> {
   goods
 }
 
+// Gives the loose batteries names that no built-in one has.
+fn name_spares(edit items: List<Item>) {
+  for edit item in items {
+    if edit item is :packaging(packaging) { name_spares(edit packaging.contents) }
+    if edit item is :battery(battery) { battery.name = "spare {battery.name}" }
+    if edit item is :device(device) {
+      device = Device {
+        ..device,
+        batteries: device.batteries.map(battery => Battery {
+          ..battery,
+          name: "own {battery.name}",
+        }),
+      }
+    }
+  }
+}
+
 // The model's numbers are small. These can be anything that the types allow.
 test "any product is declared once its goods are in its own items, or is refused as too large" (
   product: products.Product,
@@ -139,6 +156,7 @@ test "any product is declared once its goods are in its own items, or is refused
     }
   }
 
+  name_spares(edit mended.items)
   declarations = declare_all([fee_table], Map.of_pairs([("kit", mended)]), [sale]) catch e {
     expect e.reason is :too_large
     return

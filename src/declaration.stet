@@ -3,7 +3,7 @@ import big
 import csv
 import json { Json }
 import ./amounts
-import ./entries { Entry, GoodsInShipping, Uncovered }
+import ./entries { Entry, GoodsInShipping, RepeatedBattery, Uncovered }
 import ./goods
 import ./pricing
 import ./products { Product }
@@ -211,6 +211,17 @@ pub spec fn is_sold_in_shipping(
     and goods.paths_in(product.shipping).first() == stray.path
 }
 
+// Whether it's the first repeated battery in a product that the market has units of.
+pub spec fn is_sold_repeated(
+  repeat: RepeatedBattery,
+  market: Text,
+  catalog: Catalog,
+  sales: [Sale],
+) -> Bool {
+  product = catalog.get(repeat.product) else return false
+  units_of(sales, market, repeat.product) > 0 and spares.is_first_repeat(repeat.path, product.items)
+}
+
 // Declares the sales that are for this table's market, and ignores the others.
 pub fn declare(fee_table: FeeTable, catalog: Catalog, sales: [Sale]) -> Declaration {
   claim if succeeds { tables.are_none_hidden(fee_table.rules) }
@@ -251,6 +262,10 @@ pub fn declare_validated(
   claim if fails Uncovered(gap) { is_sold_uncovered(gap, fee_table, catalog, sales) }
   claim if fails GoodsInShipping(stray) {
     is_sold_in_shipping(stray, fee_table.market, catalog, sales)
+  }
+
+  claim if fails RepeatedBattery(repeat) {
+    is_sold_repeated(repeat, fee_table.market, catalog, sales)
   }
 
   sold = units_sold(fee_table.market, catalog, sales)

@@ -5,6 +5,7 @@ import ./goods
 import ./pricing
 import ./products { Product }
 import ./shipping { Pieces, Share, Units }
+import ./spares
 import ./tables { Adjustment, Destination, FeeTable, Subject }
 
 // One row of the audit trail: what something was taken for, and where it went.
@@ -23,6 +24,9 @@ pub data Uncovered { product: Text, path: Text, subject: Subject }
 
 // A shipping layer has a device or a battery, which would be declared on top of the units sold.
 pub data GoodsInShipping { product: Text, path: Text }
+
+// A loose battery has the name and the chemistry of a built-in one, which would be declared twice.
+pub data RepeatedBattery { product: Text, path: Text }
 
 // The table has to have been validated.
 pub fn assign(name: Str, product: Product, units: Units, fee_table: FeeTable) -> List<Entry> {
@@ -46,6 +50,7 @@ pub fn assign(name: Str, product: Product, units: Units, fee_table: FeeTable) ->
   }
 
   claim if succeeds { are_entries_of(result, product, units, fee_table) }
+  claim if succeeds { spares.has_no_repeat(product.items) }
 
   claim if fails Uncovered(gap) {
     gap.product == name and is_gap(gap, product, units, fee_table)
@@ -55,7 +60,14 @@ pub fn assign(name: Str, product: Product, units: Units, fee_table: FeeTable) ->
     stray.product == name and goods.paths_in(product.shipping).first() == stray.path
   }
 
+  claim if fails RepeatedBattery(repeat) {
+    repeat.product == name and spares.is_first_repeat(repeat.path, product.items)
+  }
+
   if goods.first_in(product.shipping) is some(path) { fail GoodsInShipping { product: name, path } }
+  if spares.first_repeat(product.items) is some(path) {
+    fail RepeatedBattery { product: name, path }
+  }
 
   var assigned = List<Entry>()
   shares = shipping.shares(product, units, fee_table)

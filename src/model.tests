@@ -601,6 +601,36 @@ fn mend_cartons(edit goods: Goods) {
   }
 }
 
+// The places and the chemistries of the cells that are in gadgets.
+fn built_in_cells(things: [Thing]) -> List<(Int, Name)> {
+  things.flat_map(thing => match thing {
+    :wrap(wrap) => built_in_cells(wrap.inside)
+    :gadget(_, cells) => List.filled_by(cells.size, at => (at, cells[at].name))
+    :cell(_) | :leaflet(_) => []
+  })
+}
+
+// Puts a leaflet in the place of each loose cell that's like a built-in one, and returns their
+// paths.
+fn replace_repeats(edit things: List<Thing>, built_in: [(Int, Name)]) -> List<Text> {
+  var paths = List<Text>()
+  for at, edit thing in things {
+    if edit thing is :wrap(wrap) {
+      paths += replace_repeats(edit wrap.inside, built_in).map(path => "{at}/{path}")
+    } else if thing is :cell(cell) and built_in.has((at, cell.name)) {
+      thing = :leaflet(cell)
+      paths.push("{at}")
+    }
+  }
+
+  paths
+}
+
+fn mend_repeats(edit goods: Goods) -> List<Text> {
+  built_in = built_in_cells(goods.things)
+  replace_repeats(edit goods.things, built_in)
+}
+
 fn catalog(range: [Goods]) -> fees.Catalog {
   Map.of(Article.all, article => (Text(article.name), product(range[Int(article)])))
 }
@@ -613,16 +643,26 @@ fn expect_agreement(take range: [Goods; 2], laws: [Law; 2], rows: [Row]) {
     units: Int(row.units),
   })
 
-  // An article that's sold is refused until the goods are out of its cartons. Any other keeps them.
+  // An article that's sold is refused until the goods are out of its cartons, and then until no
+  // cell is repeated. Any other keeps its slips.
   for at, market in Market.all {
     for article in Article.all {
       if units_sold(market, article, rows) == 0 { continue }
-      stray = first_stray(range[Int(article)], laws[at]) else continue
-      goods = fees.GoodsInShipping { product: article.name, path: stray.path }
-      expect refusal(fee_tables, catalog(range), sales)
-        == fees.Refusal { market: market.name, reason: :goods_in_shipping(goods) }
+      if first_stray(range[Int(article)], laws[at]) is some(stray) {
+        goods = fees.GoodsInShipping { product: article.name, path: stray.path }
+        expect refusal(fee_tables, catalog(range), sales)
+          == fees.Refusal { market: market.name, reason: :goods_in_shipping(goods) }
 
-      mend_cartons(edit range[Int(article)])
+        mend_cartons(edit range[Int(article)])
+      }
+
+      listed = catalog(range)
+      paths = mend_repeats(edit range[Int(article)])
+      if paths.first() is some(path) {
+        repeat = fees.RepeatedBattery { product: article.name, path }
+        expect refusal(fee_tables, listed, sales)
+          == fees.Refusal { market: market.name, reason: :repeated_battery(repeat) }
+      }
     }
   }
 
@@ -672,6 +712,27 @@ test "every small laminate agrees with the model" {
     [law, Law { ..law, has_composites: false }],
     Market.all.map(market => Row { market, article: :lamp, units: 7 }),
   )
+}
+
+fn small_cell() -> Plain {
+  Plain {
+    name: each(Name.paper, Name.pet),
+    mass: Mass { grams: 1, dust: none },
+    count: 1,
+    features: [],
+  }
+}
+
+// Generated cells are seldom alike. Many of these are, before their gadget, after it and in a bag.
+test "every small kit of cells agrees with the model" (law: Law) {
+  shell = Plain { name: :plastic, mass: Mass { grams: 9, dust: none }, count: 2, features: [] }
+  var things: List<Thing> = [:cell(small_cell()), :cell(small_cell())]
+  things.insert(each(0..=2), :gadget(shell, [small_cell(), small_cell()]))
+  inside = things.split_off(each(0..=3))
+  things.push(:wrap(Wrap { base: shell, layers: [], is_separable: false, inside }))
+
+  goods = Goods { things, cartons: [none, none, none] }
+  expect_agreement([goods, goods], [law, law], [Row { market: :south, article: :radio, units: 1 }])
 }
 
 // The model of a year
@@ -784,7 +845,11 @@ test "each filing agrees with the model, and the year with a plain run, however 
   cutoff: Month,
 ) {
   var range = drawn
-  for edit goods in range { mend_cartons(edit goods) }
+  for edit goods in range {
+    mend_cartons(edit goods)
+    _ = mend_repeats(edit goods)
+  }
+
   accepted = Market.all.map(market => accepted_table(market, laws[Int(market)]))
   final_sales = Market.all.flat_map(market => Article.all.map(article => Sale {
     market: market.name,

@@ -4,11 +4,12 @@ part year_laws
 import json { Json }
 import time { Year }
 import ./declaration { Catalog, Declaration, Sale, UnknownProduct }
-import ./entries { GoodsInShipping, Uncovered }
+import ./entries { GoodsInShipping, RepeatedBattery, Uncovered }
 import ./filings { Figure, Filing }
 import ./goods
 import ./periods { Period }
 import ./returns { DatedSale, ProductUnits }
+import ./spares
 import ./tables { FeeTable }
 
 // The filings add up to the declaration, which is for the whole year.
@@ -150,6 +151,19 @@ pub spec fn is_sold_in_shipping(
   }
 }
 
+// Whether it's the first repeated battery in such a product.
+pub spec fn is_sold_repeated(
+  repeat: RepeatedBattery,
+  fee_table: FeeTable,
+  catalog: Catalog,
+  sales: [DatedSale],
+) -> Bool {
+  product = catalog.get(repeat.product) else return false
+  spares.is_first_repeat(repeat.path, product.items) and any month in 1..=12 {
+    periods.is_end(month, fee_table.filing) and returns.net_units(sales, repeat.product, month) > 0
+  }
+}
+
 // The sales have to be for this table's market, and in this year.
 pub fn file(fee_table: FeeTable, catalog: Catalog, sales: [DatedSale], year: Year) -> FiledYear {
   claim if succeeds { result.market == fee_table.market and adds_up(result) }
@@ -188,6 +202,7 @@ pub fn file(fee_table: FeeTable, catalog: Catalog, sales: [DatedSale], year: Yea
   claim if fails Uncovered(gap) { is_sold_uncovered(gap, fee_table, catalog, sales) }
 
   claim if fails GoodsInShipping(stray) { is_sold_in_shipping(stray, fee_table, catalog, sales) }
+  claim if fails RepeatedBattery(repeat) { is_sold_repeated(repeat, fee_table, catalog, sales) }
 
   fee_table.validate()
   for sale in sales {
