@@ -805,3 +805,74 @@ test "a built-in battery that's listed again in a carton is refused as goods" wi
     expect run_command(arguments) == refused_goods("Northland", "pack")
   })
 }
+
+// The tests below give Northland its own name for something that isn't a material.
+
+fn north_renaming(name: Str, local_name: Str) -> FeeTable {
+  var north = json.decode_strict<FeeTable>(north_json)
+  north.counts_as[name] = local_name
+  north
+}
+
+fn north_with_lithium(asks_for: Str) -> Text {
+  var north = north_renaming("lithium_ion", "lithium")
+  north.categories["lithium"] = fees.Category { scheme: "CellBack", per_kg: 2 }
+  north.rules.insert(4, rule(Condition { what: :battery, kind: asks_for }, "lithium"))
+  json.encode(north)
+}
+
+fn refused_name(name: Str) -> CommandResult {
+  refused("market Northland: a rule asks for {name}, which counts_as gives another name")
+}
+
+test "a battery is judged, and shown, under the market's name for its chemistry" with scenarios {
+  with_tool(() => {
+    write_dated_sales("Northland,speaker,12000,2026-01")
+    write_file("north", north_with_lithium(asks_for: "lithium"))
+    expect owed("north") == [4035.88] and period_totals(filed("north")[0]) == [4035.88]
+    expect run_command("{arguments} --explain").stdout.contains("battery, lithium, built in, 90 g")
+
+    write_file("north", north_with_lithium(asks_for: "lithium_ion"))
+    expect run_on("north") == refused_name("lithium_ion")
+    expect run_command("{year_arguments} north") == refused_name("lithium_ion")
+  })
+}
+
+test "a device is judged under the market's name for its kind" with scenarios {
+  var north = north_renaming("audio", "consumer")
+  north.categories["consumer"] = fees.Category { scheme: "VoltCycle", per_kg: 0.2 }
+  north.rules.insert(6, rule(Condition { what: :device, kind: "consumer" }, "consumer"))
+
+  with_tool(() => {
+    write_sales("Northland,speaker,12000")
+    write_file("north", json.encode(north))
+    expect owed("north") == [2959.88]
+  })
+}
+
+test "any other item is judged under the market's name for its kind" with scenarios {
+  var north = north_renaming("leaflet", "print")
+  with_tool(() => {
+    write_sales("Northland,speaker,12000")
+    write_file("north", json.encode(north))
+    expect run_on("north") == refused_name("leaflet")
+
+    north.rules[7].when.kind = "print"
+    write_file("north", json.encode(north))
+    market = declared("north")[0]
+    expect market.total == 2875.88
+    expect market.exemptions.has(fees.Exemption { reason: "not packaging", grams: 144_000 })
+  })
+}
+
+test "a repeated battery is found by the chemistries as they were written" with scenarios {
+  with_tool(() => {
+    write_sales("Northland,speaker,12000")
+    write_file("north", north_with_lithium(asks_for: "lithium"))
+    write_catalog(catalog_with(pack))
+    expect run_on("north") == refused_pack("Northland")
+
+    write_catalog(catalog_with(fees.Battery { ..pack, chemistry: "lithium" }))
+    expect owed("north") == [6195.88]  // Each pack is 2,160.00.
+  })
+}
