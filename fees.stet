@@ -167,7 +167,7 @@ pub fn declare_all(fee_tables: [FeeTable], catalog: Catalog, sales: [Sale]) -> L
   }
 
   claim if succeeds {
-    every fee_table in fee_tables { tables.are_none_hidden(fee_table.rules) }
+    every fee_table in fee_tables { tables.has_no_slip(fee_table) }
   }
 
   claim if fails Refusal(refusal) { is_justified(refusal, fee_tables, catalog, sales) }

@@ -224,7 +224,7 @@ pub spec fn is_sold_repeated(
 
 // Declares the sales that are for this table's market, and ignores the others.
 pub fn declare(fee_table: FeeTable, catalog: Catalog, sales: [Sale]) -> Declaration {
-  claim if succeeds { tables.are_none_hidden(fee_table.rules) }
+  claim if succeeds { tables.has_no_slip(fee_table) }
   claim if fails tables.TableError(fault) { tables.has_fault(fee_table, fault) }
 
   fee_table.validate()

@@ -3,7 +3,7 @@
 import ./bonded { Policy, is_main, reaches }
 import ./portions { Portion }
 import ./products { Battery, Device, Level, Materials, Packaging, Unpacked, Weight }
-import ./tables { BuiltInBatteries, FeeTable }
+import ./tables { FeeTable }
 
 // Whether these are the portions of each part in turn, with none missing and none left over.
 pub spec fn is_divided(
@@ -38,13 +38,14 @@ pub spec fn is_part_divided(
       bonded.is_regrouped(materials, packaging.materials, fee_table.counts_as)
         and is_packaging_divided(found, part, packaging, materials, fee_table.bonded)
     }
-    :device(device) => is_device_divided(found, part, device, fee_table.built_in_batteries)
-    :battery(battery) => found is [whole] and is_of(whole, part) and is_battery(whole, battery)
+    :device(device) => is_device_divided(found, part, device, fee_table)
+    :battery(battery) =>
+      found is [whole] and is_of(whole, part) and is_battery(whole, battery, fee_table)
     :other(other) => found is [whole]
       and is_of(whole, part)
       and is_whole_piece(whole)
       and whole.subject.what is :other
-      and whole.subject.kind == other.kind
+      and has_market_name(whole, other.kind, fee_table)
       and identical(whole.subject.features, other.features)
       and whole.subject.grams_each == other.grams
   }
@@ -58,10 +59,15 @@ pub spec fn is_whole_piece(portion: Portion) -> Bool {
   portion.piece.numerator == portion.piece.denominator
 }
 
-spec fn is_battery(portion: Portion, battery: Battery) -> Bool {
+// Whether the rules see it under the market's name for its kind, which is looked up just once.
+spec fn has_market_name(portion: Portion, kind: Text, fee_table: FeeTable) -> Bool {
+  portion.subject.kind == (fee_table.counts_as.get(kind) else kind)
+}
+
+spec fn is_battery(portion: Portion, battery: Battery, fee_table: FeeTable) -> Bool {
   is_whole_piece(portion)
     and portion.subject.what is :battery
-    and portion.subject.kind == battery.chemistry
+    and has_market_name(portion, battery.chemistry, fee_table)
     and identical(portion.subject.features, battery.features)
     and portion.subject.grams_each == battery.grams
 }
@@ -72,7 +78,7 @@ pub spec fn is_device_divided(
   found: [Portion],
   part: Unpacked,
   device: Device,
-  built_in: BuiltInBatteries,
+  fee_table: FeeTable,
 ) -> Bool {
   body = found.first() else return false
   cells = device.batteries.sum(battery => battery.count * battery.grams.units)
@@ -80,18 +86,25 @@ pub spec fn is_device_divided(
   is_of(body, part)
     and is_whole_piece(body)
     and body.subject.what is :device
-    and body.subject.kind == device.kind
+    and has_market_name(body, device.kind, fee_table)
     and identical(body.subject.features, device.features)
-    and match built_in {
+    and match fee_table.built_in_batteries {
       :with_device => found.size == 1 and body.subject.grams_each == device.grams
       :as_batteries => found.size == 1 + device.batteries.size
         and body.subject.grams_each.units == device.grams.units - cells
-        and every at, battery in device.batteries { is_taken_out(found[at + 1], battery, part) }
+        and every at, battery in device.batteries {
+          is_taken_out(found[at + 1], battery, part, fee_table)
+        }
     }
 }
 
-pub spec fn is_taken_out(portion: Portion, battery: Battery, device: Unpacked) -> Bool {
-  is_battery(portion, battery)
+pub spec fn is_taken_out(
+  portion: Portion,
+  battery: Battery,
+  device: Unpacked,
+  fee_table: FeeTable,
+) -> Bool {
+  is_battery(portion, battery, fee_table)
     and portion.subject.is_built_in
     and portion.path == "{device.path}/{battery.name}"
     and portion.count == device.count * battery.count

@@ -104,11 +104,15 @@ data Object {
   out_of: Int = 1,
 }
 
-fn object(path: Str, what: What, plain: Plain) -> Object {
+fn local_name(name: Name, law: Law) -> Name {
+  if name is :pet and law.pet_is_plastic { :plastic } else { name }
+}
+
+fn object(path: Str, what: What, plain: Plain, law: Law) -> Object {
   Object {
     path,
     what,
-    name: plain.name,
+    name: local_name(plain.name, law),
     milligrams: plain.mass.milligrams(),
     features: plain.features,
   }
@@ -118,12 +122,11 @@ fn wrap_objects(path: Str, wrap: Wrap, law: Law) -> List<Object> {
   var own = List<Object>()
   for name in [Name.paper, Name.pet, Name.plastic] {  // Alphabetical, which settles a tie.
     milligrams = ([(wrap.base.name, wrap.base.mass)] + wrap.layers).sum(((layer, mass)) => {
-      local = if layer is :pet and law.pet_is_plastic { Name.plastic } else { layer }
-      if local == name { mass.milligrams() } else { 0 }
+      if local_name(layer, law) == name { mass.milligrams() } else { 0 }
     })
 
     if milligrams > 0 {
-      own.push(Object { ..object(path, :packaging, wrap.base), name, milligrams, pieces: 0 })
+      own.push(Object { ..object(path, :packaging, wrap.base, law), name, milligrams, pieces: 0 })
     }
   }
 
@@ -159,11 +162,11 @@ fn objects(path: Str, thing: Thing, law: Law) -> List<Object> {
       for at, inner in wrap.inside { found += objects("{path}/{at}", inner, law) }
     }
     :gadget(gadget, cells) => for _ in 0..gadget.count {
-      var shell = object(path, :device, gadget), removed = List<Object>()
+      var shell = object(path, :device, gadget, law), removed = List<Object>()
       for at, cell in cells {
         for _ in 0..cell.count {
           if law.removes_cells {
-            removed.push(Object { ..object("{path}/{at}", :battery, cell), is_built_in: true })
+            removed.push(Object { ..object("{path}/{at}", :battery, cell, law), is_built_in: true })
           } else {
             shell.milligrams += cell.mass.milligrams()
           }
@@ -173,8 +176,10 @@ fn objects(path: Str, thing: Thing, law: Law) -> List<Object> {
       found.push(shell)
       found += removed
     }
-    :cell(cell) => for _ in 0..cell.count { found.push(object(path, :battery, cell)) }
-    :leaflet(leaflet) => for _ in 0..leaflet.count { found.push(object(path, :other, leaflet)) }
+    :cell(cell) => for _ in 0..cell.count { found.push(object(path, :battery, cell, law)) }
+    :leaflet(leaflet) => for _ in 0..leaflet.count {
+      found.push(object(path, :other, leaflet, law))
+    }
   }
 
   found
@@ -530,7 +535,7 @@ fn refusal(fee_tables: [FeeTable], listed: fees.Catalog, sales: [Sale]) -> fees.
 }
 
 fn can_match(filter: Filter, law: Law) -> Bool {
-  is_renamed = filter.what is :packaging | :composite and filter.name == :pet and law.pet_is_plastic
+  is_renamed = filter.name == :pet and law.pet_is_plastic
   not is_renamed and (filter.what is :battery or filter.is_built_in != true)
 }
 

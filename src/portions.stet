@@ -4,7 +4,7 @@ import ./bonded { Policy }
 import ./division
 import ./goods
 import ./products { Battery, Count, Device, Item, Level, Materials, Packaging, Part, Weight }
-import ./tables { BuiltInBatteries, FeeTable, Subject, What }
+import ./tables { FeeTable, Subject, What }
 
 // There are `count` of the subject, and `piece` is how much of a piece each one is. The portions of
 // packaging that's split by material add up to one piece, so that it isn't paid for twice.
@@ -59,7 +59,7 @@ fn divide_part(part: Part, level: Level, fee_table: FeeTable) -> List<Portion> {
       materials = bonded.regroup(packaging.materials, fee_table.counts_as)
       divide_packaging(part, packaging, materials, level, fee_table.bonded)
     }
-    :device(device) => divide_device(part, device, level, fee_table.built_in_batteries)
+    :device(device) => divide_device(part, device, level, fee_table)
     :battery(battery) => [
       Portion {
         path: part.path,
@@ -214,12 +214,8 @@ spec fn milligrams_of(portions: [Portion], what: What) -> Int {
   portions.sum(portion => if portion.subject.what == what { milligrams(portion) } else { 0 })
 }
 
-fn divide_device(
-  part: Part,
-  device: Device,
-  level: Level,
-  built_in: BuiltInBatteries,
-) -> List<Portion> {
+fn divide_device(part: Part, device: Device, level: Level, fee_table: FeeTable) -> List<Portion> {
+  spec built_in = fee_table.built_in_batteries
   spec whole = part.count * device.grams.units
   spec cells = part.count * device.batteries.sum(battery => battery.count * battery.grams.units)
   claim if succeeds { result.sum(portion => milligrams(portion)) == whole }
@@ -238,10 +234,10 @@ fn divide_device(
   }
 
   claim if succeeds {
-    division.is_device_divided(result, part.unpacked(), device, built_in)
+    division.is_device_divided(result, part.unpacked(), device, fee_table)
   }
 
-  taken_out = match built_in {
+  taken_out = match fee_table.built_in_batteries {
     :as_batteries => device.batteries[..]
     :with_device => device.batteries[..0]
   }
@@ -260,7 +256,7 @@ fn divide_device(
       == whole - part.count * taken_out[at..].sum(left => left.count * left.grams.units)
     invariant portions.size == at + 1
     invariant every done in 0..at {
-      division.is_taken_out(portions[done + 1], taken_out[done], part.unpacked())
+      division.is_taken_out(portions[done + 1], taken_out[done], part.unpacked(), fee_table)
     }
 
     portions.push(Portion {

@@ -111,6 +111,18 @@ pub spec fn is_usable(fee_table: FeeTable) -> Bool {
   }
 }
 
+// Whether some kind, as a product could give it, has this name in the market.
+spec fn is_market_name(name: Text, fee_table: FeeTable) -> Bool {
+  any kind: Text { (fee_table.counts_as.get(kind) else kind) == name }
+}
+
+// Whether the table is free of the slips that would send a part to another rule than was meant.
+pub spec fn has_no_slip(fee_table: FeeTable) -> Bool {
+  are_none_hidden(fee_table.rules) and every rule in fee_table.rules {
+    if rule.when.kind is some(name) { is_market_name(name, fee_table) }
+  }
+}
+
 pub spec fn has_fault(fee_table: FeeTable, fault: TableError) -> Bool {
   match fault {
     :unknown_category(name) => not fee_table.categories.has(name)
@@ -119,12 +131,8 @@ pub spec fn has_fault(fee_table: FeeTable, fault: TableError) -> Bool {
       and any _, category in fee_table.categories { category.scheme == name }
     :minimum_too_fine(name) => fee_table.schemes.get(name) is some(scheme)
       and not is_payable(scheme.minimum, fee_table.currency_decimals)
-    :renamed_material(name) => (every material: Text {
-      (fee_table.counts_as.get(material) else material) != name
-    })
-      and any rule in fee_table.rules {
-        rule.when.what is :packaging | :composite and rule.when.kind == name
-      }
+    :renamed_material(name) => not is_market_name(name, fee_table)
+      and any rule in fee_table.rules { rule.when.kind == name }
     :never_built_in(what) => what is not :battery
       and any rule in fee_table.rules { rule.when.what == what and rule.when.is_built_in == true }
     :hidden_rule(place, hidden_by) => is_first_hidden(fee_table.rules, place - 1, hidden_by - 1)
@@ -146,7 +154,7 @@ pub spec fn is_payable(amount: Money, decimals: CurrencyDecimals) -> Bool {
 // another rule's rate.
 internal fn FeeTable.validate(self) {
   claim if succeeds { is_usable(self) }
-  claim if succeeds { are_none_hidden(@rules) }
+  claim if succeeds { has_no_slip(self) }
   claim if fails TableError(fault) { has_fault(self, fault) }
 
   for rule in @rules {
@@ -263,7 +271,7 @@ spec fn is_hidden(rule: Rule, before: [Rule]) -> Bool {
   any earlier in before { takes_all(earlier, rule.when) }
 }
 
-pub spec fn are_none_hidden(rules: [Rule]) -> Bool {
+spec fn are_none_hidden(rules: [Rule]) -> Bool {
   every at, rule in rules { not is_hidden(rule, rules[..at]) }
 }
 

@@ -174,7 +174,7 @@ pub fn file(fee_table: FeeTable, catalog: Catalog, sales: [DatedSale], year: Yea
   claim if succeeds { never_overcredits(result.filings) }
   claim if succeeds { tables.is_usable(fee_table) }
 
-  claim if succeeds { tables.are_none_hidden(fee_table.rules) }
+  claim if succeeds { tables.has_no_slip(fee_table) }
   claim if succeeds {
     every sale in sales { catalog.has(sale.product) }
   }
