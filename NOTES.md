@@ -31,6 +31,7 @@ None.
     nothing to any line or bill.
 14. A composite is taken only by a rule for `composite`, or by an exemption for `packaging` that names
     no material. Anything else is taken only by a rule for its own `what`.
+15. Rules judge everything by the market's name for it.
 
 ## Other rules that a user would notice
 - Without `--year`, one run is one reporting period, so a minimum or a small-producer limit applies
@@ -46,6 +47,8 @@ None.
 - A market with no sales gets a declaration for 0. A product with no units sold there needs no rule.
 - Names are compared exactly, so "PET" isn't "pet". A JSON field that's unknown or repeated is refused.
 - `counts_as` is applied once. If "rpet" counts as "pet" and "pet" as "plastic", rpet is "pet".
+- `counts_as` has one set of names, so a material and a device's kind that are spelled alike are
+  both renamed.
 - A product with no items is accepted.
 - Nesting that's built in code has no limit.
 - A device has to weigh more than its built-in batteries.

@@ -110,7 +110,7 @@ twice can't be detected, and is declared twice.
 |-|-|
 | `market`, `currency` | Their names. `currency_decimals` is from 0 to 3, and 2 if it's left out |
 | `filing` | `monthly`, `quarterly` or, if it's left out, `yearly`. It only matters with `--year` |
-| `counts_as` | Optional: the market's names for your materials. Those that get one name count as one material |
+| `counts_as` | Optional: the market's names for your materials, chemistries and kinds. Materials that get one name count as one material |
 | `bonded` | `otherwise`, and optionally `threshold_percent` and `splits_separable`: see below |
 | `built_in_batteries` | `as_batteries` takes them out of the device's weight, and `with_device` leaves them in it |
 | `schemes` | Who is paid, each with an optional `minimum` and `free_up_to_kg` |
@@ -131,9 +131,9 @@ So a market that charges for composites all the same puts its rule for them befo
 rule for `packaging` that gives a `category` never takes a composite. Nor does an exemption for one
 material, such as wood, since a composite's main material hasn't met the threshold.
 
-Rules see a material under the market's name, and only a battery is ever built in. So a table is
-refused if a rule asks for `pet` when `counts_as` leaves nothing with that name, or for a built-in
-device.
+Rules see every `kind` under the market's name, as does the audit trail, and only a battery is ever
+built in. So a table is refused if a rule of any sort asks for `pet` when `counts_as` leaves nothing
+with that name, or for a built-in device.
 
 A table is also refused if one earlier rule hides a later one, even if its market has no sales. That's
 when both have the same `what`, and each other condition of the earlier rule is also in the later
@@ -176,7 +176,9 @@ These are proved of `fees.declare_all`, for every input. An entry is one row of 
   exemptions weigh exactly what the units sold weigh, plus their share of the cartons. That share is
   rounded to the nearest milligram for each product's layer of cartons.
 - **Parts.** The audit trail covers every part of each product that was sold, however it's nested,
-  and nothing else. Each is judged by its own kind, weight, features and level.
+  and nothing else. Each is judged by its own weight, features and level, and by the market's name
+  for its material, chemistry or kind. No table is accepted with a rule that asks for a name that
+  `counts_as` has renamed away.
 - **Batteries.** A device and its built-in batteries together weigh just what the device does. The
   batteries are either all taken out or all left in, as that market's table says. No product is
   declared that has a loose battery with the name and chemistry of a built-in one. A refusal for
@@ -234,8 +236,7 @@ The proofs start from values and end at values, and they don't say how long a ca
 only tested:
 - That input isn't refused as too large when it fits. Examples try the limits of weight, pieces and
   money, and a slow model tries ordinary sizes. The claims alone would let any input be refused so.
-- That a table is refused if a rule asks for a renamed material, or for something built in that
-  isn't a battery.
+- That a table is refused if a rule asks for something built in that isn't a battery.
 - Which entry gets the milligram that rounding a carton leaves over, and the order of a
   declaration's rows. The model checks these, along with every figure, on generated products, tables
   and sales in two markets.

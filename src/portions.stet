@@ -63,14 +63,14 @@ fn divide_part(part: Part, level: Level, fee_table: FeeTable) -> List<Portion> {
     :battery(battery) => [
       Portion {
         path: part.path,
-        subject: battery_subject(battery, level, false),
+        subject: battery_subject(battery, level, false, fee_table),
         count: part.count,
       },
     ]
     :other(other) => {
       subject = Subject {
         what: :other,
-        kind: other.kind,
+        kind: fee_table.name_for(other.kind),
         level,
         features: other.features,
         grams_each: other.grams,
@@ -244,7 +244,7 @@ fn divide_device(part: Part, device: Device, level: Level, fee_table: FeeTable) 
 
   subject = Subject {
     what: :device,
-    kind: device.kind,
+    kind: fee_table.name_for(device.kind),
     level,
     features: device.features,
     grams_each: Grams(device.grams) - products.battery_weight(taken_out),
@@ -261,7 +261,7 @@ fn divide_device(part: Part, device: Device, level: Level, fee_table: FeeTable) 
 
     portions.push(Portion {
       path: "{part.path}/{battery.name}",
-      subject: battery_subject(battery, level, true),
+      subject: battery_subject(battery, level, true, fee_table),
       count: amounts.multiply(part.count, battery.count),
     })
   }
@@ -269,10 +269,15 @@ fn divide_device(part: Part, device: Device, level: Level, fee_table: FeeTable) 
   portions
 }
 
-fn battery_subject(battery: Battery, level: Level, is_built_in: Bool) -> Subject {
+fn battery_subject(
+  battery: Battery,
+  level: Level,
+  is_built_in: Bool,
+  fee_table: FeeTable,
+) -> Subject {
   Subject {
     what: :battery,
-    kind: battery.chemistry,
+    kind: fee_table.name_for(battery.chemistry),
     level,
     features: battery.features,
     is_built_in,

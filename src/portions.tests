@@ -54,3 +54,9 @@ test "bonded materials that count separately share the piece by weight" {
   expect divided(tray(`"materials": {"pet": 4, "paper": 4}`), splitting)
     == ["1 x 4.000 packaging paper 4000/8000 piece", "1 x 4.000 packaging pet 4000/8000 piece"]
 }
+
+test "a chemistry or a kind is renamed just once" {
+  counts_as = Map<Text, Text>.of_pairs([("lamp", "nimh"), ("nimh", "nickel"), ("nickel", "metal")])
+  expect divided(torches, FeeTable { ..market, counts_as })
+    == ["3 x 60.000 device nimh piece", "6 x 20.000 battery nickel piece"]
+}

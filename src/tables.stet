@@ -21,7 +21,7 @@ pub data FeeTable is Json {
   currency: Text,
   currency_decimals: CurrencyDecimals = 2,
   filing: Frequency = :yearly,
-  counts_as: Map<Text, Text> = Map(),  // The market's name for a material, if it has its own.
+  counts_as: Map<Text, Text> = Map(),  // The market's name for a kind, if it has its own.
   bonded: bonded.Policy,
   built_in_batteries: BuiltInBatteries,
   schemes: Map<Text, Scheme>,
@@ -63,6 +63,7 @@ pub data Condition {
 
 // Something to be sorted. Its `kind` is the material of packaging, the main ingredient of a
 // composite if it has one, the chemistry of a battery, or else the kind that the product gives.
+// It's always under the market's name.
 pub data Subject is Json {
   what: What,
   kind: Text?,
@@ -86,7 +87,7 @@ pub type TableError =
   | unknown_category(Text)
   | unknown_scheme(Text)
   | minimum_too_fine(scheme: Text)
-  | renamed_material(Text)
+  | renamed_material(Text)  // This may be a chemistry, or any other kind, too.
   | never_built_in(What)
   | hidden_rule(place: Int, hidden_by: Int)  // Places in the list of rules, counted from 1.
 
@@ -163,11 +164,7 @@ internal fn FeeTable.validate(self) {
     }
 
     when = rule.when
-    if when.what is :packaging | :composite
-        and when.kind is some(kind)
-        and not @has_material(kind) {
-      fail TableError.renamed_material(kind)
-    }
+    if when.kind is some(kind) and not @has_name(kind) { fail TableError.renamed_material(kind) }
 
     if when.what is not :battery and when.is_built_in == true {
       fail TableError.never_built_in(when.what)
@@ -202,8 +199,12 @@ fn check_none_hidden(rules: [Rule]) {
   }
 }
 
-// Whether any material goes by this name in the market.
-fn FeeTable.has_material(self, name: Text) -> Bool {
+internal fn FeeTable.name_for(self, kind: Text) -> Text { @counts_as.get(kind) else kind }
+
+// Whether any kind goes by this name in the market.
+fn FeeTable.has_name(self, name: Text) -> Bool {
+  claim result == is_market_name(name, self)
+
   not @counts_as.has(name) or @counts_as.any((_, local_name) => local_name == name)
 }
 
