@@ -876,3 +876,36 @@ test "a repeated battery is found by the chemistries as they were written" with 
     expect owed("north") == [6195.88]  // Each pack is 2,160.00.
   })
 }
+
+// The tests below change Northland's threshold.
+
+fn write_threshold(percent: Str) {
+  write_file("north", north_json.replace(": 95,", ": {percent},"))
+}
+
+test "a threshold that's written as a fraction is refused, even with no sales" with scenarios {
+  with_tool(() => {
+    for percent in ["0.01", "0.95", "1"] {
+      write_threshold(percent)
+      refusal = refused(
+        "market Northland: threshold_percent is {percent}, which looks like a fraction, "
+          + "but 95% is written 95"
+      )
+
+      for rows in ["Northland,speaker,12000,2026-01", ""] {
+        write_dated_sales(rows)
+        expect run_on("north") == refusal and run_command("{year_arguments} north") == refusal
+      }
+    }
+  })
+}
+
+test "a threshold of 0, or above 1, is a percentage" with scenarios {
+  with_tool(() => {
+    write_sales("Northland,speaker,12000")
+    for percent in ["0", "1.01"] {
+      write_threshold(percent)
+      expect owed("north") == [2769.08]
+    }
+  })
+}
