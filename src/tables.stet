@@ -119,9 +119,11 @@ spec fn is_market_name(name: Text, fee_table: FeeTable) -> Bool {
 
 // Whether the table is free of the slips that would send a part to another rule than was meant.
 pub spec fn has_no_slip(fee_table: FeeTable) -> Bool {
-  are_none_hidden(fee_table.rules) and every rule in fee_table.rules {
-    if rule.when.kind is some(name) { is_market_name(name, fee_table) }
-  }
+  are_none_hidden(fee_table.rules)
+    and (if fee_table.bonded.threshold_percent is some(percent) { percent == 0 or percent > 1 })
+    and every rule in fee_table.rules {
+      if rule.when.kind is some(name) { is_market_name(name, fee_table) }
+    }
 }
 
 pub spec fn has_fault(fee_table: FeeTable, fault: TableError) -> Bool {
