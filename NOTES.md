@@ -19,8 +19,8 @@ None.
 7. The devices and batteries that I declare come only from the units that I sold, never from their
    cartons.
 8. No table is accepted in which one rule takes everything that a later rule could match.
-9. A table is refused for a hidden rule, or a product for goods in a shipping layer or a repeated
-   battery, only if it really has that slip.
+9. A table is refused for a hidden rule or a fractional threshold, or a product for goods in a
+   shipping layer or a repeated battery, only if it really has that slip.
 10. A market's filings add up exactly to its year's declaration, in every weight, piece count and
     amount. That declaration is what a plain run on the year's final units to date gives, however
     often I file.

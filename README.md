@@ -156,6 +156,9 @@ Packaging that has several materials is counted in the first of these ways that 
 2. All as its main material, if that is at least `threshold_percent` of its weight.
 3. As the table's `otherwise` says, which is `composite` or `separately`.
 
+`threshold_percent` is from 0 to 100, so 95% is written 95. A table is refused if it's above 0 and no
+more than 1, even if its market has no sales.
+
 What's counted separately is still one piece. In the first way, that goes with the heaviest material.
 In the third, the materials share it by weight, so a cup that's 90% paper is 0.9 of a paper piece.
 
@@ -187,7 +190,8 @@ These are proved of `fees.declare_all`, for every input. An entry is one row of 
   that market's names and settings. So bonded packaging is counted all as one material only if that
   is its main ingredient and meets the threshold. Packaging that's split is still one piece, before
   each entry's pieces are rounded. A composite's rate is up to the table: nothing stops a rule for
-  composites from giving the same category as their main material.
+  composites from giving the same category as their main material. No table is accepted whose
+  threshold is above 0 and no more than 1.
 - **Cartons.** Each entry is less than a milligram from its exact share for all the units sold,
   however they're split into rows. Its pieces are its exact share, rounded to six places.
 - **Goods.** Every device and battery that's declared comes from the units sold, and never from a

@@ -105,6 +105,8 @@ Refusal is Shown {
       :bad_table(:never_built_in(what)) =>
         "a rule for {what.name} asks for is_built_in, which is only true of batteries"
       :bad_table(:hidden_rule(place, hidden_by)) => "rule {place} is hidden by rule {hidden_by}"
+      :bad_table(:fractional_threshold(percent)) => "threshold_percent is {percent.text().without_trailing_zeros()}, which looks like a fraction, "
+        + "but 95% is written 95"
       :unknown_product(name) => "it has sales of {name}, which isn't among the products"
       :another_year(product, month) =>
         "it has sales of {product} in {month}, which is in another year"

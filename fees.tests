@@ -132,7 +132,7 @@ test "any product is declared once its goods are in its own items, or is refused
   category: tables.Category,
   currency_decimals: tables.CurrencyDecimals,
 ) {
-  fee_table = FeeTable {
+  var fee_table = FeeTable {
     market: "north",
     currency: "EUR",
     currency_decimals,
@@ -144,6 +144,15 @@ test "any product is declared once its goods are in its own items, or is refused
       when: tables.Condition { what },
       then: :category("all"),
     }),
+  }
+
+  if policy.threshold_percent is some(percent) and 0 < percent <= 1 {
+    expect declare_all([fee_table], Map(), []) fails Refusal {
+      reason: :bad_table(:fractional_threshold(_)),
+      ..,
+    }
+
+    fee_table.bonded.threshold_percent = 95
   }
 
   sale = Sale { market: "north", product: "kit", units }

@@ -90,6 +90,7 @@ pub type TableError =
   | renamed_material(Text)  // This may be a chemistry, or any other kind, too.
   | never_built_in(What)
   | hidden_rule(place: Int, hidden_by: Int)  // Places in the list of rules, counted from 1.
+  | fractional_threshold(Percent)
 
 // The currency's smallest coin, in Money's units.
 pub table coin_units(decimals: CurrencyDecimals) -> Int {
@@ -139,6 +140,8 @@ pub spec fn has_fault(fee_table: FeeTable, fault: TableError) -> Bool {
     :never_built_in(what) => what is not :battery
       and any rule in fee_table.rules { rule.when.what == what and rule.when.is_built_in == true }
     :hidden_rule(place, hidden_by) => is_first_hidden(fee_table.rules, place - 1, hidden_by - 1)
+    :fractional_threshold(percent) =>
+      fee_table.bonded.threshold_percent == percent and 0 < percent <= 1
   }
 }
 
@@ -154,7 +157,8 @@ pub spec fn is_payable(amount: Money, decimals: CurrencyDecimals) -> Bool {
 
 // Fails if the table names something that it doesn't define, has a minimum that can't be paid, or
 // has a rule that no part can meet or an earlier one hides. What that rule was meant for would get
-// another rule's rate.
+// another rule's rate. It also fails for a threshold such as 0.95, which nearly anything would
+// meet.
 internal fn FeeTable.validate(self) {
   claim if succeeds { is_usable(self) }
   claim if succeeds { has_no_slip(self) }
@@ -184,6 +188,9 @@ internal fn FeeTable.validate(self) {
   }
 
   check_none_hidden(@rules)
+  if @bonded.threshold_percent is some(percent) and 0 < percent <= 1 {
+    fail TableError.fractional_threshold(percent)
+  }
 }
 
 fn check_none_hidden(rules: [Rule]) {
