@@ -909,3 +909,49 @@ test "a threshold of 0, or above 1, is a percentage" with scenarios {
     }
   })
 }
+
+// The tests below give each row of sales a note.
+
+fn write_notes(notes: [Str; 3], ending: Str, heading: Str = "note") {
+  lines: List<Text> = [
+    "market,product,units,month,{heading}",
+    "Northland,speaker,7000,2026-01,{notes[0]}",
+    "Northland,speaker,3000,2026-01,{notes[1]}",
+    "Northland,speaker,2000,2026-01,{notes[2]}",
+  ]
+  write_file("sales", lines.join(ending) + ending)
+}
+
+fn refused_break(line: Int) -> CommandResult {
+  refused("sales: a cell holds a line break, on line {line} (a row has to be on one line)")
+}
+
+test "a cell with a line break is refused, so that ditto marks can't swallow a row" with scenarios {
+  ending = each("\n", "\r\n")
+  two_lines = "\"web,{ending}shop\""
+  with_tool(() => {
+    write_notes(["web", `"`, `"`], ending)
+    expect run_on("north") == refused_break(3)
+    expect run_command("{year_arguments} north") == refused_break(3)
+
+    write_notes(["web", `"`, `"web, shop"`], ending)
+    expect run_on("north") == refused_break(3)
+
+    write_notes([two_lines, `""""`, `""""`], ending)
+    expect run_on("north") == refused_break(2)
+
+    write_notes(["", "", ""], ending, heading: two_lines)
+    expect run_on("north") == refused_break(1)
+  })
+}
+
+test "quoted cells are read within one line, and a stray quote is refused as that" with scenarios {
+  ending = each("\n", "\r\n")
+  with_tool(() => {
+    write_notes([`"web, shop"`, `""""`, `""""`], ending)
+    expect owed("north") == [2875.88] and period_totals(filed("north")[0]) == [2875.88]
+
+    write_notes(["web", `"`, "web"], ending)
+    expect run_on("north") == refused("sales: a quote isn't closed, on line 3")
+  })
+}
