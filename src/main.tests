@@ -955,3 +955,55 @@ test "quoted cells are read within one line, and a stray quote is refused as tha
     expect run_on("north") == refused("sales: a quote isn't closed, on line 3")
   })
 }
+
+// A quote that opens a cell, or one that closes it, can be on any line.
+table Note | text: Str        | is_broken: Bool | is_stray: Bool {
+  empty    | ""               | false           | false
+  word     | "web"            | false           | false
+  comma    | `"web, shop"`    | false           | false
+  quote    | `""""`           | false           | false
+  lf       | "\"a\nb\""       | true            | false
+  crlf     | "\"a\r\n\r\nb\"" | true            | false
+  cr       | "\"a\rb\""       | true            | false
+  ditto    | `"`              | false           | true
+  opening  | `"web`           | false           | true
+  closing  | `shop"`          | false           | true
+}
+
+data NotedRow { before: Note, units: u8, after: Note, follows_blank_line: Bool }
+
+test "every row of sales is counted, or the file is refused" (
+  drawn: [NotedRow?; 4],
+  has_mark: Bool,
+  uses_crlf: Bool,
+  ends_last_line: Bool,
+) with scenarios {
+  rows = drawn.filter_map(row => row)
+  var lines: List<Text> = [`"before",market,product,units,month,after`]
+  var first_break: Int? = none, has_stray = false
+  for row in rows {
+    if row.follows_blank_line { lines.push("") }
+    lines.push("{row.before.text},Northland,speaker,{row.units},2026-01,{row.after.text}")
+    for note in [row.before, row.after] {
+      if first_break is not none or has_stray { break }
+      if note.is_broken { first_break = lines.size }
+      has_stray = note.is_stray
+    }
+  }
+
+  if ends_last_line { lines.push("") }
+  mark = if has_mark { "\u{feff}" } else { "" }
+  with_tool(() => {
+    write_file("sales", mark + lines.join(if uses_crlf { "\r\n" } else { "\n" }))
+    ended = run_on("north")
+    if first_break is some(line) {
+      expect ended.exit_code == 1 and ended.stdout == ""
+      expect ended.stderr.contains("sales: ") and ended.stderr.contains("on line {line}")
+    } else if has_stray {
+      expect ended.exit_code == 1 and ended.stdout == ""
+    } else {
+      counted = declared("north")[0].unit_fees.sum(row => row.units)
+      expect counted == rows.sum(row => Int(row.units))
+    }
+  })
+}
