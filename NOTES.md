@@ -32,6 +32,7 @@ None.
 14. A composite is taken only by a rule for `composite`, or by an exemption for `packaging` that names
     no material. Anything else is taken only by a rule for its own `what`.
 15. Rules judge everything by the market's name for it.
+16. Every row of my sales file is counted, or the file is refused.
 
 ## Other rules that a user would notice
 - Without `--year`, one run is one reporting period, so a minimum or a small-producer limit applies
@@ -44,6 +45,7 @@ None.
 - Any four digits are a year, and it keeps its leading zeros, as in 0026-Q1.
 - A sale or a return of an unknown product, or in a market that has no table, is refused, as are two
   tables for one market. If any market is refused, none is printed.
+- In a cell of the sales file, a CR by itself is a line break too.
 - A market with no sales gets a declaration for 0. A product with no units sold there needs no rule.
 - Names are compared exactly, so "PET" isn't "pet". A JSON field that's unknown or repeated is refused.
 - `counts_as` is applied once. If "rpet" counts as "pet" and "pet" as "plastic", rpet is "pet".

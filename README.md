@@ -76,6 +76,10 @@ pub fn due_on_speakers(products_json: Str, table_json: Str) -> Money {
 but no two may have the same name. With `--year`, each row also needs a `month` in that year, written
 like 2026-03, and its units may be negative. Rows can come in any order.
 
+A row is one line. A file is refused if any cell holds a line break, even in a column that's ignored
+or in the header, and the refusal gives the line where the first such cell begins. A quoted cell may
+still hold commas and doubled quotes.
+
 **Products** are a JSON object, by name, as in example/products.json. Each has `items`, which make
 up one unit as it's sold. An item has a `type` and a `name`, and may have a `count` and a list of
 `features`, which are labels for tables to react to. Weights are in grams, to three places.
@@ -247,6 +251,8 @@ only tested:
 - That a filing has each row once, in order, and leaves out those that are all 0, and that a plain
   run accepts a filed year's final units. The model checks these too, along with every figure of
   monthly, quarterly and yearly filings.
+- That every row of a sales file is counted, or the file is refused. Generated files try quotes and
+  line breaks in the columns that are ignored.
 - The list of features that a table doesn't use, the names and lengths of periods, reading the
   files, and printing the declarations, filings and refusals. These have examples, and printing
   money also has generated amounts.

@@ -49,7 +49,32 @@ fn describe(error: json.Error) -> Text {
 
 fn read_sales<T: csv.Csv + Owned>(file: cli.File) -> List<T> {
   source = read_text(file)
+  if first_line_break(source) is some(line) {
+    fail Failure.refused(
+      "{file}: a cell holds a line break, on line {line} (a row has to be on one line)"
+    )
+  }
+
   csv.decode<T>(source, ',') catch e { fail Failure.refused("{file}: {e}") }
+}
+
+// Returns the line where the first cell with a line break begins. CSV allows one, but then two
+// stray quotes would hide the rows between them. Any other fault is left for `csv.decode` to
+// report.
+fn first_line_break(source: Str) -> Int? {
+  if not source.has('"') { return none }
+
+  // Up to that cell, each row is one line.
+  var rows = csv.reader_with_blank_lines(source.trim_prefix("\u{feff}"), ','), line = 1
+  loop {
+    has_row = rows.next() catch e {
+      return if e.line > line { line } else { none }
+    }
+
+    if not has_row { return none }
+    if rows.row.any(cell => cell.has('\n') or cell.has('\r')) { return line }
+    line += 1
+  }
 }
 
 fn read_dated_sales(file: cli.File) -> List<DatedSale> {
