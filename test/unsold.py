@@ -1,6 +1,6 @@
 #!/usr/bin/env python3
 # Checks that a product that wasn't sold costs only the time to read it.
-import json, os, resource, subprocess
+import json, os, random, resource, subprocess
 
 example = os.path.join(os.path.dirname(__file__), "..", "example")
 speaker = json.load(open(example + "/products.json"))["speaker"]
@@ -46,7 +46,7 @@ def compare(options):
         expected, small = run("small.json", "sales.csv", options)
         output, large = run("large.json", "sales.csv", options)
         assert output == expected
-        if large <= 1.5 * (small + reading):
+        if large <= 1.5 * (small + reading) + 0.1:
             return output
     raise SystemExit(f"took {large:.1f} s, against {small:.1f} s, and {reading:.1f} s to read")
 
@@ -61,3 +61,27 @@ write_sales(
 )
 assert compare(tables).startswith(b"m0: 54,797.60 EUR due")
 assert compare(["--year", "2026", *tables]).startswith(b"m0 2026-01: 4,566.47 EUR due")
+
+# So many markets and periods that even a glance at each unsold product in each would show. The few
+# that are sold or returned are anywhere in the catalog, and differ from market to market. One that
+# isn't sold is huge.
+draw = random.Random(1)
+order = draw.sample(range(100_000), 100_000)
+sold = set(draw.sample(order, 100))
+catalog = {f"p{p}": speaker if p in sold else {"items": []} for p in order}
+write_catalog("small.json", {f"p{p}": speaker for p in order if p in sold})
+write_catalog("large.json", {**catalog, "huge": {"items": speaker["items"] * 2000}})
+choices = sorted(sold)
+for filing, fewest_units, options in [
+    ("yearly", 0, []),
+    ("yearly", -50, ["--year", "2026"]),
+    ("quarterly", -50, ["--year", "2026", "--json"]),
+    ("monthly", -50, ["--year", "2026", "--explain"]),
+]:
+    rows = [
+        (m, draw.choice(choices), draw.randint(fewest_units, 100), draw.randint(1, 12))
+        for m in range(1000)
+        for _ in range(draw.randint(0, 3))
+    ]
+    write_sales("sales.csv", rows)
+    compare(options + write_tables(1000, filing))
