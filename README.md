@@ -45,7 +45,8 @@ example/filed.txt shows it with Northland's `filing` set to `quarterly`. Periods
   it's the year to date that's rounded. Uncredited returns are the balance at the period's end. Rows
   whose figures are all 0 are left out.
 
-Each period takes about as long as a plain run of its market.
+Each period takes about as long as a plain run of its market. With or without `--year`, a product
+that wasn't sold costs only the time to read it, however many markets and periods there are.
 
 `--explain` applies to the year's declaration alone. In JSON, each market has `market`, `filings` and
 `declaration`. A filing has `period`, `lines`, `exemptions`, `bills`, `total` and `products`, whose
@@ -231,8 +232,8 @@ These are proved of `fees.file_year`:
   that it has no top-ups before the last period. Uncredited returns are the balance at the period's
   end.
 - **The year.** A market's filings add up exactly to its year's declaration, in every weight, piece
-  count and amount. If a plain run on the final units to date is accepted, it gives that same
-  declaration, however often you file.
+  count and amount. If a plain run is accepted that has one row for each product with final units to
+  date, in the products' order, it gives that same declaration, however often you file.
 - **Later rows.** If two accepted runs have the same rows up to a period's end, in the same order,
   every figure in its filing is the same. A later row can still get the whole run refused.
 - **Credits.** Up to any period, no line's weight, pieces or fee adds up to less than 0, and nor does
@@ -251,6 +252,7 @@ only tested:
 - That a filing has each row once, in order, and leaves out those that are all 0, and that a plain
   run accepts a filed year's final units. The model checks these too, along with every figure of
   monthly, quarterly and yearly filings.
+- That unsold products don't slow a run. A script times catalogs of 50,000 and 100,000.
 - That every row of a sales file is counted, or the file is refused. Generated files try quotes and
   line breaks in the columns that are ignored.
 - The list of features that a table doesn't use, the names and lengths of periods, reading the

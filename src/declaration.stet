@@ -7,6 +7,7 @@ import ./entries { Entry, GoodsInShipping, RepeatedBattery, Uncovered }
 import ./goods
 import ./pricing
 import ./products { Product }
+import ./selection
 import ./shipping { Units }
 import ./spares
 import ./tables { FeeTable, Money, Price }
@@ -36,6 +37,8 @@ pub data UnitFee is Json { product: Text, units: Units, fee: Price }
 pub data UnknownProduct { name: Text }
 
 spec fn units_of(sales: [Sale], market: Text, product: Text) -> Int {
+  claim result >= 0
+
   sales.sum(sale => if sale.market == market and sale.product == product { sale.units } else { 0 })
 }
 
@@ -160,7 +163,27 @@ pub spec fn has_unit_fees(
 }
 
 spec fn names_sold(listing: [MapEntry<Text, Product>], sales: [Sale], market: Text) -> List<Text> {
-  listing.filter(listed => units_of(sales, market, listed.key) > 0).map(listed => listed.key)
+  listed_sold(listing, sales, market).map(listed => listed.key)
+}
+
+spec fn listed_sold(
+  listing: [MapEntry<Text, Product>],
+  sales: [Sale],
+  market: Text,
+) -> List<MapEntry<Text, Product>> {
+  listing.filter(listed => units_of(sales, market, listed.key) > 0)
+}
+
+// The products that weren't sold add nothing to a declaration.
+proof fn just_sold_count(catalog: Catalog, sales: [Sale], market: Text, sold: Set<Text>) {
+  require every name: Text { sold.has(name) == (units_of(sales, market, name) > 0) }
+
+  spec listing = listed_sold(catalog.entry_list(), sales, market)
+  claim listing.all_distinct(listed => listed.key)
+  claim listing.map(listed => listed.key) == catalog.keys().filter(name => sold.has(name))
+  claim sent_milligrams(market, catalog, sales) == listing.sum(
+    listed => shipping.shipped_milligrams(listed.value, units_of(sales, market, listed.key))
+  )
 }
 
 // All that's promised of a declaration of these sales.
@@ -271,8 +294,17 @@ pub fn declare_validated(
   sold = units_sold(fee_table.market, catalog, sales)
 
   var found = List<Entry>(), unit_fees = List<UnitFee>()
-  listing = catalog.entry_list()
-  for at, listed in listing {
+  sold_names = Set.of(sold.keys())
+  names = selection.in_order(catalog, sold_names)
+  spec listing = listed_sold(catalog.entry_list(), sales, fee_table.market)
+  prove every name: Text { sold_names.has(name) == sold.has(name) }
+  prove every name: Text {
+    sold_names.has(name) == (units_of(sales, fee_table.market, name) > 0)
+  }
+
+  proof just_sold_count(catalog, sales, fee_table.market, sold_names)
+  prove names == listing.map(listed => listed.key)
+  for at, name in names {
     // The proof is found without these, but only by a long search.
     invariant found.sum(entry => entry.grams.units) == listing[..at].sum(
       done => shipping.shipped_milligrams(done.value, units_of(sales, fee_table.market, done.key))
@@ -293,8 +325,7 @@ pub fn declare_validated(
       )
     }
 
-    invariant unit_fees.map(row => row.product)
-      == names_sold(listing[..at], sales, fee_table.market)
+    invariant unit_fees.map(row => row.product) == names[..at]
     invariant every row in unit_fees {
       any done in listing[..at] { done.key == row.product }
     }
@@ -304,24 +335,21 @@ pub fn declare_validated(
         and is_unit_fee(row.fee, entries_for(found, row.product), row.units, fee_table)
     }
 
-    prove every entry in found { entry.product != listed.key }
-    prove entries_for(found, listed.key).is_empty()
-    units = sold.get(listed.key) else 0
-    if units == 0 { continue }
-    assigned = entries.assign(listed.key, listed.value, units, fee_table)
-    unit_fees.push(UnitFee {
-      product: listed.key,
-      units,
-      fee: unit_fee(assigned, units, fee_table),
-    })
+    prove listing[at].key == name and identical(listing[at].value, catalog[name])
+    prove every done in listing[..at] { done.key != name }
+    prove every entry in found { entry.product != name }
+    prove entries_for(found, name).is_empty()
+    units = sold[name]
+    assigned = entries.assign(name, catalog[name], units, fee_table)
+    unit_fees.push(UnitFee { product: name, units, fee: unit_fee(assigned, units, fee_table) })
 
-    prove identical(entries_for(assigned, listed.key), assigned)
+    prove identical(entries_for(assigned, name), assigned)
     prove every done in listing[..at] { entries_for(assigned, done.key).is_empty() }
     prove every done in listing[..at] {
       identical(entries_for(found + assigned, done.key), entries_for(found, done.key))
     }
 
-    prove identical(entries_for(found + assigned, listed.key), assigned)
+    prove identical(entries_for(found + assigned, name), assigned)
     found.append(assigned)
   }
 
@@ -352,10 +380,15 @@ pub fn declare_validated(
   }
 }
 
-// Rows are added up before any carton is apportioned, so that splitting one changes nothing.
+// Rows are added up before any carton is apportioned, so that splitting one changes nothing. A
+// product with no units is left out.
 fn units_sold(market: Text, catalog: Catalog, sales: [Sale]) -> Map<Text, Units> {
   claim if succeeds {
     every name: Text { (result.get(name) else 0) == units_of(sales, market, name) }
+  }
+
+  claim if succeeds {
+    every _, units in result { units > 0 }
   }
 
   claim if succeeds {
@@ -370,6 +403,7 @@ fn units_sold(market: Text, catalog: Catalog, sales: [Sale]) -> Map<Text, Units>
   for sale in sales {
     if sale.market != market { continue }
     if not catalog.has(sale.product) { fail UnknownProduct { name: sale.product } }
+    if sale.units == 0 { continue }
     edit units = sold.get_or_insert(sale.product, 0)
     units = units.checked_add(sale.units) else fail amounts.TooLarge {}
   }

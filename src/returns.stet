@@ -48,7 +48,9 @@ pub fn units_to_date(
 
     invariant every name: Text { -(at << 63) <= (sums.get(name) else 0) <= at << 63 }
 
-    if sale.month.month <= last_month { sums.get_or_insert(sale.product, 0) += sale.units }
+    if sale.units != 0 and sale.month.month <= last_month {
+      sums.get_or_insert(sale.product, 0) += sale.units
+    }
   }
 
   var found = List<ProductUnits>()
@@ -66,8 +68,7 @@ pub fn units_to_date(
   found
 }
 
-pub proof fn same_units_to_date(
-  products: [Text],
+pub proof fn same_net_units(
   sales: [DatedSale],
   others: [DatedSale],
   last_month: Month,
@@ -75,9 +76,8 @@ pub proof fn same_units_to_date(
 ) {
   require last_month <= cutoff and up_to(sales, cutoff) == up_to(others, cutoff)
 
-  claim if units_to_date(products, sales, last_month) returns one
-      and units_to_date(products, others, last_month) returns other {
-    identical(one, other)
+  claim every name: Text {
+    net_units(sales, name, last_month) == net_units(others, name, last_month)
   }
 
   // Each list nets to the same units as the rows that the two share.

@@ -35,13 +35,19 @@ proof fn december_is_plain(
   require tables.is_usable(fee_table)
   require last.last_month == 12 and are_sales_to_date(plain, fee_table.market, catalog, sales, 12)
 
-  claim if year_to_date(FeeTable { ..fee_table, filing }, catalog, sales, last) returns to_date
-      and declaration.declare(fee_table, catalog, plain) returns declared {
+  claim if year_to_date(
+    FeeTable { ..fee_table, filing },
+    catalog,
+    traded(catalog, sales),
+    sales,
+    last,
+  ) returns to_date and declaration.declare(fee_table, catalog, plain) returns declared {
     identical(to_date.declaration, declared)
   }
 
-  if returns.units_to_date(catalog.keys(), sales, 12) returns products
+  if returns.units_to_date(traded(catalog, sales), sales, 12) returns products
       and as_sales(fee_table.market, products) returns own {
+    traded_rows_suffice(products, catalog, sales, 12)
     prove are_sales_to_date(own, fee_table.market, catalog, sales, 12)
   }
 }
@@ -103,10 +109,21 @@ proof fn same_to_date(
   require period.last_month <= cutoff
     and returns.up_to(sales, cutoff) == returns.up_to(others, cutoff)
 
-  claim if year_to_date(fee_table, catalog, sales, period) returns one
-      and year_to_date(fee_table, catalog, others, period) returns other {
-    identical(one.figures, other.figures)
-  } by {
-    returns.same_units_to_date(catalog.keys(), sales, others, period.last_month, cutoff)
+  claim if year_to_date(fee_table, catalog, traded(catalog, sales), sales, period) returns one
+      and year_to_date(fee_table, catalog, traded(catalog, others), others, period) returns other {
+    have_same_figures(one.figures, other.figures)
+  }
+
+  returns.same_net_units(sales, others, period.last_month, cutoff)
+  if returns.units_to_date(traded(catalog, sales), sales, period.last_month) returns own
+      and returns.units_to_date(traded(catalog, others), others, period.last_month) returns theirs
+      and as_sales(fee_table.market, own) returns plain
+      and as_sales(fee_table.market, theirs) returns other_plain {
+    traded_rows_suffice(own, catalog, sales, period.last_month)
+    traded_rows_suffice(theirs, catalog, others, period.last_month)
+    prove are_sales_to_date(plain, fee_table.market, catalog, sales, period.last_month)
+    prove are_sales_to_date(other_plain, fee_table.market, catalog, others, period.last_month)
+    prove plain.map(sale => sale.product) == other_plain.map(sale => sale.product)
+    prove identical(plain, other_plain)
   }
 }

@@ -9,6 +9,7 @@ import ./filings { Figure, Filing }
 import ./goods
 import ./periods { Period }
 import ./returns { DatedSale, ProductUnits }
+import ./selection
 import ./spares
 import ./tables { FeeTable }
 
@@ -57,6 +58,15 @@ spec fn reach(filed: [Filing], to_date: Filing) -> Bool {
     }
 }
 
+// The products that have any sales or returns, in the catalog's order.
+spec fn traded(catalog: Catalog, sales: [DatedSale]) -> List<Text> {
+  catalog.keys().filter(name => is_traded(name, sales))
+}
+
+spec fn is_traded(name: Text, sales: [DatedSale]) -> Bool {
+  any sale in sales { sale.product == name and sale.units != 0 }
+}
+
 // In these two, only `returns _` tells the lemmas that the call comes to an end.
 spec fn reach_end_of(
   period: Period,
@@ -66,8 +76,10 @@ spec fn reach_end_of(
   sales: [DatedSale],
 ) -> Bool {
   tables.is_usable(fee_table)
-    and year_to_date(fee_table, catalog, sales, period) returns _
-    and year_to_date(fee_table, catalog, sales, period) returns to_date
+    and traded_products(catalog, sales) returns _
+    and traded_products(catalog, sales) returns names
+    and year_to_date(fee_table, catalog, names, sales, period) returns _
+    and year_to_date(fee_table, catalog, names, sales, period) returns to_date
     and reach(filed, to_date.figures)
 }
 
@@ -79,12 +91,14 @@ spec fn is_declaration_at(
   sales: [DatedSale],
 ) -> Bool {
   tables.is_usable(fee_table)
-    and year_to_date(fee_table, catalog, sales, period) returns _
-    and year_to_date(fee_table, catalog, sales, period) returns to_date
+    and traded_products(catalog, sales) returns _
+    and traded_products(catalog, sales) returns names
+    and year_to_date(fee_table, catalog, names, sales, period) returns _
+    and year_to_date(fee_table, catalog, names, sales, period) returns to_date
     and identical(declared, to_date.declaration)
 }
 
-// Whether `plain` has one sale for each product, of its units to date.
+// Whether `plain` has one sale for each product that has units to date, of those units.
 pub spec fn are_sales_to_date(
   plain: [Sale],
   market: Text,
@@ -92,10 +106,11 @@ pub spec fn are_sales_to_date(
   sales: [DatedSale],
   last_month: Int,
 ) -> Bool {
-  plain.map(sale => sale.product) == catalog.keys() and every sale in plain {
-    sale.market == market
-      and sale.units == max(returns.net_units(sales, sale.product, last_month), 0)
-  }
+  plain.map(sale => sale.product)
+      == catalog.keys().filter(name => returns.net_units(sales, name, last_month) > 0)
+    and every sale in plain {
+      sale.market == market and sale.units == returns.net_units(sales, sale.product, last_month)
+    }
 }
 
 // Whether it's an ordinary declaration of the units to date, with top-ups only in December.
@@ -205,14 +220,11 @@ pub fn file(fee_table: FeeTable, catalog: Catalog, sales: [DatedSale], year: Yea
   claim if fails RepeatedBattery(repeat) { is_sold_repeated(repeat, fee_table, catalog, sales) }
 
   fee_table.validate()
-  for sale in sales {
-    if not catalog.has(sale.product) { fail UnknownProduct { name: sale.product } }
-  }
-
+  names = traded_products(catalog, sales)
   calendar = periods.of_year(year, fee_table.filing)
-  var filed = List<Filing>(), before = opening(catalog), latest: Declaration? = none
+  var filed = List<Filing>(), before = opening(names), latest: Declaration? = none
   for at, period in calendar {
-    invariant before.products.map(row => row.product) == catalog.keys()
+    invariant before.products.map(row => row.product) == names
     invariant every figure: Figure { sum_of(filed, figure) == before.amount(figure) }
     invariant every done in 0..at {
       reach_end_of(calendar[done], filed[..done + 1], fee_table, catalog, sales)
@@ -225,7 +237,8 @@ pub fn file(fee_table: FeeTable, catalog: Catalog, sales: [DatedSale], year: Yea
         and is_declaration_at(calendar[at - 1], declared, fee_table, catalog, sales)
     }
 
-    YearToDate { declaration: declared, figures } = year_to_date(fee_table, catalog, sales, period)
+    YearToDate { declaration: declared, figures } =
+      year_to_date(fee_table, catalog, names, sales, period)
     filed.push(filings.difference(figures, before))
     before = figures
     latest = declared
@@ -238,12 +251,33 @@ pub fn file(fee_table: FeeTable, catalog: Catalog, sales: [DatedSale], year: Yea
   }
 }
 
+// Only these need a row in each year to date, however large the catalog is.
+fn traded_products(catalog: Catalog, sales: [DatedSale]) -> List<Text> {
+  claim if succeeds { result == traded(catalog, sales) }
+  claim if succeeds {
+    every sale in sales { catalog.has(sale.product) }
+  }
+
+  claim if fails UnknownProduct(product) {
+    not catalog.has(product.name) and any sale in sales { sale.product == product.name }
+  }
+
+  var names = Set<Text>()
+  for at, sale in sales {
+    invariant every name: Text { names.has(name) == is_traded(name, sales[..at]) }
+
+    if not catalog.has(sale.product) { fail UnknownProduct { name: sale.product } }
+    if sale.units != 0 { names.add(sale.product) }
+  }
+
+  selection.in_order(catalog, names)
+}
+
 // The year to date before its first period.
-fn opening(catalog: Catalog) -> Filing {
+fn opening(names: [Text]) -> Filing {
   Filing {
     period: "",
-    products: catalog.keys()
-      .map(product => ProductUnits { product, units: 0, uncredited_returns: 0 }),
+    products: names.map(product => ProductUnits { product, units: 0, uncredited_returns: 0 }),
   }
 }
 
@@ -253,13 +287,70 @@ spec fn has_figures_of(figures: Filing, declared: Declaration) -> Bool {
   }
 }
 
+// Whether the rows give each product's units and uncredited returns, which are 0 if it has no row.
+spec fn has_units_to_date(
+  products: [ProductUnits],
+  catalog: Catalog,
+  sales: [DatedSale],
+  last_month: Int,
+) -> Bool {
+  every name: Text {
+    net = if catalog.has(name) { returns.net_units(sales, name, last_month) } else { 0 }
+    filings.units_in(products, :units(name)) == max(net, 0)
+      and filings.uncredited(products, name) == max(-net, 0)
+  }
+}
+
+// A product that wasn't traded has nothing to date, so it needs no row.
+proof fn traded_rows_suffice(
+  products: [ProductUnits],
+  catalog: Catalog,
+  sales: [DatedSale],
+  last_month: Int,
+) {
+  require products.map(row => row.product) == traded(catalog, sales)
+  require every row in products { returns.is_to_date(row, sales, last_month) }
+
+  claim has_units_to_date(products, catalog, sales, last_month)
+  claim products.filter(row => row.units > 0).map(row => row.product)
+    == catalog.keys().filter(name => returns.net_units(sales, name, last_month) > 0)
+
+  prove every name: Text {
+    is_traded(name, sales) or returns.net_units(sales, name, last_month) == 0
+  }
+
+  prove traded(catalog, sales).all_distinct(name => name)
+  prove products.all_distinct(row => row.product)
+  prove every name: Text {
+    (any row in products { row.product == name }) == (catalog.has(name) and is_traded(name, sales))
+  }
+
+  prove products.filter(row => row.units > 0).map(row => row.product)
+    == traded(catalog, sales).filter(name => returns.net_units(sales, name, last_month) > 0)
+
+  just_traded_have_units(catalog.keys(), sales, last_month)
+}
+
+proof fn just_traded_have_units(names: [Text], sales: [DatedSale], last_month: Int) {
+  require every name: Text {
+    is_traded(name, sales) or returns.net_units(sales, name, last_month) == 0
+  }
+
+  claim names
+      .filter(name => is_traded(name, sales))
+      .filter(name => returns.net_units(sales, name, last_month) > 0)
+    == names.filter(name => returns.net_units(sales, name, last_month) > 0)
+}
+
 fn year_to_date(
   fee_table: FeeTable,
   catalog: Catalog,
+  names: [Text],
   sales: [DatedSale],
   period: Period,
 ) -> YearToDate {
   proved require tables.is_usable(fee_table)
+  proved require names == traded(catalog, sales)
 
   claim if succeeds {
     is_declared_to_date(result.declaration, fee_table, catalog, sales, period.last_month)
@@ -269,12 +360,10 @@ fn year_to_date(
     result.figures.period == period.name and has_figures_of(result.figures, result.declaration)
   }
 
-  claim if succeeds {
-    result.figures.products.map(row => row.product) == catalog.keys()
-  }
+  claim if succeeds { result.figures.products.map(row => row.product) == names }
 
   claim if succeeds {
-    every row in result.figures.products { returns.is_to_date(row, sales, period.last_month) }
+    has_units_to_date(result.figures.products, catalog, sales, period.last_month)
   }
 
   claim if succeeds { filings.has_distinct_rows(result.figures) }
@@ -284,8 +373,9 @@ fn year_to_date(
 
   claim if fails Uncovered(gap) { is_gap_by(period.last_month, gap, fee_table, catalog, sales) }
 
-  products = returns.units_to_date(catalog.keys(), sales, period.last_month)
+  products = returns.units_to_date(names, sales, period.last_month)
   plain = as_sales(fee_table.market, products)
+  proof traded_rows_suffice(products, catalog, sales, period.last_month)
   prove are_sales_to_date(plain, fee_table.market, catalog, sales, period.last_month)
   declared =
     declaration.declare_validated(fee_table, catalog, plain, tops_up: period.last_month == 12)
@@ -302,5 +392,7 @@ fn year_to_date(
 }
 
 fn as_sales(market: Text, products: [ProductUnits]) -> List<Sale> {
-  products.map(row => Sale { market, product: row.product, units: row.units })
+  products
+    .filter(row => row.units > 0)
+    .map(row => Sale { market, product: row.product, units: row.units })
 }
