@@ -82,7 +82,7 @@ pub proof fn same_net_units(
 
   // Each list nets to the same units as the rows that the two share.
   later_rows_add_nothing(sales, last_month, cutoff)
-  later_rows_add_nothing(others, last_month, cutoff)
+  later_rows_add_nothing(others, last_month, cutoff)  // The same holds of the other.
 }
 
 proof fn later_rows_add_nothing(sales: [DatedSale], last_month: Int, cutoff: Int) {

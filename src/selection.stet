@@ -9,7 +9,6 @@ pub fn in_order(catalog: Map<Text, Product>, names: Set<Text>) -> List<Text> {
   var places = List<Int>()
   wanted = names.keys()
   for done, name in wanted {
-    invariant places.all_distinct(at => at)
     invariant every at in places { 0 <= at < keys.size }
     invariant every at in 0..keys.size { places.has(at) == wanted[..done].has(keys[at]) }
 
@@ -18,7 +17,6 @@ pub fn in_order(catalog: Map<Text, Product>, names: Set<Text>) -> List<Text> {
 
   places.sort()
   prove places.all_distinct(at => at)
-  prove every at in 0..keys.size { places.has(at) == names.has(keys[at]) }
   proof picks_in_order(keys, names, places)
   places.map(at => catalog.key_at(at))
 }
@@ -34,7 +32,6 @@ proof fn picks_in_order(keys: [Text], names: Set<Text>, places: [Int]) {
 
   if keys.last() is some(last) {
     rest = if names.has(last) { places[..places.size - 1] } else { places }
-    prove if names.has(last) { places.has(keys.size - 1) and places.last() == keys.size - 1 }
     picks_in_order(keys[..keys.size - 1], names, rest)
   }
 }

@@ -75,7 +75,13 @@ pub proof fn ignores_later_rows(
   if file(fee_table, catalog, sales, year) returns one
       and file(fee_table, catalog, others, year) returns other {
     prove every done in 0..=at { agree(one.filings[..done + 1], other.filings[..done + 1]) } by {
-      same_to_date(fee_table, catalog, sales, others, calendar[done], calendar[at].last_month)
+      spec period = calendar[done]
+      same_to_date(fee_table, catalog, sales, others, period, calendar[at].last_month)
+
+      // Both reach the first run's year to date.
+      prove year_to_date(fee_table, catalog, traded(catalog, sales), sales, period) returns to_date
+        and reach(one.filings[..done + 1], to_date.figures)
+        and reach(other.filings[..done + 1], to_date.figures)
     }
 
     same_last_filing(one.filings, other.filings, at)
