@@ -721,7 +721,7 @@ test "every small laminate agrees with the model" {
 
 fn small_cell() -> Plain {
   Plain {
-    name: each(Name.paper, Name.pet),
+    name: each(Name.plastic, Name.pet),
     mass: Mass { grams: 1, dust: none },
     count: 1,
     features: [],
@@ -729,7 +729,20 @@ fn small_cell() -> Plain {
 }
 
 // Generated cells are seldom alike. Many of these are, before their gadget, after it and in a bag.
-test "every small kit of cells agrees with the model" (law: Law) {
+test "every small kit of cells agrees with the model" {
+  law = Law {
+    pet_is_plastic: each(false, true),
+    cutoff: none,
+    has_composites: true,
+    splits_separable: true,
+    removes_cells: each(false, true),
+    filters: [Filter { what: :battery, name: :plastic, bin: :first }],
+    defaults: [:second, :second, :third, :third, :reused],
+    minimums: [1, 2],
+    free_kilograms: [none, none],
+    decimals: 2,
+  }
+
   shell = Plain { name: :plastic, mass: Mass { grams: 9, dust: none }, count: 2, features: [] }
   var things: List<Thing> = [:cell(small_cell()), :cell(small_cell())]
   things.insert(each(0..=2), :gadget(shell, [small_cell(), small_cell()]))
