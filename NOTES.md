@@ -4,8 +4,9 @@
 None.
 
 ## Rules that must always hold
-1. Every gram that I ship to a market is in exactly one fee category, or is listed as exempt. What
-   the table doesn't cover is refused, and never dropped. In a year's filings, that's net of returns.
+1. Every gram that I ship to a market is in exactly one fee category, or is listed once as exempt,
+   under its rule's reason. What's exempt adds nothing to any line or bill. What the table doesn't
+   cover is refused, and never dropped. In a year's filings, that's net of returns.
 2. A built-in battery is never counted twice. No product is declared with the same named battery both
    built in and loose.
 3. Bonded material takes its main ingredient's rate only when that ingredient meets the market's
@@ -27,67 +28,55 @@ None.
 11. Sales and returns dated after a period never change its filing.
 12. Up to any period, I'm never credited more weight or money by a scheme than I've declared or been
     billed there that year.
-13. An exempt composite is listed once, with its whole weight, under its rule's reason. It adds
-    nothing to any line or bill.
-14. A composite is taken only by a rule for `composite`, or by an exemption for `packaging` that names
-    no material. Anything else is taken only by a rule for its own `what`.
-15. Rules judge everything by the market's name for it.
-16. Every row of my sales file is counted, or the file is refused.
+13. A composite is taken whole, and only by a rule for `composite`, or by an exemption for `packaging`
+    that names no material. Anything else is taken only by a rule for its own `what`.
+14. Rules judge everything by the market's name for it.
+15. Every row of my sales file is counted, or the file is refused.
 
 ## Other rules that a user would notice
+Runs and refusals
 - Without `--year`, one run is one reporting period, so a minimum or a small-producer limit applies
-  once to all the sales that are given, and units can't be negative.
-- With `--year`, only the units at the end of each period are declared. A product that's sold and
-  all returned within one period needs no rule, and isn't refused for a slip in its parts, so filing
-  more often can bring a refusal to light.
-- Returns that are still uncredited in December don't carry into the next year. To carry a balance
-  over, enter it as a January return.
-- Any four digits are a year, and it keeps its leading zeros, as in 0026-Q1.
+  once to all the sales that are given.
+- A market with no sales gets a declaration for 0. A product with no units there needs no rule, and
+  isn't refused for a slip in its parts. With `--year`, only the units at the end of each period
+  count for that, so filing more often can bring a refusal to light.
+- A product with no items owes nothing, and is still listed with its units. Products are listed in
+  the catalog's order.
 - A sale or a return of an unknown product, or in a market that has no table, is refused, as are two
   tables for one market. If any market is refused, none is printed.
-- In a cell of the sales file, a CR by itself is a line break too.
-- A market with no sales gets a declaration for 0. A product with no units sold there needs no rule.
-- Names are compared exactly, so "PET" isn't "pet". A JSON field that's unknown or repeated is refused.
-- `counts_as` is applied once. If "rpet" counts as "pet" and "pet" as "plastic", rpet is "pet".
-- `counts_as` has one set of names, so a material and a device's kind that are spelled alike are
-  both renamed.
-- A product with no items is accepted.
-- Nesting that's built in code has no limit.
-- A device has to weigh more than its built-in batteries.
-- A battery in a shipping layer is refused as goods, even if it repeats a built-in one.
-- Only a loose battery can be a repeat. Two built-in ones may be alike, and so may two loose ones.
-- A share that equals the threshold meets it. If the two heaviest materials tie, there's no main
-  ingredient, however low the threshold is.
-- Bonded materials that are counted separately share their piece by weight.
-- If the heaviest materials of packaging that comes apart by hand tie, the first by name has the
-  piece.
-- `up_to_grams` includes its limit, and is compared with what one piece is declared at: a device
-  without the batteries that were taken out, or one material of packaging that's counted separately.
-- A rule with `up_to_grams`, however high, never hides one that has no limit.
-- A rule for goods at the `sales` level hides all that it would with no level, which includes a later
-  rule for those goods at another level.
-- An exemption for one material, such as `kind: wood`, takes no composite, even one that's mostly
-  wood. To exempt that, write a rule for `composite` with that `kind`.
-- An exemption for `packaging` that can take composites can hide a later rule for `composite`, even
-  one that only repeats it. One that's itself hidden by a rule for `packaging` is refused, even if it
-  would still take composites.
-- A battery that's left in its device has no piece, rule or adjustment of its own.
-- Features aren't inherited from the packaging or the device around an item.
-- Adjustments add up and don't compound. Together they take off at most 100%.
-- A feature that the table never mentions changes nothing. It's listed in the declaration, unless
-  it's only on a battery that's left in its device.
-- There's a line for each category and adjustment. Each is rounded by itself, with half a coin going
-  up. Each entry's pieces are rounded to six places, so three thirds come to 0.999999.
-- A minimum applies after adjustments, even if the scheme's lines come to 0. It has to be a whole
-  number of coins.
-- No minimum is owed when nothing is declared to the scheme.
-- A `free_up_to_kg` of 0 differs from none: it waives a scheme whose lines round to 0 mg.
-- A part-filled carton is declared pro rata: 10 units from a carton of 24 carry 10/24 of it. A carton
-  holds one product only.
-- A layer of cartons is rounded to the milligram as a whole, with a half going up. What's left over
-  from one entry is carried to the next, so two equal parts can differ by a milligram.
-- The fee per unit leaves out minimums. It comes from the audit trail's rounded weights and pieces,
-  and is rounded to six places and not to coins.
+- Only the first fault is reported. In one market, the table's come before an unknown product, and
+  that comes before a slip in a product. Goods in shipping come before a repeated battery, so a
+  battery in a shipping layer is refused as goods even if it repeats a built-in one.
 - Input is too large if any weight passes about 9 billion tonnes, any pieces or fee per unit 9
   trillion, any other money 9 quadrillion, or any count 2^63. That includes what one whole carton
   weighs and holds, however small a share of it was sold.
+
+Files and names
+- A file that isn't UTF-8 is refused, as is a JSON field that's unknown or repeated. In a cell of the
+  sales file, a CR by itself is a line break.
+- Any four digits are a year, and it keeps its leading zeros, as in 0026-Q1.
+- Names are compared exactly, so "PET" isn't "pet".
+- `counts_as` is applied once: if "rpet" counts as "pet" and "pet" as "plastic", rpet is "pet". It has
+  one set of names, so a material and a device's kind that are spelled alike are both renamed.
+
+Sorting parts
+- If the two heaviest materials tie, there's no main ingredient, however low the threshold is. If
+  they come apart by hand, the first by name has the piece.
+- `up_to_grams` includes its limit, and is compared with what one piece is declared at: a device
+  without the batteries that were taken out, or one material of packaging that's counted separately.
+- Features aren't inherited from the packaging or the device around an item. One that the table
+  never mentions changes nothing, and is listed in the declaration.
+- A battery that's left in its device has no piece, rule or adjustment of its own, and its features
+  aren't listed.
+
+Amounts
+- There's a line for each category and adjustment. Each is rounded by itself, with half a coin going
+  up. Adjustments together take off at most 100%.
+- A minimum has to be a whole number of coins. It's owed if the scheme has any line, even if its
+  lines come to 0 after adjustments, and not otherwise.
+- A `free_up_to_kg` of 0 differs from none: it waives a scheme whose lines round to 0 mg.
+- A carton holds one product only, and a part-filled one is declared pro rata: 10 units from a carton
+  of 24 carry 10/24 of it.
+- When a layer of cartons is rounded, half a milligram goes up. What's left over from one entry is
+  carried to the next, so two equal parts can differ by a milligram. Nothing is carried between their
+  pieces, so three thirds come to 0.999999.

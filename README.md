@@ -96,7 +96,8 @@ A built-in battery is listed in its device alone. A product is refused if a `bat
 depth, has the same `name` and `chemistry`, as you wrote them, as a built-in battery of any of its
 devices. That holds in each market where any units of it were sold, whatever the table does with
 batteries. The refusal gives the path of the first such item. A real spare needs a name of its own.
-A copy under another name can't be told from a spare, and is still declared twice.
+A copy under another name can't be told from a spare, and is still declared twice. Two built-in
+batteries may be alike, and so may two loose ones.
 
 A product's `shipping` lists its cartons and pallets, innermost first. Each `holds` so many of the
 layer before it, is made of `items`, and has a `level`, which is `transport` unless you say
@@ -134,7 +135,8 @@ Two sorts of rule can take a composite, and the first that matches decides:
 
 So a market that charges for composites all the same puts its rule for them before the exemption. A
 rule for `packaging` that gives a `category` never takes a composite. Nor does an exemption for one
-material, such as wood, since a composite's main material hasn't met the threshold.
+material, such as wood, since a composite's main material hasn't met the threshold. To exempt a
+composite that's mostly wood, write a rule for `composite` with that `kind`.
 
 Rules see every `kind` under the market's name, as does the audit trail, and only a battery is ever
 built in. So a table is refused if a rule of any sort asks for `pet` when `counts_as` leaves nothing
