@@ -45,6 +45,10 @@ example/filed.txt shows it with Northland's `filing` set to `quarterly`. Periods
   it's the year to date that's rounded. Uncredited returns are the balance at the period's end. Rows
   whose figures are all 0 are left out.
 
+**Each run works the whole year out afresh,** and keeps no record of what you sent. So a late row, or
+a changed table or product, changes filings that were already sent, and you need to amend those. For
+the same reason, a rate can't start in mid-year.
+
 Each period takes about as long as a plain run of its market. With or without `--year`, a product
 that wasn't sold costs only the time to read it, however many markets and periods there are.
 
@@ -125,7 +129,9 @@ twice can't be detected, and is declared twice.
 
 A `when` has a `what`: `packaging`, `composite`, `battery`, `device` or `other`. It may also ask for
 a `kind` (the material, a composite's main material, the chemistry or the kind), a `level`, a
-`feature`, `is_built_in` and `up_to_grams`. Whatever no rule matches is refused.
+`feature`, `is_built_in` and `up_to_grams`. Whatever no rule matches is refused. A condition that's
+`null` counts as left out, so its rule takes more: `"feature": null` matches a part with any features
+or none.
 
 Two sorts of rule can take a composite, and the first that matches decides:
 - A rule for `composite`, which takes nothing else.
