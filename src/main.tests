@@ -7,16 +7,90 @@ const products_json: Str = embed "../example/products.json"
 const sales_csv: Str = embed "../example/sales.csv"
 const north_json: Str = embed "../example/northland.json"
 const south_json: Str = embed "../example/southland.json"
-const arguments = "--products products --sales sales north south"
+
+const example_files: List<(Text, Text)> = [
+  ("products", products_json),
+  ("sales", sales_csv),
+  ("north", north_json),
+  ("south", south_json),
+]
 
 fn with_tool(scene: fn()) {
-  files = [
-    ("products", products_json),
-    ("sales", sales_csv),
-    ("north", north_json),
-    ("south", south_json),
-  ]
-  scenarios.run(main, autostart: false, files: files.map(x => (x.0, x.1.bytes)), scene)
+  scenarios.run(main, autostart: false, files: example_files.map(x => (x.0[..], x.1.bytes)), scene)
+}
+
+// To change the example, edit one of these values and write it.
+
+fn northland() -> FeeTable { json.decode_strict<FeeTable>(north_json) }
+
+fn southland() -> FeeTable { json.decode_strict<FeeTable>(south_json) }
+
+fn example_catalog() -> Catalog { json.decode_strict<Catalog>(products_json) }
+
+fn rule(when: Condition, category: Str) -> Rule { Rule { when, then: :category(category) } }
+
+// Adds these rules, so that the first has this place, counted from 1.
+fn with_rules(take fee_table: FeeTable, place: Int, rules: [Rule]) -> FeeTable {
+  for at, added in rules { fee_table.rules.insert(place - 1 + at, added) }
+  fee_table
+}
+
+fn write_table(fee_table: FeeTable) {
+  write_file(
+    if fee_table.market == "Northland" { "north" } else { "south" },
+    json.encode(fee_table),
+  )
+}
+
+fn write_catalog(catalog: Catalog) { write_file("products", json.encode_deep(catalog)) }
+
+fn write_sales(rows: Str) { write_file("sales", "market,product,units\n{rows}") }
+
+fn write_dated_sales(rows: Str) { write_file("sales", "market,product,units,month\n{rows}") }
+
+// Writes one of the example's files with its text changed. It's only for tests of how a file is
+// read, since no value can hold a misspelled field or a negative rate.
+fn write_edited(file: Str, before: Str, after: Str) {
+  (_, source) = example_files.first_where(((name, _)) => name == file) else panic("no such example")
+  expect source.contains(before)
+  write_file(file, source.replace(before, after))
+}
+
+// These run the command. `tables` names its files, as in "north south".
+
+const arguments = "--products products --sales sales north south"
+const year_arguments = "--products products --sales sales --year 2026"
+
+fn run_on(tables: Str) -> CommandResult {
+  run_command("--products products --sales sales --json {tables}")
+}
+
+fn refused(message: Str) -> CommandResult {
+  CommandResult { exit_code: 1, stderr: "recycling-fees: {message}\n" }
+}
+
+fn declared(tables: Str) -> List<Declaration> {
+  ended = run_on(tables)
+  expect ended.stderr == "" and ended.exit_code == 0
+  json.decode<List<Declaration>>(ended.stdout)
+}
+
+fn owed(tables: Str) -> List<fees.Money> { declared(tables).map(market => market.total) }
+
+fn filed(tables: Str) -> List<fees.FiledYear> {
+  ended = run_command("{year_arguments} --json {tables}")
+  expect ended.stderr == "" and ended.exit_code == 0
+  json.decode_strict<List<fees.FiledYear>>(ended.stdout)
+}
+
+fn filed_quarterly(rows: Str, north: FeeTable = northland()) -> fees.FiledYear {
+  write_table(FeeTable { ..north, filing: :quarterly })
+  write_dated_sales(rows)
+  filed("north")[0]
+}
+
+fn period_totals(year: fees.FiledYear) -> List<fees.Money> {
+  year.filings.map(filing => filing.total)
 }
 
 // These were worked out by hand.
@@ -39,23 +113,19 @@ test "the example's declarations" with scenarios {
   })
 }
 
-fn refused(message: Str) -> CommandResult {
-  CommandResult { exit_code: 1, stderr: "recycling-fees: {message}\n" }
-}
-
 test "input that's refused prints no declaration, and says where the fault is" with scenarios {
   with_tool(() => {
     expect run_command("--products products --sales sales north")
       == refused("market Southland: it has sales, but no fee table")
 
-    write_file("south", south_json.replace("63", "-63"))
+    write_edited("south", "63", "-63")
     expect run_command(arguments)
       == refused("south: categories.other packaging.per_kg: can't be negative")
 
-    write_file("sales", sales_csv.replace("2500", "-1"))
+    write_edited("sales", "2500", "-1")
     expect run_command(arguments) == refused("sales: units: can't be negative, on line 4")
 
-    write_file("products", products_json.replace("540", "54"))
+    write_edited("products", "540", "54")
     expect run_command(arguments) == refused(
       "products: speaker.items[0].contents[1].contents[0]: must weigh more than its built-in batteries"
     )
@@ -64,35 +134,34 @@ test "input that's refused prints no declaration, and says where the fault is" w
 
 test "a table isn't used as if its rule for a renamed material weren't there" with scenarios {
   with_tool(() => {
-    pet_rule = `{"when": {"what": "packaging", "kind": "pet"}, "then": {"category": "composites"}},`
-    write_file("north", north_json.replace(`"rules": [`, `"rules": [` + pet_rule))
-    expect run_command(arguments)
-      == refused("market Northland: a rule asks for pet, which counts_as gives another name")
+    pet_rule = rule(Condition { what: :packaging, kind: "pet" }, "composites")
+    write_table(with_rules(northland(), 1, [pet_rule]))
+    expect run_command(arguments) == refused_name("pet")
   })
 }
 
 // The proofs start from values, so they can't see a gram that's lost while a file is read.
 test "a file is refused if reading it would drop or change a figure" with scenarios {
-  (file, source, good, bad, why) = each(
-    ("products", products_json, `"pe": 4`, `"pe": 4, "pe": 9`, "materials.pe: appears twice"),
-    ("products", products_json, `"remote": {`, `"speaker": {`, "speaker: appears twice"),
-    ("products", products_json, `"contents"`, `"content"`, "isn't allowed here"),
-    ("products", products_json, `"batteries"`, `"battery"`, "isn't allowed here"),
-    ("products", products_json, `"grams": 62`, `"grams": 62, "contents": []`, "isn't allowed here"),
-    ("products", products_json, `"holds": 12`, `"holds": 0`, "holds: must be at least 1"),
-    ("north", north_json, `"composites": {`, `"paper": {`, "categories.paper: appears twice"),
-    ("north", north_json, `"level"`, `"levels"`, "isn't allowed here"),
-    ("north", north_json, "0.21", "0.2100001", "per_kg: must have at most 6 digits"),
-    ("north", north_json, ": 95,", ": 95.001,", "threshold_percent: must have at most 2 digits"),
-    ("north", north_json, ": 95,", ": 100.01,", "threshold_percent: must be from 0 to 100"),
-    ("sales", sales_csv, "7000", "7,000", "a different number of cells"),
-    ("sales", sales_csv, "7000", "7.000", "units: must be a whole number"),
-    ("sales", sales_csv, "7000", "", "units: is empty"),
-    ("sales", sales_csv, "month", "units", "two columns have the same name"),
-    ("sales", sales_csv, "7000,", `7000,"`, "a quote isn't closed"),
+  (file, good, bad, why) = each(
+    ("products", `"pe": 4`, `"pe": 4, "pe": 9`, "materials.pe: appears twice"),
+    ("products", `"remote": {`, `"speaker": {`, "speaker: appears twice"),
+    ("products", `"contents"`, `"content"`, "isn't allowed here"),
+    ("products", `"batteries"`, `"battery"`, "isn't allowed here"),
+    ("products", `"grams": 62`, `"grams": 62, "contents": []`, "isn't allowed here"),
+    ("products", `"holds": 12`, `"holds": 0`, "holds: must be at least 1"),
+    ("north", `"composites": {`, `"paper": {`, "categories.paper: appears twice"),
+    ("north", `"level"`, `"levels"`, "isn't allowed here"),
+    ("north", "0.21", "0.2100001", "per_kg: must have at most 6 digits"),
+    ("north", ": 95,", ": 95.001,", "threshold_percent: must have at most 2 digits"),
+    ("north", ": 95,", ": 100.01,", "threshold_percent: must be from 0 to 100"),
+    ("sales", "7000", "7,000", "a different number of cells"),
+    ("sales", "7000", "7.000", "units: must be a whole number"),
+    ("sales", "7000", "", "units: is empty"),
+    ("sales", "month", "units", "two columns have the same name"),
+    ("sales", "7000,", `7000,"`, "a quote isn't closed"),
   )
   with_tool(() => {
-    write_file(file, source.replace(good, bad))
+    write_edited(file, good, bad)
     ended = run_command(arguments)
     expect ended.exit_code == 1 and ended.stdout == ""
     expect ended.stderr.starts_with("recycling-fees: {file}: ") and ended.stderr.contains(why)
@@ -130,28 +199,10 @@ test "the report, with and without the audit trail" with scenarios {
 
 test "a market with no sales gets a nil declaration" with scenarios {
   with_tool(() => {
-    write_file("sales", "market,product,units\n")
+    write_sales("")
     expect run_command(arguments).stdout == "Northland: 0.00 EUR due\n\n\nSouthland: 0 JPY due\n"
   })
 }
-
-// The tests below each make one change to the example.
-
-fn example_catalog() -> Catalog { json.decode_strict<Catalog>(products_json) }
-
-fn write_sales(rows: Str) { write_file("sales", "market,product,units\n{rows}") }
-
-fn run_on(tables: Str) -> CommandResult {
-  run_command("--products products --sales sales --json {tables}")
-}
-
-fn declared(tables: Str) -> List<Declaration> {
-  ended = run_on(tables)
-  expect ended.stderr == "" and ended.exit_code == 0
-  json.decode<List<Declaration>>(ended.stdout)
-}
-
-fn owed(tables: Str) -> List<fees.Money> { declared(tables).map(market => market.total) }
 
 fn refused_goods(market: Str, path: Str) -> CommandResult {
   refused(
@@ -170,7 +221,7 @@ test "units that are listed again in their carton are refused wherever any are s
   }
 
   with_tool(() => {
-    write_file("products", json.encode_deep(catalog))
+    write_catalog(catalog)
     expect run_command(arguments) == refused_goods("Northland", "carton/box/pouch/speaker")
 
     write_sales("Southland,speaker,1000")
@@ -187,12 +238,12 @@ test "a loose battery is refused in any shipping layer, even if it would be exem
   edit layer = catalog["speaker"].shipping[each(0, 1)]
   layer.level = each(fees.Level.all)
   layer.items.push(:battery(fees.Battery { name: "spare", chemistry: "alkaline", grams: 11.5 }))
-  small_cells = `{"category": "small cells"}`
-  north = north_json.replace(small_cells, each(small_cells, `{"exempt": "too small"}`))
+  var north = northland()
+  if each(false, true) { north.rules[4].then = :exempt("too small") }
 
   with_tool(() => {
-    write_file("products", json.encode_deep(catalog))
-    write_file("north", north)
+    write_catalog(catalog)
+    write_table(north)
     write_sales("Northland,speaker,12000\nNorthland,remote,2500")
     expect run_on("north") == refused_goods("Northland", "spare")
   })
@@ -204,28 +255,19 @@ test "a leaflet in a shipping layer is declared" with scenarios {
   catalog["speaker"].shipping[0].items.push(:other(leaflet))
 
   with_tool(() => {
-    write_file("products", json.encode_deep(catalog))
+    write_catalog(catalog)
     expect owed("north south") == [2970.76, 49_610]
     exemptions = declared("north south")[0].exemptions
     expect exemptions.has(fees.Exemption { reason: "not packaging", grams: 154_000 })
   })
 }
 
-fn rule(when: Condition, category: Str) -> Rule { Rule { when, then: :category(category) } }
-
-// Writes the table with these rules added, so that the first has this place, counted from 1.
-fn write_with_rules(file: Str, source: Str, place: Int, rules: [Rule]) {
-  var fee_table = json.decode_strict<FeeTable>(source)
-  for at, added in rules { fee_table.rules.insert(place - 1 + at, added) }
-  write_file(file, json.encode(fee_table))
-}
-
 test "weight bands that are listed heaviest first are refused, even with no sales" with scenarios {
-  var north = json.decode_strict<FeeTable>(north_json)
+  var north = northland()
   north.rules.swap(4, 5)
 
   with_tool(() => {
-    write_file("north", json.encode(north))
+    write_table(north)
     expect run_command(arguments) == refused("market Northland: rule 6 is hidden by rule 5")
 
     write_sales("")
@@ -240,10 +282,10 @@ test "an exemption is refused after a wider rule, and applies before it" with sc
   }
 
   with_tool(() => {
-    write_with_rules("north", north_json, 9, [exemption])
+    write_table(with_rules(northland(), 9, [exemption]))
     expect run_command(arguments) == refused("market Northland: rule 9 is hidden by rule 2")
 
-    write_with_rules("north", north_json, 1, [exemption])
+    write_table(with_rules(northland(), 1, [exemption]))
     north = declared("north south")[0]
     expect north.total == 2843.71
     expect north.exemptions.has(fees.Exemption { reason: "business packaging", grams: 670_000 })
@@ -257,34 +299,35 @@ fn band(limit: fees.Weight) -> Rule {
 test "a weight band is hidden unless its limit is higher than the one before" with scenarios {
   with_tool(() => {
     for hidden in [band(50), band(49.999)] {
-      write_with_rules("north", north_json, 6, [hidden])
+      write_table(with_rules(northland(), 6, [hidden]))
       expect run_command(arguments) == refused("market Northland: rule 6 is hidden by rule 5")
     }
 
-    write_with_rules("north", north_json, 6, [band(50.001)])
+    write_table(with_rules(northland(), 6, [band(50.001)]))
     expect owed("north south") == [2970.76, 49_592]
   })
 }
 
 test "a rule for devices that aren't built in hides one for every device" with scenarios {
-  north = north_json.replace(`"device"`, `"device", "is_built_in": false`)
+  var north = northland()
+  north.rules[6].when.is_built_in = false
   every_device = rule(Condition { what: :device }, "small equipment")
   with_tool(() => {
-    write_with_rules("north", north, 9, [every_device])
+    write_table(with_rules(north, 9, [every_device]))
     expect run_command(arguments) == refused("market Northland: rule 9 is hidden by rule 7")
   })
 }
 
 test "a rule that only several hide, or that the settings leave idle, is accepted" with scenarios {
   with_tool(() => {
-    write_with_rules("north", north_json, 6, [
+    write_table(with_rules(northland(), 6, [
       rule(Condition { what: :battery, is_built_in: true }, "large cells"),
       rule(Condition { what: :battery, is_built_in: false }, "large cells"),
-    ])
-    write_with_rules("south", south_json, 6, [
+    ]))
+    write_table(with_rules(southland(), 6, [
       rule(Condition { what: :composite }, "other packaging"),
       rule(Condition { what: :battery, is_built_in: true }, "other packaging"),
-    ])
+    ]))
     expect owed("north south") == [2970.76, 49_592]
   })
 }
@@ -295,38 +338,33 @@ fn batteries_at(level: fees.Level) -> Rule {
 
 test "a rule for goods at the sales level hides what one with no level would" with scenarios {
   with_tool(() => {
-    write_with_rules("north", north_json, 5, [batteries_at(:sales)])
+    write_table(with_rules(northland(), 5, [batteries_at(:sales)]))
     expect run_command(arguments) == refused("market Northland: rule 6 is hidden by rule 5")
 
-    write_with_rules("north", north_json, 1, [batteries_at(:sales), batteries_at(:transport)])
+    write_table(with_rules(northland(), 1, [batteries_at(:sales), batteries_at(:transport)]))
     expect run_command(arguments) == refused("market Northland: rule 2 is hidden by rule 1")
 
     devices = rule(Condition { what: :device, level: :sales }, "small equipment")
-    write_with_rules("north", north_json, 1, [devices])
+    write_table(with_rules(northland(), 1, [devices]))
     expect run_command(arguments) == refused("market Northland: rule 8 is hidden by rule 1")
   })
 }
 
 test "a rule for goods at another level is accepted, unless it's hidden" with scenarios {
   with_tool(() => {
-    write_with_rules("north", north_json, 5, [batteries_at(:transport)])
+    write_table(with_rules(northland(), 5, [batteries_at(:transport)]))
     expect owed("north south") == [2970.76, 49_592]
 
-    write_with_rules("north", north_json, 7, [batteries_at(:transport)])
+    write_table(with_rules(northland(), 7, [batteries_at(:transport)]))
     expect run_command(arguments) == refused("market Northland: rule 7 is hidden by rule 6")
   })
 }
 
-fn write_pack_loop_limit(limit: Str) {
-  write_file(
-    "north",
-    north_json.replace(`"minimum": 75`, `"minimum": 75, "free_up_to_kg": ` + limit),
-  )
-}
-
 test "a small producer's fees are waived up to the limit, and all owed above it" with scenarios {
+  var north = northland()
   with_tool(() => {
-    write_pack_loop_limit("2536.5")
+    north.schemes["PackLoop"].free_up_to_kg = 2536.5
+    write_table(north)
     printed = run_command(arguments).stdout
     expect printed.starts_with("Northland: 2,067.70 EUR due") and printed.count("Waived") == 1
     expect printed.contains("""
@@ -335,46 +373,39 @@ test "a small producer's fees are waived up to the limit, and all owed above it"
       PackLoop     903.06  903.06               0.00      0.00
       """)
 
-    write_pack_loop_limit("2536.499999")
+    north.schemes["PackLoop"].free_up_to_kg = 2536.499999
+    write_table(north)
     expect run_command("{arguments} --explain") == CommandResult { stdout: explained }
 
-    write_pack_loop_limit("-1")
+    write_edited("north", `"minimum": 75`, `"minimum": 75, "free_up_to_kg": -1`)
     expect run_command(arguments)
       == refused("north: schemes.PackLoop.free_up_to_kg: can't be negative")
 
-    write_pack_loop_limit("0.0000001")
+    write_edited("north", `"minimum": 75`, `"minimum": 75, "free_up_to_kg": 0.0000001`)
     expect run_command(arguments).stderr.contains("free_up_to_kg: must have at most 6 digits")
   })
 }
 
-fn with_filing(source: Str, filing: Str) -> Text {
-  source.replace(`"bonded"`, `"filing": "` + filing + `", "bonded"`)
-}
-
 test "a table's filing has to be a known one, and changes nothing in a plain run" with scenarios {
   with_tool(() => {
-    for filing in ["monthly", "quarterly", "yearly"] {
-      write_file("north", with_filing(north_json, filing))
+    for filing in fees.Frequency.all {
+      write_table(FeeTable { ..northland(), filing })
       expect run_command("{arguments} --explain") == CommandResult { stdout: explained }
     }
 
-    write_file("north", with_filing(north_json, "weekly"))
+    write_edited("north", `"bonded"`, `"filing": "weekly", "bonded"`)
     expect run_command(arguments) == refused("north: filing: must be monthly, quarterly or yearly")
   })
 }
 
 // The tests below file a year.
 
-const year_arguments = "--products products --sales sales --year 2026"
-
-fn write_dated_sales(rows: Str) { write_file("sales", "market,product,units,month\n{rows}") }
-
 const filed_text: Str = embed "../example/filed.txt"
 const returns_csv: Str = embed "../example/returns.csv"
 
 test "the filings are printed in order, and then the year's declaration" with scenarios {
   with_tool(() => {
-    write_file("north", with_filing(north_json, "quarterly"))
+    write_table(FeeTable { ..northland(), filing: :quarterly })
     write_file("sales", returns_csv)
     expect run_command("{year_arguments} north south") == CommandResult { stdout: filed_text }
   })
@@ -385,7 +416,7 @@ test "the audit trail is only added to the year's declaration" with scenarios {
     write_sales("Northland,speaker,9000")
     plain = run_command("--products products --sales sales --explain north").stdout
 
-    write_file("north", with_filing(north_json, "quarterly"))
+    write_table(FeeTable { ..northland(), filing: :quarterly })
     write_file("sales", returns_csv)
     title = "Northland, all of 2026"
     expect run_command("{year_arguments} --explain north south").stdout.starts_with(
@@ -455,22 +486,6 @@ test "a year is four digits, and anything else exits with 2" with scenarios {
   })
 }
 
-fn filed(tables: Str) -> List<fees.FiledYear> {
-  ended = run_command("{year_arguments} --json {tables}")
-  expect ended.stderr == "" and ended.exit_code == 0
-  json.decode_strict<List<fees.FiledYear>>(ended.stdout)
-}
-
-fn filed_quarterly(rows: Str, north: Str = north_json) -> fees.FiledYear {
-  write_file("north", with_filing(north, "quarterly"))
-  write_dated_sales(rows)
-  filed("north")[0]
-}
-
-fn period_totals(year: fees.FiledYear) -> List<fees.Money> {
-  year.filings.map(filing => filing.total)
-}
-
 const four_runs = """
   Northland,speaker,3000,2026-03
   Northland,speaker,3000,2026-04
@@ -480,7 +495,7 @@ const four_runs = """
 
 test "a minimum is owed once, in the year's last period" with scenarios {
   with_tool(() => {
-    write_file("north", with_filing(north_json, "quarterly"))
+    write_table(FeeTable { ..northland(), filing: :quarterly })
     write_dated_sales("{four_runs}\nSouthland,speaker,100,2026-05")
     [north, south] = filed("north south") else panic("there are two tables")
     expect period_totals(north) == [684.97, 684.98, 684.96, 820.97]
@@ -500,7 +515,7 @@ test "a minimum is owed once, in the year's last period" with scenarios {
 
 test "it's the year to date that's rounded, and not each month" with scenarios {
   with_tool(() => {
-    write_file("south", with_filing(south_json, "monthly"))
+    write_table(FeeTable { ..southland(), filing: :monthly })
     write_dated_sales([1, 2, 3].map(month => "Southland,speaker,1,2026-0{month}").join("\n"))
     months = filed("south")[0].filings
     expect months.size == 12
@@ -554,7 +569,8 @@ fn cell_back_bills(year: fees.FiledYear) -> List<fees.Bill> {
 }
 
 test "a waiver is taken back above the limit, and given again after returns" with scenarios {
-  north = north_json.replace(`"minimum": 1000`, `"minimum": 1000, "free_up_to_kg": 540`)
+  var north = northland()
+  north.schemes["CellBack"].free_up_to_kg = 540
   free = fees.Bill { scheme: "CellBack", fees: 216, waived: 216, top_up: 0, due: 0 }
   with_tool(() => {
     above = filed_quarterly(four_runs, north)
@@ -577,12 +593,16 @@ test "a waiver is taken back above the limit, and given again after returns" wit
 
 const reused = "reusable transport packaging"
 
+// The speaker's pallet is bonded to steel, which makes it a composite in Northland.
 fn bonded_catalog(is_reusable: Bool = true) -> Catalog {
-  source = products_json.replace(`"wood": 22000`, `"wood": 20000, "steel": 2000`)
-  json.decode_strict<Catalog>(if is_reusable { source } else { source.replace(`"reusable"`, "") })
-}
+  var catalog = example_catalog()
+  if edit catalog["speaker"].shipping[1].items[0] is :packaging(pallet) {
+    pallet.materials = Map.of_pairs([("wood", fees.Weight(20_000)), ("steel", fees.Weight(2000))])
+    if not is_reusable { pallet.features = Set() }
+  }
 
-fn write_catalog(catalog: Catalog) { write_file("products", json.encode_deep(catalog)) }
+  catalog
+}
 
 fn composites(market: Declaration) -> List<Text> {
   market.lines
@@ -618,30 +638,30 @@ test "a composite is charged unless its own level and features are exempt" with 
   })
 }
 
-// Northland's table, with one more condition in its exemption for reusable packaging.
-fn north_asking(condition: Str) -> Text {
-  north_json.replace(`"feature": "reusable"`, `"feature": "reusable", ` + condition)
-}
-
 test "an exemption's limit applies to a composite's whole weight" with scenarios {
+  var north = northland()
   with_tool(() => {
     write_catalog(bonded_catalog())
-    write_file("north", north_asking(`"up_to_grams": 22000`))
+    north.rules[0].when.up_to_grams = 22000
+    write_table(north)
     expect owed("north south") == [2970.76, 49_592]
 
-    write_file("north", north_asking(`"up_to_grams": 21999.999`))
+    north.rules[0].when.up_to_grams = 21999.999
+    write_table(north)
     expect owed("north south") == [3575.76, 49_592]
   })
 }
 
 test "an exemption for wood covers a bonded pallet only if it meets the threshold" with scenarios {
-  north = north_asking(`"kind": "wood"`)
+  var north = northland()
+  north.rules[0].when.kind = "wood"
   with_tool(() => {
     write_catalog(bonded_catalog())
-    write_file("north", north)
+    write_table(north)
     expect owed("north south") == [3575.76, 49_592]
 
-    write_file("north", north.replace(": 95,", ": 90,"))
+    north.bonded.threshold_percent = 90
+    write_table(north)
     expect owed("north south") == [2970.76, 49_592]
   })
 }
@@ -650,18 +670,18 @@ test "a rule for composites that comes before the exemption decides" with scenar
   charge = rule(Condition { what: :composite, level: :transport }, "composites")
   with_tool(() => {
     write_catalog(bonded_catalog())
-    write_with_rules("north", north_json, 1, [charge])
+    write_table(with_rules(northland(), 1, [charge]))
     expect owed("north south") == [3575.76, 49_592]
   })
 }
 
 test "a category for packaging never takes a composite" with scenarios {
-  var north = json.decode_strict<FeeTable>(north_json)
+  var north = northland()
   north.rules[0].then = :category("plastic")
 
   with_tool(() => {
     write_catalog(bonded_catalog())
-    write_file("north", json.encode(north))
+    write_table(north)
     market = declared("north south")[0]
     expect market.total == 3575.76 and composites(market) == ["670000.000 12025.000000 737.000"]
   })
@@ -673,11 +693,11 @@ fn write_remote_on_pallet(take catalog: Catalog) {
 }
 
 test "with no rule for composites, one is refused unless it's exempt" with scenarios {
-  var north = json.decode_strict<FeeTable>(north_json)
+  var north = northland()
   _ = north.rules.remove(3)
 
   with_tool(() => {
-    write_file("north", json.encode(north))
+    write_table(north)
     write_sales("Northland,remote,2500")
     write_remote_on_pallet(bonded_catalog())
     market = declared("north")[0]
@@ -693,7 +713,8 @@ test "with no rule for composites, one is refused unless it's exempt" with scena
 
 test "an exempt composite is filed, and doesn't count toward a small producer's limit"
     with scenarios {
-  north = north_json.replace(`"minimum": 75`, `"minimum": 75, "free_up_to_kg": 2500`)
+  var north = northland()
+  north.schemes["PackLoop"].free_up_to_kg = 2500
   with_tool(() => {
     write_catalog(bonded_catalog())
     year =
@@ -712,11 +733,11 @@ test "an exemption for packaging hides a later rule for the composites it takes"
       rule(Condition { ..when, kind: "wood" }, "composites"),
       Rule { when, then: :exempt(reused) },
     ] {
-      write_with_rules("north", north_json, 2, [later])
+      write_table(with_rules(northland(), 2, [later]))
       expect run_command(arguments) == refused("market Northland: rule 2 is hidden by rule 1")
       expect run_command("--year 2026 {arguments}") == run_command(arguments)
 
-      write_with_rules("north", north_json, 1, [later])
+      write_table(with_rules(northland(), 1, [later]))
       expect owed("north south") == [2970.76, 49_592]
     }
   })
@@ -724,11 +745,13 @@ test "an exemption for packaging hides a later rule for the composites it takes"
 
 test "a rule for packaging that takes no composite hides no rule for them" with scenarios {
   when = Condition { what: :composite, kind: "wood", level: :transport, feature: "reusable" }
-  charging = north_json.replace(`"exempt": "reusable transport packaging"`, `"category": "plastic"`)
+  var for_wood = northland(), charging = northland()
+  for_wood.rules[0].when.kind = "wood"
+  charging.rules[0].then = :category("plastic")
   with_tool(() => {
     write_catalog(bonded_catalog())
-    for north in [north_asking(`"kind": "wood"`), charging] {
-      write_with_rules("north", north, 2, [Rule { when, then: :exempt(reused) }])
+    for north in [for_wood, charging] {
+      write_table(with_rules(north, 2, [Rule { when, then: :exempt(reused) }]))
       expect owed("north south") == [2970.76, 49_592]
     }
   })
@@ -738,7 +761,7 @@ test "a hidden exemption is refused even if it would still take composites" with
   all_packaging = rule(Condition { what: :packaging }, "plastic")
   with_tool(() => {
     write_catalog(bonded_catalog())
-    write_with_rules("north", north_json, 1, [all_packaging])
+    write_table(with_rules(northland(), 1, [all_packaging]))
     expect run_command(arguments) == refused("market Northland: rule 2 is hidden by rule 1")
   })
 }
@@ -765,8 +788,8 @@ test "a built-in battery that's listed again is refused, whatever the table does
   with_tool(() => {
     for loose in [pack, fees.Battery { ..pack, grams: 91 }] {
       write_catalog(catalog_with(loose))
-      for north in [Text(north_json), north_json.replace("as_batteries", "with_device")] {
-        write_file("north", north)
+      for built_in_batteries in fees.BuiltInBatteries.all {
+        write_table(FeeTable { ..northland(), built_in_batteries })
         write_dated_sales("Northland,speaker,12000,2026-01")
         expect run_on("north") == refused_pack("Northland")
         expect run_command("{year_arguments} north") == refused_pack("Northland")
@@ -808,17 +831,11 @@ test "a built-in battery that's listed again in a carton is refused as goods" wi
 
 // The tests below give Northland its own name for something that isn't a material.
 
-fn north_renaming(name: Str, local_name: Str) -> FeeTable {
-  var north = json.decode_strict<FeeTable>(north_json)
-  north.counts_as[name] = local_name
-  north
-}
-
-fn north_with_lithium(asks_for: Str) -> Text {
-  var north = north_renaming("lithium_ion", "lithium")
+fn north_with_lithium(asks_for: Str) -> FeeTable {
+  var north = northland()
+  north.counts_as["lithium_ion"] = "lithium"
   north.categories["lithium"] = fees.Category { scheme: "CellBack", per_kg: 2 }
-  north.rules.insert(4, rule(Condition { what: :battery, kind: asks_for }, "lithium"))
-  json.encode(north)
+  with_rules(north, 5, [rule(Condition { what: :battery, kind: asks_for }, "lithium")])
 }
 
 fn refused_name(name: Str) -> CommandResult {
@@ -828,37 +845,39 @@ fn refused_name(name: Str) -> CommandResult {
 test "a battery is judged, and shown, under the market's name for its chemistry" with scenarios {
   with_tool(() => {
     write_dated_sales("Northland,speaker,12000,2026-01")
-    write_file("north", north_with_lithium(asks_for: "lithium"))
+    write_table(north_with_lithium(asks_for: "lithium"))
     expect owed("north") == [4035.88] and period_totals(filed("north")[0]) == [4035.88]
     expect run_command("{arguments} --explain").stdout.contains("battery, lithium, built in, 90 g")
 
-    write_file("north", north_with_lithium(asks_for: "lithium_ion"))
+    write_table(north_with_lithium(asks_for: "lithium_ion"))
     expect run_on("north") == refused_name("lithium_ion")
     expect run_command("{year_arguments} north") == refused_name("lithium_ion")
   })
 }
 
 test "a device is judged under the market's name for its kind" with scenarios {
-  var north = north_renaming("audio", "consumer")
+  var north = northland()
+  north.counts_as["audio"] = "consumer"
   north.categories["consumer"] = fees.Category { scheme: "VoltCycle", per_kg: 0.2 }
-  north.rules.insert(6, rule(Condition { what: :device, kind: "consumer" }, "consumer"))
+  consumer_rule = rule(Condition { what: :device, kind: "consumer" }, "consumer")
 
   with_tool(() => {
     write_sales("Northland,speaker,12000")
-    write_file("north", json.encode(north))
+    write_table(with_rules(north, 7, [consumer_rule]))
     expect owed("north") == [2959.88]
   })
 }
 
 test "any other item is judged under the market's name for its kind" with scenarios {
-  var north = north_renaming("leaflet", "print")
+  var north = northland()
+  north.counts_as["leaflet"] = "print"
   with_tool(() => {
     write_sales("Northland,speaker,12000")
-    write_file("north", json.encode(north))
+    write_table(north)
     expect run_on("north") == refused_name("leaflet")
 
     north.rules[7].when.kind = "print"
-    write_file("north", json.encode(north))
+    write_table(north)
     market = declared("north")[0]
     expect market.total == 2875.88
     expect market.exemptions.has(fees.Exemption { reason: "not packaging", grams: 144_000 })
@@ -868,7 +887,7 @@ test "any other item is judged under the market's name for its kind" with scenar
 test "a repeated battery is found by the chemistries as they were written" with scenarios {
   with_tool(() => {
     write_sales("Northland,speaker,12000")
-    write_file("north", north_with_lithium(asks_for: "lithium"))
+    write_table(north_with_lithium(asks_for: "lithium"))
     write_catalog(catalog_with(pack))
     expect run_on("north") == refused_pack("Northland")
 
@@ -879,16 +898,14 @@ test "a repeated battery is found by the chemistries as they were written" with 
 
 // The tests below change Northland's threshold.
 
-fn write_threshold(percent: Str) {
-  write_file("north", north_json.replace(": 95,", ": {percent},"))
-}
-
 test "a threshold that's written as a fraction is refused, even with no sales" with scenarios {
+  var north = northland()
   with_tool(() => {
-    for percent in ["0.01", "0.95", "1"] {
-      write_threshold(percent)
+    for (percent, shown) in [(fees.Threshold(0.01), "0.01"), (0.95, "0.95"), (1, "1")] {
+      north.bonded.threshold_percent = percent
+      write_table(north)
       refusal = refused(
-        "market Northland: threshold_percent is {percent}, which looks like a fraction, "
+        "market Northland: threshold_percent is {shown}, which looks like a fraction, "
           + "but 95% is written 95"
       )
 
@@ -901,10 +918,12 @@ test "a threshold that's written as a fraction is refused, even with no sales" w
 }
 
 test "a threshold of 0, or above 1, is a percentage" with scenarios {
+  var north = northland()
   with_tool(() => {
     write_sales("Northland,speaker,12000")
-    for percent in ["0", "1.01"] {
-      write_threshold(percent)
+    for percent in [fees.Threshold(0), 1.01] {
+      north.bonded.threshold_percent = percent
+      write_table(north)
       expect owed("north") == [2769.08]
     }
   })
