@@ -1,5 +1,6 @@
 // These tests run the real main on a simulated machine, with the files in example/.
 import server/scenarios { CommandResult, run_command, write_file }
+import ./command/bonded_material { bonded_catalog, reused }
 import ./declaration { Declaration }
 import ./tables { Condition, Rule }
 
@@ -15,38 +16,38 @@ const example_files: List<(Text, Text)> = [
   ("south", south_json),
 ]
 
-fn with_tool(scene: fn()) {
+pub fn with_tool(scene: fn()) {
   scenarios.run(main, autostart: false, files: example_files.map(x => (x.0[..], x.1.bytes)), scene)
 }
 
 // To change the example, edit one of these values and write it.
 
-fn northland() -> FeeTable { json.decode_strict<FeeTable>(north_json) }
+pub fn northland() -> FeeTable { json.decode_strict<FeeTable>(north_json) }
 
 fn southland() -> FeeTable { json.decode_strict<FeeTable>(south_json) }
 
-fn example_catalog() -> Catalog { json.decode_strict<Catalog>(products_json) }
+pub fn example_catalog() -> Catalog { json.decode_strict<Catalog>(products_json) }
 
-fn rule(when: Condition, category: Str) -> Rule { Rule { when, then: :category(category) } }
+pub fn rule(when: Condition, category: Str) -> Rule { Rule { when, then: :category(category) } }
 
 // Adds these rules, so that the first has this place, counted from 1.
-fn with_rules(take fee_table: FeeTable, place: Int, rules: [Rule]) -> FeeTable {
+pub fn with_rules(take fee_table: FeeTable, place: Int, rules: [Rule]) -> FeeTable {
   for at, added in rules { fee_table.rules.insert(place - 1 + at, added) }
   fee_table
 }
 
-fn write_table(fee_table: FeeTable) {
+pub fn write_table(fee_table: FeeTable) {
   write_file(
     if fee_table.market == "Northland" { "north" } else { "south" },
     json.encode(fee_table),
   )
 }
 
-fn write_catalog(catalog: Catalog) { write_file("products", json.encode_deep(catalog)) }
+pub fn write_catalog(catalog: Catalog) { write_file("products", json.encode_deep(catalog)) }
 
-fn write_sales(rows: Str) { write_file("sales", "market,product,units\n{rows}") }
+pub fn write_sales(rows: Str) { write_file("sales", "market,product,units\n{rows}") }
 
-fn write_dated_sales(rows: Str) { write_file("sales", "market,product,units,month\n{rows}") }
+pub fn write_dated_sales(rows: Str) { write_file("sales", "market,product,units,month\n{rows}") }
 
 // Writes one of the example's files with its text changed. It's only for tests of how a file is
 // read, since no value can hold a misspelled field or a negative rate.
@@ -58,24 +59,24 @@ fn write_edited(file: Str, before: Str, after: Str) {
 
 // These run the command. `tables` names its files, as in "north south".
 
-const arguments = "--products products --sales sales north south"
-const year_arguments = "--products products --sales sales --year 2026"
+pub const arguments = "--products products --sales sales north south"
+pub const year_arguments = "--products products --sales sales --year 2026"
 
-fn run_on(tables: Str) -> CommandResult {
+pub fn run_on(tables: Str) -> CommandResult {
   run_command("--products products --sales sales --json {tables}")
 }
 
-fn refused(message: Str) -> CommandResult {
+pub fn refused(message: Str) -> CommandResult {
   CommandResult { exit_code: 1, stderr: "recycling-fees: {message}\n" }
 }
 
-fn declared(tables: Str) -> List<Declaration> {
+pub fn declared(tables: Str) -> List<Declaration> {
   ended = run_on(tables)
   expect ended.stderr == "" and ended.exit_code == 0
   json.decode<List<Declaration>>(ended.stdout)
 }
 
-fn owed(tables: Str) -> List<fees.Money> { declared(tables).map(market => market.total) }
+pub fn owed(tables: Str) -> List<fees.Money> { declared(tables).map(market => market.total) }
 
 fn filed(tables: Str) -> List<fees.FiledYear> {
   ended = run_command("{year_arguments} --json {tables}")
@@ -83,13 +84,13 @@ fn filed(tables: Str) -> List<fees.FiledYear> {
   json.decode_strict<List<fees.FiledYear>>(ended.stdout)
 }
 
-fn filed_quarterly(rows: Str, north: FeeTable = northland()) -> fees.FiledYear {
+pub fn filed_quarterly(rows: Str, north: FeeTable = northland()) -> fees.FiledYear {
   write_table(FeeTable { ..north, filing: :quarterly })
   write_dated_sales(rows)
   filed("north")[0]
 }
 
-fn period_totals(year: fees.FiledYear) -> List<fees.Money> {
+pub fn period_totals(year: fees.FiledYear) -> List<fees.Money> {
   year.filings.map(filing => filing.total)
 }
 
@@ -589,142 +590,6 @@ test "a waiver is taken back above the limit, and given again after returns" wit
   })
 }
 
-// The tests below bond the speaker's pallet to steel, which makes it a composite in Northland.
-
-const reused = "reusable transport packaging"
-
-// The speaker's pallet is bonded to steel, which makes it a composite in Northland.
-fn bonded_catalog(is_reusable: Bool = true) -> Catalog {
-  var catalog = example_catalog()
-  if edit catalog["speaker"].shipping[1].items[0] is :packaging(pallet) {
-    pallet.materials = Map.of_pairs([("wood", fees.Weight(20_000)), ("steel", fees.Weight(2000))])
-    if not is_reusable { pallet.features = Set() }
-  }
-
-  catalog
-}
-
-fn composites(market: Declaration) -> List<Text> {
-  market.lines
-    .filter(line => line.category == "composites")
-    .map(line => "{line.grams} {line.pieces} {line.fee}")
-}
-
-test "an exemption for packaging covers a composite, which is still shown as one" with scenarios {
-  with_tool(() => {
-    write_catalog(bonded_catalog())
-    expect owed("north south") == [2970.76, 49_592]
-    north = declared("north south")[0]
-    expect north.exemptions.has(fees.Exemption { reason: reused, grams: 550_000 })
-    expect composites(north) == ["120000.000 12000.000000 132.000"]
-
-    printed = run_command("{arguments} --explain").stdout
-    [row] = printed.lines().filter(line => line.contains("exempt: {reused}"))
-      else panic("the pallet is listed once")
-    expect row.contains("composite, wood, transport level, 22000 g")
-  })
-}
-
-test "a composite is charged unless its own level and features are exempt" with scenarios {
-  var grouped = bonded_catalog()
-  grouped["speaker"].shipping[1].level = :grouped
-
-  with_tool(() => {
-    for catalog in [bonded_catalog(is_reusable: false), grouped] {
-      write_catalog(catalog)
-      north = declared("north south")[0]
-      expect north.total == 3575.76 and composites(north) == ["670000.000 12025.000000 737.000"]
-    }
-  })
-}
-
-test "an exemption's limit applies to a composite's whole weight" with scenarios {
-  var north = northland()
-  with_tool(() => {
-    write_catalog(bonded_catalog())
-    north.rules[0].when.up_to_grams = 22000
-    write_table(north)
-    expect owed("north south") == [2970.76, 49_592]
-
-    north.rules[0].when.up_to_grams = 21999.999
-    write_table(north)
-    expect owed("north south") == [3575.76, 49_592]
-  })
-}
-
-test "an exemption for wood covers a bonded pallet only if it meets the threshold" with scenarios {
-  var north = northland()
-  north.rules[0].when.kind = "wood"
-  with_tool(() => {
-    write_catalog(bonded_catalog())
-    write_table(north)
-    expect owed("north south") == [3575.76, 49_592]
-
-    north.bonded.threshold_percent = 90
-    write_table(north)
-    expect owed("north south") == [2970.76, 49_592]
-  })
-}
-
-test "a rule for composites that comes before the exemption decides" with scenarios {
-  charge = rule(Condition { what: :composite, level: :transport }, "composites")
-  with_tool(() => {
-    write_catalog(bonded_catalog())
-    write_table(with_rules(northland(), 1, [charge]))
-    expect owed("north south") == [3575.76, 49_592]
-  })
-}
-
-test "a category for packaging never takes a composite" with scenarios {
-  var north = northland()
-  north.rules[0].then = :category("plastic")
-
-  with_tool(() => {
-    write_catalog(bonded_catalog())
-    write_table(north)
-    market = declared("north south")[0]
-    expect market.total == 3575.76 and composites(market) == ["670000.000 12025.000000 737.000"]
-  })
-}
-
-fn write_remote_on_pallet(take catalog: Catalog) {
-  catalog["remote"].shipping.push(catalog["speaker"].shipping[1])
-  write_catalog(catalog)
-}
-
-test "with no rule for composites, one is refused unless it's exempt" with scenarios {
-  var north = northland()
-  _ = north.rules.remove(3)
-
-  with_tool(() => {
-    write_table(north)
-    write_sales("Northland,remote,2500")
-    write_remote_on_pallet(bonded_catalog())
-    market = declared("north")[0]
-    expect market.total == 1146.70
-    expect market.exemptions == [fees.Exemption { reason: reused, grams: 27_500 }]
-
-    write_remote_on_pallet(bonded_catalog(is_reusable: false))
-    expect run_on("north") == refused(
-      "market Northland: no rule covers pallet in remote (composite, wood, transport level, 22000 g)"
-    )
-  })
-}
-
-test "an exempt composite is filed, and doesn't count toward a small producer's limit"
-    with scenarios {
-  var north = northland()
-  north.schemes["PackLoop"].free_up_to_kg = 2500
-  with_tool(() => {
-    write_catalog(bonded_catalog())
-    year =
-      filed_quarterly("Northland,speaker,12000,2026-01\nNorthland,speaker,-3000,2026-05", north)
-    expect period_totals(year) == [1860, -465, 0, 352] and year.declaration.total == 1747
-    expect year.filings[0].exemptions.has(fees.Exemption { reason: reused, grams: 550_000 })
-    expect year.filings[1].exemptions.has(fees.Exemption { reason: reused, grams: -137_500 })
-  })
-}
-
 test "an exemption for packaging hides a later rule for the composites it takes" with scenarios {
   when = Condition { what: :composite, level: :transport, feature: "reusable" }
   with_tool(() => {
@@ -893,39 +758,6 @@ test "a repeated battery is found by the chemistries as they were written" with 
 
     write_catalog(catalog_with(fees.Battery { ..pack, chemistry: "lithium" }))
     expect owed("north") == [6195.88]  // Each pack is 2,160.00.
-  })
-}
-
-// The tests below change Northland's threshold.
-
-test "a threshold that's written as a fraction is refused, even with no sales" with scenarios {
-  var north = northland()
-  with_tool(() => {
-    for (percent, shown) in [(fees.Threshold(0.01), "0.01"), (0.95, "0.95"), (1, "1")] {
-      north.bonded.threshold_percent = percent
-      write_table(north)
-      refusal = refused(
-        "market Northland: threshold_percent is {shown}, which looks like a fraction, "
-          + "but 95% is written 95"
-      )
-
-      for rows in ["Northland,speaker,12000,2026-01", ""] {
-        write_dated_sales(rows)
-        expect run_on("north") == refusal and run_command("{year_arguments} north") == refusal
-      }
-    }
-  })
-}
-
-test "a threshold of 0, or above 1, is a percentage" with scenarios {
-  var north = northland()
-  with_tool(() => {
-    write_sales("Northland,speaker,12000")
-    for percent in [fees.Threshold(0), 1.01] {
-      north.bonded.threshold_percent = percent
-      write_table(north)
-      expect owed("north") == [2769.08]
-    }
   })
 }
 
