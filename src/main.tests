@@ -77,7 +77,7 @@ pub fn declared(tables: Str) -> List<Declaration> {
 
 pub fn owed(tables: Str) -> List<fees.Money> { declared(tables).map(market => market.total) }
 
-fn filed(tables: Str) -> List<fees.FiledYear> {
+pub fn filed(tables: Str) -> List<fees.FiledYear> {
   ended = run_command("{year_arguments} --json {tables}")
   expect ended.stderr == "" and ended.exit_code == 0
   json.decode_strict<List<fees.FiledYear>>(ended.stdout)
@@ -129,14 +129,6 @@ test "input that's refused prints no declaration, and says where the fault is" w
     expect run_command(arguments) == refused(
       "products: speaker.items[0].contents[1].contents[0]: must weigh more than its built-in batteries"
     )
-  })
-}
-
-test "a table isn't used as if its rule for a renamed material weren't there" with scenarios {
-  with_tool(() => {
-    pet_rule = rule(Condition { what: :packaging, kind: "pet" }, "composites")
-    write_table(with_rules(northland(), 1, [pet_rule]))
-    expect run_command(arguments) == refused_name("pet")
   })
 }
 
@@ -201,64 +193,6 @@ test "a market with no sales gets a nil declaration" with scenarios {
   with_tool(() => {
     write_sales("")
     expect run_command(arguments).stdout == "Northland: 0.00 EUR due\n\n\nSouthland: 0 JPY due\n"
-  })
-}
-
-fn refused_goods(market: Str, path: Str) -> CommandResult {
-  refused(
-    "market {market}: a shipping layer of speaker has a device or a battery at {path}, "
-      + "but goods belong in the product's own items"
-  )
-}
-
-test "units that are listed again in their carton are refused wherever any are sold"
-    with scenarios {
-  var catalog = example_catalog()
-  edit speaker = catalog["speaker"]
-  :packaging(box) = speaker.items[0] else panic("the speaker is in a box")
-  if edit speaker.shipping[0].items[0] is :packaging(carton) {
-    carton.contents = [:packaging(fees.Packaging { ..box, count: 12 })]
-  }
-
-  with_tool(() => {
-    write_catalog(catalog)
-    expect run_command(arguments) == refused_goods("Northland", "carton/box/pouch/speaker")
-
-    write_sales("Southland,speaker,1000")
-    expect run_on("south") == refused_goods("Southland", "carton/box/pouch/speaker")
-    expect run_on("north south") == refused_goods("Southland", "carton/box/pouch/speaker")
-
-    write_sales("Northland,remote,2500\nNorthland,speaker,0")
-    expect owed("north south") == [1146.70, 0]
-  })
-}
-
-test "a loose battery is refused in any shipping layer, even if it would be exempt" with scenarios {
-  var catalog = example_catalog()
-  edit layer = catalog["speaker"].shipping[each(0, 1)]
-  layer.level = each(fees.Level.all)
-  layer.items.push(:battery(fees.Battery { name: "spare", chemistry: "alkaline", grams: 11.5 }))
-  var north = northland()
-  if each(false, true) { north.rules[4].then = :exempt("too small") }
-
-  with_tool(() => {
-    write_catalog(catalog)
-    write_table(north)
-    write_sales("Northland,speaker,12000\nNorthland,remote,2500")
-    expect run_on("north") == refused_goods("Northland", "spare")
-  })
-}
-
-test "a leaflet in a shipping layer is declared" with scenarios {
-  var catalog = example_catalog()
-  leaflet = fees.Other { name: "packing list", kind: "leaflet", grams: 10 }
-  catalog["speaker"].shipping[0].items.push(:other(leaflet))
-
-  with_tool(() => {
-    write_catalog(catalog)
-    expect owed("north south") == [2970.76, 49_610]
-    exemptions = declared("north south")[0].exemptions
-    expect exemptions.has(fees.Exemption { reason: "not packaging", grams: 154_000 })
   })
 }
 
@@ -488,136 +422,6 @@ test "a waiver is taken back above the limit, and given again after returns" wit
     expect below.filings[..3] == above.filings[..3]
     expect cell_back_bills(below)[3] == fees.Bill { ..free, fees: -216, waived: 432, due: -648 }
     expect below.filings[3].total == -1116.96 and below.declaration.total == 937.95
-  })
-}
-
-// The tests below put a loose battery in the speaker's box, as its last item.
-
-const pack = fees.Battery { name: "pack", chemistry: "lithium_ion", grams: 90 }
-
-fn catalog_with(loose: fees.Battery) -> Catalog {
-  var catalog = example_catalog()
-  if edit catalog["speaker"].items[0] is :packaging(box) { box.contents.push(:battery(loose)) }
-  catalog
-}
-
-fn refused_pack(market: Str) -> CommandResult {
-  refused(
-    "market {market}: speaker has a battery at box/pack with the name and chemistry of a built-in "
-      + "one, but a real spare needs a name of its own"
-  )
-}
-
-test "a built-in battery that's listed again is refused, whatever the table does with batteries"
-    with scenarios {
-  with_tool(() => {
-    for loose in [pack, fees.Battery { ..pack, grams: 91 }] {
-      write_catalog(catalog_with(loose))
-      for built_in_batteries in fees.BuiltInBatteries.all {
-        write_table(FeeTable { ..northland(), built_in_batteries })
-        write_dated_sales("Northland,speaker,12000,2026-01")
-        expect run_on("north") == refused_pack("Northland")
-        expect run_command("{year_arguments} north") == refused_pack("Northland")
-      }
-    }
-
-    write_sales("Southland,speaker,1000")  // Southland has no rule for batteries.
-    expect run_on("north south") == refused_pack("Southland")
-  })
-}
-
-test "a spare with its own name or chemistry is declared" with scenarios {
-  with_tool(() => {
-    write_sales("Northland,speaker,12000")
-    write_catalog(catalog_with(fees.Battery { ..pack, name: "spare pack" }))
-    expect owed("north") == [3603.88]
-
-    write_catalog(catalog_with(fees.Battery { ..pack, chemistry: "alkaline" }))
-    expect owed("north") == [3603.88]
-  })
-}
-
-test "a battery that's listed again doesn't matter in a product with no units" with scenarios {
-  with_tool(() => {
-    write_catalog(catalog_with(pack))
-    write_dated_sales("Northland,remote,2500,2026-01\nNorthland,speaker,0,2026-01")
-    expect owed("north") == [1146.70] and period_totals(filed("north")[0]) == [1146.70]
-  })
-}
-
-test "a built-in battery that's listed again in a carton is refused as goods" with scenarios {
-  var catalog = example_catalog()
-  catalog["speaker"].shipping[0].items.push(:battery(pack))
-  with_tool(() => {
-    write_catalog(catalog)
-    expect run_command(arguments) == refused_goods("Northland", "pack")
-  })
-}
-
-// The tests below give Northland its own name for something that isn't a material.
-
-fn north_with_lithium(asks_for: Str) -> FeeTable {
-  var north = northland()
-  north.counts_as["lithium_ion"] = "lithium"
-  north.categories["lithium"] = fees.Category { scheme: "CellBack", per_kg: 2 }
-  with_rules(north, 5, [rule(Condition { what: :battery, kind: asks_for }, "lithium")])
-}
-
-fn refused_name(name: Str) -> CommandResult {
-  refused("market Northland: a rule asks for {name}, which counts_as gives another name")
-}
-
-test "a battery is judged, and shown, under the market's name for its chemistry" with scenarios {
-  with_tool(() => {
-    write_dated_sales("Northland,speaker,12000,2026-01")
-    write_table(north_with_lithium(asks_for: "lithium"))
-    expect owed("north") == [4035.88] and period_totals(filed("north")[0]) == [4035.88]
-    expect run_command("{arguments} --explain").stdout.contains("battery, lithium, built in, 90 g")
-
-    write_table(north_with_lithium(asks_for: "lithium_ion"))
-    expect run_on("north") == refused_name("lithium_ion")
-    expect run_command("{year_arguments} north") == refused_name("lithium_ion")
-  })
-}
-
-test "a device is judged under the market's name for its kind" with scenarios {
-  var north = northland()
-  north.counts_as["audio"] = "consumer"
-  north.categories["consumer"] = fees.Category { scheme: "VoltCycle", per_kg: 0.2 }
-  consumer_rule = rule(Condition { what: :device, kind: "consumer" }, "consumer")
-
-  with_tool(() => {
-    write_sales("Northland,speaker,12000")
-    write_table(with_rules(north, 7, [consumer_rule]))
-    expect owed("north") == [2959.88]
-  })
-}
-
-test "any other item is judged under the market's name for its kind" with scenarios {
-  var north = northland()
-  north.counts_as["leaflet"] = "print"
-  with_tool(() => {
-    write_sales("Northland,speaker,12000")
-    write_table(north)
-    expect run_on("north") == refused_name("leaflet")
-
-    north.rules[7].when.kind = "print"
-    write_table(north)
-    market = declared("north")[0]
-    expect market.total == 2875.88
-    expect market.exemptions.has(fees.Exemption { reason: "not packaging", grams: 144_000 })
-  })
-}
-
-test "a repeated battery is found by the chemistries as they were written" with scenarios {
-  with_tool(() => {
-    write_sales("Northland,speaker,12000")
-    write_table(north_with_lithium(asks_for: "lithium"))
-    write_catalog(catalog_with(pack))
-    expect run_on("north") == refused_pack("Northland")
-
-    write_catalog(catalog_with(fees.Battery { ..pack, chemistry: "lithium" }))
-    expect owed("north") == [6195.88]  // Each pack is 2,160.00.
   })
 }
 
