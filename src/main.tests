@@ -7,6 +7,7 @@ const products_json: Str = embed "../example/products.json"
 const sales_csv: Str = embed "../example/sales.csv"
 const north_json: Str = embed "../example/northland.json"
 const south_json: Str = embed "../example/southland.json"
+pub const explained: Str = embed "../example/explained.txt"
 
 const example_files: List<(Text, Text)> = [
   ("products", products_json),
@@ -50,7 +51,7 @@ pub fn write_dated_sales(rows: Str) { write_file("sales", "market,product,units,
 
 // Writes one of the example's files with its text changed. It's only for tests of how a file is
 // read, since no value can hold a misspelled field or a negative rate.
-fn write_edited(file: Str, before: Str, after: Str) {
+pub fn write_edited(file: Str, before: Str, after: Str) {
   (_, source) = example_files.first_where(((name, _)) => name == file) else panic("no such example")
   expect source.contains(before)
   write_file(file, source.replace(before, after))
@@ -180,8 +181,6 @@ test "a second file for one option is refused, so that the first isn't dropped" 
   })
 }
 
-const explained: Str = embed "../example/explained.txt"
-
 test "the report, with and without the audit trail" with scenarios {
   with_tool(() => {
     expect run_command("{arguments} --explain") == CommandResult { stdout: explained }
@@ -193,89 +192,6 @@ test "a market with no sales gets a nil declaration" with scenarios {
   with_tool(() => {
     write_sales("")
     expect run_command(arguments).stdout == "Northland: 0.00 EUR due\n\n\nSouthland: 0 JPY due\n"
-  })
-}
-
-test "a small producer's fees are waived up to the limit, and all owed above it" with scenarios {
-  var north = northland()
-  with_tool(() => {
-    north.schemes["PackLoop"].free_up_to_kg = 2536.5
-    write_table(north)
-    printed = run_command(arguments).stdout
-    expect printed.starts_with("Northland: 2,067.70 EUR due") and printed.count("Waived") == 1
-    expect printed.contains("""
-      Scheme         Fees  Waived  Top-up to minimum       Due
-      CellBack     924.00    0.00              76.00  1,000.00
-      PackLoop     903.06  903.06               0.00      0.00
-      """)
-
-    north.schemes["PackLoop"].free_up_to_kg = 2536.499999
-    write_table(north)
-    expect run_command("{arguments} --explain") == CommandResult { stdout: explained }
-
-    write_edited("north", `"minimum": 75`, `"minimum": 75, "free_up_to_kg": -1`)
-    expect run_command(arguments)
-      == refused("north: schemes.PackLoop.free_up_to_kg: can't be negative")
-
-    write_edited("north", `"minimum": 75`, `"minimum": 75, "free_up_to_kg": 0.0000001`)
-    expect run_command(arguments).stderr.contains("free_up_to_kg: must have at most 6 digits")
-  })
-}
-
-test "a table's filing has to be a known one, and changes nothing in a plain run" with scenarios {
-  with_tool(() => {
-    for filing in fees.Frequency.all {
-      write_table(FeeTable { ..northland(), filing })
-      expect run_command("{arguments} --explain") == CommandResult { stdout: explained }
-    }
-
-    write_edited("north", `"bonded"`, `"filing": "weekly", "bonded"`)
-    expect run_command(arguments) == refused("north: filing: must be monthly, quarterly or yearly")
-  })
-}
-
-// The tests below file a year.
-
-const filed_text: Str = embed "../example/filed.txt"
-const returns_csv: Str = embed "../example/returns.csv"
-
-test "the filings are printed in order, and then the year's declaration" with scenarios {
-  with_tool(() => {
-    write_table(FeeTable { ..northland(), filing: :quarterly })
-    write_file("sales", returns_csv)
-    expect run_command("{year_arguments} north south") == CommandResult { stdout: filed_text }
-  })
-}
-
-test "the audit trail is only added to the year's declaration" with scenarios {
-  with_tool(() => {
-    write_sales("Northland,speaker,9000")
-    plain = run_command("--products products --sales sales --explain north").stdout
-
-    write_table(FeeTable { ..northland(), filing: :quarterly })
-    write_file("sales", returns_csv)
-    title = "Northland, all of 2026"
-    expect run_command("{year_arguments} --explain north south").stdout.starts_with(
-      filed_text.cut_text(title).0 + plain.replace("Northland", title) + "\n\nSouthland 2026:"
-    )
-  })
-}
-
-fn member_names(node: json.Node) -> Text {
-  node.entries().map(member => Text(member.name)).join(" ")
-}
-
-test "a year's JSON has each market's filings and declaration" with scenarios {
-  with_tool(() => {
-    printed = run_command("{year_arguments} --json north south").stdout
-    parsed = json.parse(printed)
-    market = parsed.root().item(0)
-    filing = market.at("filings").item(0)
-    expect member_names(market) == "market filings declaration"
-    expect member_names(filing) == "period lines exemptions bills total products"
-    expect member_names(filing.at("bills").item(0)) == "scheme fees waived top_up due"
-    expect member_names(filing.at("products").item(0)) == "product units uncredited_returns"
-    expect market.at("declaration").decode<Declaration>() == declared("north south")[0]
   })
 }
 
@@ -319,109 +235,6 @@ test "a year is four digits, and anything else exits with 2" with scenarios {
     write_dated_sales("Northland,speaker,0,0026-01")
     expect run_command("--products products --sales sales --year 0026 north").stdout
       == "Northland 0026: 0.00 EUR due\n\n\nNorthland, all of 0026: 0.00 EUR due\n"
-  })
-}
-
-const four_runs = """
-  Northland,speaker,3000,2026-03
-  Northland,speaker,3000,2026-04
-  Northland,speaker,3000,2026-09
-  Northland,speaker,3000,2026-12
-  """
-
-test "a minimum is owed once, in the year's last period" with scenarios {
-  with_tool(() => {
-    write_table(FeeTable { ..northland(), filing: :quarterly })
-    write_dated_sales("{four_runs}\nSouthland,speaker,100,2026-05")
-    [north, south] = filed("north south") else panic("there are two tables")
-    expect period_totals(north) == [684.97, 684.98, 684.96, 820.97]
-    expect north.declaration.total == 2875.88
-
-    top_ups = north.filings.flat_map(
-      filing => filing.bills
-        .filter(bill => bill.top_up != 0)
-        .map(bill => "{filing.period} {bill.scheme} {bill.top_up}")
-    )
-    expect top_ups == ["2026-Q4 CellBack 136.000"]
-    expect south.filings.map(filing => filing.period) == ["2026"]
-    expect south.filings[0].bills
-      == [fees.Bill { scheme: "Green Ring", fees: 4959, top_up: 15_041, due: 20_000 }]
-  })
-}
-
-test "it's the year to date that's rounded, and not each month" with scenarios {
-  with_tool(() => {
-    write_table(FeeTable { ..southland(), filing: :monthly })
-    write_dated_sales([1, 2, 3].map(month => "Southland,speaker,1,2026-0{month}").join("\n"))
-    months = filed("south")[0].filings
-    expect months.size == 12
-    expect months[..3].map(filing => filing.total) == [50, 49, 50]
-    expect months[..3].map(filing => filing.exemptions[0].grams) == [100.416, 100.418, 100.416]
-    for month in 4..=11 {
-      expect months[month - 1] == fees.Filing { period: "2026-{month.zero_pad(2)}" }
-    }
-
-    top_up = fees.Bill { scheme: "Green Ring", fees: 0, top_up: 19_851, due: 19_851 }
-    expect months[11] == fees.Filing { period: "2026-12", bills: [top_up], total: 19_851 }
-  })
-}
-
-test "returns are credited in their own period" with scenarios {
-  rows = "Northland,speaker,12000,2026-01\nNorthland,speaker,-3000,2026-05"
-  with_tool(() => {
-    some_back = filed_quarterly(rows)
-    expect period_totals(some_back) == [2739.88, -684.97, 0, 352]
-    expect some_back.declaration.total == 2406.91
-    second = some_back.filings[1]
-    cells = second.lines[0]
-    expect cells.category == "large cells" and cells.grams == -270_000
-    expect cells.pieces == -3000 and cells.fee == -216
-    expect second.exemptions.has(fees.Exemption { reason: "not packaging", grams: -36_000 })
-
-    all_back = filed_quarterly(rows.replace("-3000", "-12000"))
-    expect period_totals(all_back) == [2739.88, -2739.88, 0, 0]
-    expect all_back.declaration.total == 0 and all_back.declaration.bills.is_empty()
-  })
-}
-
-test "returns that come before any sale are only credited against later ones" with scenarios {
-  with_tool(() => {
-    north = filed_quarterly(
-      "Northland,remote,2700,2026-08\nNorthland,remote,-200,2026-01\nNorthland,speaker,3000,2026-02"
-    )
-    expect period_totals(north) == [684.97, 0, 154.88, 724] and north.declaration.total == 1563.85
-
-    products = north.filings.map(
-      filing => filing.products
-        .map(row => "{row.product} {row.units} {row.uncredited_returns}")
-        .join(", ")
-    )
-    expect products == ["speaker 3000 0, remote 0 200", "remote 0 200", "remote 2500 0", ""]
-  })
-}
-
-fn cell_back_bills(year: fees.FiledYear) -> List<fees.Bill> {
-  year.filings.flat_map(filing => filing.bills.filter(bill => bill.scheme == "CellBack"))
-}
-
-test "a waiver is taken back above the limit, and given again after returns" with scenarios {
-  var north = northland()
-  north.schemes["CellBack"].free_up_to_kg = 540
-  free = fees.Bill { scheme: "CellBack", fees: 216, waived: 216, top_up: 0, due: 0 }
-  with_tool(() => {
-    above = filed_quarterly(four_runs, north)
-    expect period_totals(above) == [468.97, 468.98, 1116.96, 820.97]
-    expect cell_back_bills(above) == [
-      free,
-      free,
-      fees.Bill { ..free, waived: -432, due: 648 },
-      fees.Bill { ..free, waived: 0, top_up: 136, due: 352 },
-    ]
-
-    below = filed_quarterly(four_runs.replace("3000,2026-12", "-3000,2026-12"), north)
-    expect below.filings[..3] == above.filings[..3]
-    expect cell_back_bills(below)[3] == fees.Bill { ..free, fees: -216, waived: 432, due: -648 }
-    expect below.filings[3].total == -1116.96 and below.declaration.total == 937.95
   })
 }
 
