@@ -84,6 +84,33 @@ test "a table that contradicts itself is refused" {
   expect read(source.replace("12.5", "12.505")) fails TableError.minimum_too_fine("Loop")
 }
 
+test "a table with several faults is refused for the first, in a fixed order" {
+  var north = read(source)
+  north.counts_as["pet"] = "plastic"
+  north.bonded.threshold_percent = 0.95
+  north.schemes["Loop"].minimum = 0.001
+  north.categories["light"].scheme = "Ring"
+  north.rules.swap(3, 4)
+  when = Condition { what: :device, kind: "pet", is_built_in: true }
+  north.rules += [Rule { when, then: :category("lamps") }, Rule { when, then: :category("toys") }]
+
+  // One rule's faults come before the next rule's.
+  expect north.validate() fails TableError.unknown_category("lamps")
+  north.rules[5].then = :exempt("free")
+  expect north.validate() fails TableError.renamed_material("pet")
+  north.rules[5].when.kind = none
+  expect north.validate() fails TableError.never_built_in(:device)
+  north.rules.truncate(5)
+
+  expect north.validate() fails TableError.unknown_scheme("Ring")
+  north.categories["light"].scheme = "Loop"
+  expect north.validate() fails TableError.minimum_too_fine("Loop")
+  north.schemes["Loop"].minimum = 0
+  expect north.validate() fails TableError.hidden_rule(5, 4)
+  north.rules.swap(3, 4)
+  expect north.validate() fails TableError.fractional_threshold(0.95)
+}
+
 test "a number that's out of range, or a misspelled field, is refused" {
   (good, bad) = each(("0.2", "-0.2"), ("12.5", "-1"), ("-100", "-100.01"), ("per_kg", "per_kilo"))
   expect read(source.replace(good, bad)) fails json.Error { .. }

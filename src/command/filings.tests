@@ -8,7 +8,6 @@ import ../main {
 }
 
 const filed_text: Str = embed "../../example/filed.txt"
-
 const returns_csv: Str = embed "../../example/returns.csv"
 
 fn member_names(node: json.Node) -> Text {
@@ -75,6 +74,20 @@ test "returns that come before any sale are only credited against later ones" wi
         .join(", ")
     )
     expect products == ["speaker 3000 0, remote 0 200", "remote 0 200", "remote 2500 0", ""]
+  })
+}
+
+test "a late row, or a changed rate, changes filings that were already sent" with scenarios {
+  rows = "Northland,speaker,12000,2026-01\nNorthland,speaker,6000,2026-05"
+  var dearer = northland()
+  dearer.categories["large cells"].per_kg = 1
+
+  with_tool(() => {
+    expect period_totals(filed_quarterly(rows)) == [2739.88, 1369.95, 0, 0]
+    expect period_totals(filed_quarterly(rows, dearer)) == [2955.88, 1477.95, 0, 0]
+
+    late = filed_quarterly("{rows}\nNorthland,speaker,3000,2026-03")
+    expect period_totals(late) == [3424.85, 1369.94, 0, 0] and late.declaration.total == 4794.79
   })
 }
 

@@ -1,7 +1,6 @@
 // Options and files that the command refuses.
-import fees
-import server/scenarios { CommandResult, run_command }
-import ../main { arguments, refused, with_tool, write_dated_sales, write_edited }
+import server/scenarios { CommandResult, run_command, write_file }
+import ../main { arguments, owed, refused, run_on, with_tool, write_dated_sales, write_edited }
 
 test "a missing file or option exits with 2" with scenarios {
   with_tool(() => {
@@ -80,5 +79,16 @@ test "a file is refused if reading it would drop or change a figure" with scenar
     ended = run_command(arguments)
     expect ended.exit_code == 1 and ended.stdout == ""
     expect ended.stderr.starts_with("recycling-fees: {file}: ") and ended.stderr.contains(why)
+  })
+}
+
+test "a file that isn't UTF-8 is refused, even for a cell that's ignored" with scenarios {
+  start = "market,product,units,note\nNorthland,speaker,12000,caf"
+  with_tool(() => {
+    write_file("sales", start + "é")
+    expect owed("north") == [2875.88]
+
+    write_file("sales", concat([start, [0xe9]]))  // That's é in Latin-1.
+    expect run_on("north") == refused("sales: it isn't UTF-8")
   })
 }

@@ -7,23 +7,23 @@ import ../main {
   with_tool, write_catalog, write_dated_sales, write_sales, write_table, year_arguments,
 }
 
-const pack = fees.Battery { name: "pack", chemistry: "lithium_ion", grams: 90 }
+pub const pack = fees.Battery { name: "pack", chemistry: "lithium_ion", grams: 90 }
 
 // Puts a loose battery in the speaker's box, as its last item.
-fn catalog_with(loose: fees.Battery) -> Catalog {
+pub fn catalog_with(loose: fees.Battery) -> Catalog {
   var catalog = example_catalog()
   if edit catalog["speaker"].items[0] is :packaging(box) { box.contents.push(:battery(loose)) }
   catalog
 }
 
-fn refused_goods(market: Str, path: Str) -> CommandResult {
+pub fn refused_goods(market: Str, path: Str) -> CommandResult {
   refused(
     "market {market}: a shipping layer of speaker has a device or a battery at {path}, "
       + "but goods belong in the product's own items"
   )
 }
 
-fn refused_pack(market: Str) -> CommandResult {
+pub fn refused_pack(market: Str) -> CommandResult {
   refused(
     "market {market}: speaker has a battery at box/pack with the name and chemistry of a built-in "
       + "one, but a real spare needs a name of its own"
@@ -136,5 +136,16 @@ test "a battery that's listed again doesn't matter in a product with no units" w
     write_catalog(catalog_with(pack))
     write_dated_sales("Northland,remote,2500,2026-01\nNorthland,speaker,0,2026-01")
     expect owed("north") == [1146.70] and period_totals(filed("north")[0]) == [1146.70]
+  })
+}
+
+test "a battery that's listed again is refused only if a period ends with units" with scenarios {
+  with_tool(() => {
+    write_catalog(catalog_with(pack))
+    write_dated_sales("Northland,speaker,100,2026-03\nNorthland,speaker,-100,2026-04")
+    expect period_totals(filed("north")[0]) == [0]
+
+    write_table(FeeTable { ..northland(), filing: :quarterly })
+    expect run_command("{year_arguments} north") == refused_pack("Northland")
   })
 }
