@@ -14,48 +14,6 @@ const table_source = `
   }
   `
 
-const catalog_source = `
-  {
-    "box": {"items": [{"type": "packaging", "name": "box", "materials": {"paper": 100}}]},
-    "crate": {"items": [{"type": "packaging", "name": "crate", "materials": {"wood": 1000000}}]},
-    "cup": {"items": [{"type": "packaging", "name": "wall", "materials": {"paper": 9, "pe": 1}}]}
-  }
-  `
-
-// Returns each market's total, or the refusal.
-fn outcome(sources: [Text], rows: Str) -> Text {
-  fee_tables = sources.map(source => json.decode_strict<FeeTable>(source))
-  catalog = json.decode_strict<Catalog>(catalog_source)
-  sales = csv.decode<Sale>("market,product,units\n{rows}", ',')
-  declarations = declare_all(fee_tables, catalog, sales) catch e { return "{e}" }
-  declarations.map(declared => "{declared.market} {declared.total}").join(", ")
-}
-
-test "each table gets a declaration, even with no sales" {
-  markets = ["west", "north", "south"].map(name => table_source.replace("north", name))
-  expect outcome(markets, "south,box,10\nwest,box,5\nsouth,box,10")
-    == "west 0.500, north 0.000, south 2.000"
-}
-
-test "a refusal names its market, and says what to mend" {
-  expect outcome([table_source], "south,box,1") == "market south: it has sales, but no fee table"
-  expect outcome([table_source, table_source], "") == "market north: it has more than one fee table"
-  expect outcome([table_source], "north,bag,1")
-    == "market north: it has sales of bag, which isn't among the products"
-  expect outcome([table_source], "north,cup,1")
-    == "market north: no rule covers wall in cup (composite, paper, sales level, 10 g)"
-  expect outcome([table_source], "north,box,{Int.max_value()}")
-    == "market north: a weight, a count or a fee is too large to work out"
-  expect outcome([table_source.replace(`{"all"`, `{"any"`)], "")
-    == "market north: a rule names the category all, which isn't defined"
-  expect outcome([table_source.replace(`{"Loop"`, `{"Ring"`)], "")
-    == "market north: a category names the scheme Loop, which isn't defined"
-  expect outcome([table_source.replace(`{}`, `{"minimum": 0.001}`)], "")
-    == "market north: the minimum of Loop has more decimals than the currency"
-  expect outcome([table_source.replace(`"packaging"`, `"device", "is_built_in": true`)], "")
-    == "market north: a rule for device asks for is_built_in, which is only true of batteries"
-}
-
 const by_the_piece = `
   {
     "market": "north", "currency": "EUR",
@@ -71,28 +29,48 @@ const by_the_piece = `
   }
   `
 
-test "a cup that's 90% paper takes paper's piece rate only if that meets the threshold" {
-  expect outcome([by_the_piece.replace("95", "90")], "north,cup,1000") == "north 10.000"
-  expect outcome([by_the_piece], "north,cup,1000") == "north 19.000"  // 900 at 0.01, 100 at 0.1.
+const catalog_source = `
+  {
+    "box": {"items": [{"type": "packaging", "name": "box", "materials": {"paper": 100}}]},
+    "crate": {"items": [{"type": "packaging", "name": "crate", "materials": {"wood": 1000000}}]},
+    "cup": {"items": [{"type": "packaging", "name": "wall", "materials": {"paper": 9, "pe": 1}}]}
+  }
+  `
+
+fn quarterly() -> Text {
+  table_source.replace(`"bonded"`, `"filing": "quarterly", "bonded"`)
 }
 
-// No claim says when :too_large is the right answer.
-test "a result is refused as too large only once it doesn't fit" {
-  too_large = "market north: a weight, a count or a fee is too large to work out"
+// Reads the input, and returns the totals that `run` gives for it, or the refusal.
+fn outcome<Row: csv.Csv + Owned>(
+  sources: [Text],
+  sales: Str,
+  run: fn([FeeTable], Catalog, [Row]) -> List<Text> fails Refusal,
+) -> Text {
+  fee_tables = sources.map(source => json.decode_strict<FeeTable>(source))
+  catalog = json.decode_strict<Catalog>(catalog_source)
+  rows = csv.decode<Row>(sales, ',')
+  owed = run(fee_tables, catalog, rows) catch e { return "{e}" }
+  owed.join(", ")
+}
 
-  // Pieces are counted in millionths.
-  expect outcome([table_source], "north,box,9223372036854") == "north 922337203685.400"
-  expect outcome([table_source], "north,box,9223372036855") == too_large
+// What each market owes in a plain run.
+fn declared(sources: [Text], rows: Str) -> Text {
+  outcome<Sale>(sources, "market,product,units\n{rows}", (fee_tables, catalog, sales) => {
+    declare_all(fee_tables, catalog, sales).map(owed => "{owed.market} {owed.total}")
+  })
+}
 
-  // Weights are counted in milligrams, and the limit also applies to a line's total.
-  expect outcome([table_source], "north,crate,9223372036") == "north 9223372036000.000"
-  expect outcome([table_source], "north,crate,9223372037") == too_large
-  expect outcome([table_source], "north,crate,9223372036\nnorth,box,9000") == too_large
-
-  // Money is counted in thousandths.
-  dear = table_source.replace(`"per_kg": 1`, `"per_kg": 10000`)
-  expect outcome([dear], "north,crate,922337203") == "north 9223372030000000.000"
-  expect outcome([dear], "north,crate,922337204") == too_large
+// What each period of 2026 owes.
+fn filed(sources: [Text], rows: Str) -> Text {
+  outcome<DatedSale>(
+    sources,
+    "market,product,units,month\n{rows}",
+    (fee_tables, catalog, sales) => {
+      file_year(fee_tables, catalog, sales, 2026)
+        .flat_map(year => year.filings.map(filing => "{filing.period} {filing.total}"))
+    },
+  )
 }
 
 // Removes the devices and batteries, however deep they are, and returns them.
@@ -121,6 +99,56 @@ fn name_spares(edit items: List<Item>) {
       }
     }
   }
+}
+
+test "each table gets a declaration, even with no sales" {
+  markets = ["west", "north", "south"].map(name => table_source.replace("north", name))
+  expect declared(markets, "south,box,10\nwest,box,5\nsouth,box,10")
+    == "west 0.500, north 0.000, south 2.000"
+}
+
+test "a refusal names its market, and says what to mend" {
+  expect declared([table_source], "south,box,1") == "market south: it has sales, but no fee table"
+  expect declared([table_source, table_source], "")
+    == "market north: it has more than one fee table"
+  expect declared([table_source], "north,bag,1")
+    == "market north: it has sales of bag, which isn't among the products"
+  expect declared([table_source], "north,cup,1")
+    == "market north: no rule covers wall in cup (composite, paper, sales level, 10 g)"
+  expect declared([table_source], "north,box,{Int.max_value()}")
+    == "market north: a weight, a count or a fee is too large to work out"
+  expect declared([table_source.replace(`{"all"`, `{"any"`)], "")
+    == "market north: a rule names the category all, which isn't defined"
+  expect declared([table_source.replace(`{"Loop"`, `{"Ring"`)], "")
+    == "market north: a category names the scheme Loop, which isn't defined"
+  expect declared([table_source.replace(`{}`, `{"minimum": 0.001}`)], "")
+    == "market north: the minimum of Loop has more decimals than the currency"
+  expect declared([table_source.replace(`"packaging"`, `"device", "is_built_in": true`)], "")
+    == "market north: a rule for device asks for is_built_in, which is only true of batteries"
+}
+
+test "a cup that's 90% paper takes paper's piece rate only if that meets the threshold" {
+  expect declared([by_the_piece.replace("95", "90")], "north,cup,1000") == "north 10.000"
+  expect declared([by_the_piece], "north,cup,1000") == "north 19.000"  // 900 at 0.01, 100 at 0.1.
+}
+
+// No claim says when :too_large is the right answer.
+test "a result is refused as too large only once it doesn't fit" {
+  too_large = "market north: a weight, a count or a fee is too large to work out"
+
+  // Pieces are counted in millionths.
+  expect declared([table_source], "north,box,9223372036854") == "north 922337203685.400"
+  expect declared([table_source], "north,box,9223372036855") == too_large
+
+  // Weights are counted in milligrams, and the limit also applies to a line's total.
+  expect declared([table_source], "north,crate,9223372036") == "north 9223372036000.000"
+  expect declared([table_source], "north,crate,9223372037") == too_large
+  expect declared([table_source], "north,crate,9223372036\nnorth,box,9000") == too_large
+
+  // Money is counted in thousandths.
+  dear = table_source.replace(`"per_kg": 1`, `"per_kg": 10000`)
+  expect declared([dear], "north,crate,922337203") == "north 9223372030000000.000"
+  expect declared([dear], "north,crate,922337204") == too_large
 }
 
 // The model's numbers are small. These can be anything that the types allow.
@@ -195,19 +223,6 @@ test "goods are found at the bottom of very deep packaging" {
   }
 
   panic("it was accepted")
-}
-
-// Returns what each period of 2026 owes, or the refusal.
-fn filed(sources: [Text], rows: Str) -> Text {
-  fee_tables = sources.map(source => json.decode_strict<FeeTable>(source))
-  catalog = json.decode_strict<Catalog>(catalog_source)
-  sales = csv.decode<DatedSale>("market,product,units,month\n{rows}", ',')
-  markets = file_year(fee_tables, catalog, sales, 2026) catch e { return "{e}" }
-  markets.flat_map(year => year.filings.map(filing => "{filing.period} {filing.total}")).join(", ")
-}
-
-fn quarterly() -> Text {
-  table_source.replace(`"bonded"`, `"filing": "quarterly", "bonded"`)
 }
 
 test "each period gets a filing of its own market's sales, even if there are none" {
