@@ -8,10 +8,13 @@ import ./src/bonded
 import ./src/declaration { UnknownProduct }
 import ./src/entries
 import ./src/filings
+import ./src/goods
 import ./src/periods
 import ./src/products
 import ./src/returns
 import ./src/shipping
+import ./src/slips { Slip }
+import ./src/spares
 import ./src/tables
 import ./src/totals
 import ./src/years
@@ -74,8 +77,8 @@ pub type Money = tables.Money
 pub type Price = tables.Price
 pub type TableError = tables.TableError
 pub type Uncovered = entries.Uncovered
-pub type GoodsInShipping = entries.GoodsInShipping
-pub type RepeatedBattery = entries.RepeatedBattery
+pub type GoodsInShipping = goods.GoodsInShipping
+pub type RepeatedBattery = spares.RepeatedBattery
 
 // Why a market couldn't be declared.
 pub data Refusal { market: Text, reason: Reason }
@@ -111,8 +114,8 @@ Refusal is Shown {
       :another_year(product, month) =>
         "it has sales of {product} in {month}, which is in another year"
       :uncovered(gap) => "no rule covers {gap.path} in {gap.product} ({gap.subject.describe()})"
-      :goods_in_shipping(goods) =>
-        "a shipping layer of {goods.product} has a device or a battery at {goods.path}, "
+      :goods_in_shipping(stray) =>
+        "a shipping layer of {stray.product} has a device or a battery at {stray.path}, "
           + "but goods belong in the product's own items"
       :repeated_battery(repeat) =>
         "{repeat.product} has a battery at {repeat.path} with the name and chemistry of a built-in "
@@ -123,6 +126,16 @@ Refusal is Shown {
     // A LogLine quotes a name that isn't one plain word, which shows up a stray space.
     market: LogLine = "market {@market}"
     "{market}: {why}"
+  }
+}
+
+// The slip in a product that the reason names, if it's for one.
+spec fn slip_in(reason: Reason) -> Slip? {
+  match reason {
+    :uncovered(gap) => :uncovered(gap)
+    :goods_in_shipping(stray) => :goods_in_shipping(stray)
+    :repeated_battery(repeat) => :repeated_battery(repeat)
+    else => none
   }
 }
 
@@ -143,12 +156,10 @@ spec fn is_justified(
     }
     :unknown_product(name) => declaration.is_unknown(name, market, catalog, sales)
     :another_year(_, _) => false  // These sales have no months.
-    :uncovered(gap) => any fee_table in fee_tables {
-      fee_table.market == market and declaration.is_sold_uncovered(gap, fee_table, catalog, sales)
+    :too_large => true            // Where the limits lie is only tested.
+    else => slip_in(refusal.reason) is some(slip) and any fee_table in fee_tables {
+      fee_table.market == market and declaration.is_slip_in_sales(slip, fee_table, catalog, sales)
     }
-    :goods_in_shipping(goods) => declaration.is_sold_in_shipping(goods, market, catalog, sales)
-    :repeated_battery(repeat) => declaration.is_sold_repeated(repeat, market, catalog, sales)
-    :too_large => true  // Where the limits lie is only tested.
   }
 }
 
@@ -211,15 +222,8 @@ spec fn is_justified_in_year(
     :another_year(product, month) => month.year != year
       and any sale in own { sale.product == product and sale.month == month }
     :two_tables | :bad_table(_) | :too_large => is_justified(refusal, fee_tables, catalog, [])
-    :uncovered(gap) => any fee_table in fee_tables {
-      fee_table.market == refusal.market and years.is_sold_uncovered(gap, fee_table, catalog, own)
-    }
-    :goods_in_shipping(goods) => any fee_table in fee_tables {
-      fee_table.market == refusal.market
-        and years.is_sold_in_shipping(goods, fee_table, catalog, own)
-    }
-    :repeated_battery(repeat) => any fee_table in fee_tables {
-      fee_table.market == refusal.market and years.is_sold_repeated(repeat, fee_table, catalog, own)
+    else => slip_in(refusal.reason) is some(slip) and any fee_table in fee_tables {
+      fee_table.market == refusal.market and years.is_slip_in_year(slip, fee_table, catalog, own)
     }
   }
 }
@@ -315,15 +319,15 @@ fn markets_of(fee_tables: [FeeTable]) -> Set<Text> {
 // Does one market's work, and turns its failure into a refusal that names the market.
 fn in_market<T: Owned>(
   market: Text,
-  work: fn() -> T fails TableError | UnknownProduct | Uncovered | GoodsInShipping | RepeatedBattery | TooLarge,
+  work: fn() -> T fails TableError | UnknownProduct | Slip | TooLarge,
 ) -> T {
   work() catch e {
     reason: Reason = match e {
       TableError(error) => :bad_table(error)
       UnknownProduct(product) => :unknown_product(product.name)
-      Uncovered(gap) => :uncovered(gap)
-      GoodsInShipping(goods) => :goods_in_shipping(goods)
-      RepeatedBattery(repeat) => :repeated_battery(repeat)
+      Slip(:uncovered(gap)) => :uncovered(gap)
+      Slip(:goods_in_shipping(stray)) => :goods_in_shipping(stray)
+      Slip(:repeated_battery(repeat)) => :repeated_battery(repeat)
       TooLarge(_) => :too_large
     }
 

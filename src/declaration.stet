@@ -3,12 +3,12 @@ import big
 import csv
 import json { Json }
 import ./amounts
-import ./entries { Entry, GoodsInShipping, RepeatedBattery, Uncovered }
-import ./goods
+import ./entries { Entry }
 import ./pricing
 import ./products { Product }
 import ./selection
 import ./shipping { Units }
+import ./slips { Slip }
 import ./spares
 import ./tables { FeeTable, Money, Price }
 import ./totals { Bill, Exemption, Line }
@@ -210,39 +210,14 @@ pub spec fn is_unknown(name: Text, market: Text, catalog: Catalog, sales: [Sale]
   not catalog.has(name) and any sale in sales { sale.market == market and sale.product == name }
 }
 
-// Whether the gap is in a product that the market has units of.
-pub spec fn is_sold_uncovered(
-  gap: Uncovered,
+// Whether the slip is in a product that the market has units of.
+pub spec fn is_slip_in_sales(
+  slip: Slip,
   fee_table: FeeTable,
   catalog: Catalog,
   sales: [Sale],
 ) -> Bool {
-  product = catalog.get(gap.product) else return false
-  units = units_of(sales, fee_table.market, gap.product)
-  units > 0 and entries.is_gap(gap, product, units, fee_table)
-}
-
-// Whether they're the first goods in the shipping layers of a product that the market has units of.
-pub spec fn is_sold_in_shipping(
-  stray: GoodsInShipping,
-  market: Text,
-  catalog: Catalog,
-  sales: [Sale],
-) -> Bool {
-  product = catalog.get(stray.product) else return false
-  units_of(sales, market, stray.product) > 0
-    and goods.paths_in(product.shipping).first() == stray.path
-}
-
-// Whether it's the first repeated battery in a product that the market has units of.
-pub spec fn is_sold_repeated(
-  repeat: RepeatedBattery,
-  market: Text,
-  catalog: Catalog,
-  sales: [Sale],
-) -> Bool {
-  product = catalog.get(repeat.product) else return false
-  units_of(sales, market, repeat.product) > 0 and spares.is_first_repeat(repeat.path, product.items)
+  slips.is_sold_with(slip, units_of(sales, fee_table.market, slip.product()), fee_table, catalog)
 }
 
 // Declares the sales that are for this table's market, and ignores the others.
@@ -282,14 +257,7 @@ pub fn declare_validated(
     is_unknown(product.name, fee_table.market, catalog, sales)
   }
 
-  claim if fails Uncovered(gap) { is_sold_uncovered(gap, fee_table, catalog, sales) }
-  claim if fails GoodsInShipping(stray) {
-    is_sold_in_shipping(stray, fee_table.market, catalog, sales)
-  }
-
-  claim if fails RepeatedBattery(repeat) {
-    is_sold_repeated(repeat, fee_table.market, catalog, sales)
-  }
+  claim if fails Slip(slip) { is_slip_in_sales(slip, fee_table, catalog, sales) }
 
   sold = units_sold(fee_table.market, catalog, sales)
 

@@ -58,7 +58,7 @@ test "with no units sold, nothing is owed and no rule is needed" {
 
 test "sales that can't be declared are refused" {
   expect declared("north,lump,1") fails UnknownProduct { name: "lump" }
-  expect declared("north,cell,1") fails entries.Uncovered { product: "cell", .. }
+  expect declared("north,cell,1") fails Slip.uncovered(entries.Uncovered { product: "cell", .. })
   expect declared("north,lamp,{Int.max_value()}\nnorth,lamp,1") fails amounts.TooLarge {}
   expect declared("north,lamp,-1") fails csv.RecordError { line: 2, .. }
 }

@@ -1,10 +1,10 @@
 // Assigns each share of a product to a fee category or an exemption.
 import json { Json }
 import ./amounts { Grams }
-import ./goods
 import ./pricing
 import ./products { Product }
 import ./shipping { Pieces, Share, Units }
+import ./slips { Slip }
 import ./spares
 import ./tables { Adjustment, Destination, FeeTable, Subject }
 
@@ -21,12 +21,6 @@ pub data Entry is Json {
 
 // No rule matches this. It isn't taken to be exempt, since a gap in a table would then underpay.
 pub data Uncovered { product: Text, path: Text, subject: Subject }
-
-// A shipping layer has a device or a battery, which would be declared on top of the units sold.
-pub data GoodsInShipping { product: Text, path: Text }
-
-// A loose battery has the name and the chemistry of a built-in one, which would be declared twice.
-pub data RepeatedBattery { product: Text, path: Text }
 
 // The table has to have been validated.
 pub fn assign(name: Str, product: Product, units: Units, fee_table: FeeTable) -> List<Entry> {
@@ -52,30 +46,23 @@ pub fn assign(name: Str, product: Product, units: Units, fee_table: FeeTable) ->
   claim if succeeds { are_entries_of(result, product, units, fee_table) }
   claim if succeeds { spares.has_no_repeat(product.items) }
 
-  claim if fails Uncovered(gap) {
-    gap.product == name and is_gap(gap, product, units, fee_table)
+  claim if fails Slip(slip) {
+    slip.product() == name and slips.has_slip(product, slip, units, fee_table)
   }
 
-  claim if fails GoodsInShipping(stray) {
-    stray.product == name and goods.paths_in(product.shipping).first() == stray.path
-  }
-
-  claim if fails RepeatedBattery(repeat) {
-    repeat.product == name and spares.is_first_repeat(repeat.path, product.items)
-  }
-
-  if goods.first_in(product.shipping) is some(path) { fail GoodsInShipping { product: name, path } }
-  if spares.first_repeat(product.items) is some(path) {
-    fail RepeatedBattery { product: name, path }
-  }
+  slips.check(name, product)
 
   var assigned = List<Entry>()
   shares = shipping.shares(product, units, fee_table)
   for at, share in shares {
     invariant identical(assigned.map(entry => entry.share()), shares[..at])
 
-    destination = fee_table.destination(share.subject)
-      else fail Uncovered { product: name, path: share.path, subject: share.subject }
+    destination = fee_table.destination(share.subject) else fail Slip.uncovered(Uncovered {
+      product: name,
+      path: share.path,
+      subject: share.subject,
+    })
+
     adjustment_percent: Adjustment = match destination {
       :category(category) =>
         pricing.adjustment(fee_table.categories[category], share.subject.features)

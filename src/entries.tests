@@ -30,9 +30,9 @@ test "each share goes where its rule says, with that category's adjustment" {
 }
 
 test "what no rule covers is refused" {
-  expect assigned(tray.replace("wood", "glass")) fails Uncovered {
+  expect assigned(tray.replace("wood", "glass")) fails Slip.uncovered(Uncovered {
     product: "kit",
     path: "tray",
     ..,
-  }
+  })
 }

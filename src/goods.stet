@@ -1,6 +1,9 @@
 // Finds goods, which are devices and batteries, in a product's shipping layers.
 import ./products { Carton, Item, Unpacked }
 
+// A shipping layer has a device or a battery, which would be declared on top of the units sold.
+pub data GoodsInShipping { product: Text, path: Text }
+
 spec fn are_not_goods(parts: [Unpacked]) -> Bool {
   every part in parts { part.item is :packaging(_) | :other(_) }
 }

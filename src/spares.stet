@@ -1,6 +1,9 @@
 // Tells a spare battery from a built-in one that's listed again as an item.
 import ./products { Item, Unpacked }
 
+// A loose battery has the name and the chemistry of a built-in one, which would be declared twice.
+pub data RepeatedBattery { product: Text, path: Text }
+
 spec fn has_built_in(item: Item, name: Text, chemistry: Text) -> Bool {
   item is :device(device)
     and any battery in device.batteries { battery.name == name and battery.chemistry == chemistry }

@@ -4,13 +4,11 @@ part year_laws
 import json { Json }
 import time { Year }
 import ./declaration { Catalog, Declaration, Sale, UnknownProduct }
-import ./entries { GoodsInShipping, RepeatedBattery, Uncovered }
 import ./filings { Figure, Filing }
-import ./goods
 import ./periods { Period }
 import ./returns { DatedSale, ProductUnits }
 import ./selection
-import ./spares
+import ./slips { Slip }
 import ./tables { FeeTable }
 
 // The filings add up to the declaration, which is for the whole year.
@@ -127,55 +125,21 @@ pub spec fn is_declared_to_date(
   }
 }
 
-// Whether the gap is in a product that has units at the end of one of the table's periods.
-pub spec fn is_sold_uncovered(
-  gap: Uncovered,
+// Whether the slip is in a product that has units at the end of one of the table's periods.
+pub spec fn is_slip_in_year(
+  slip: Slip,
   fee_table: FeeTable,
   catalog: Catalog,
   sales: [DatedSale],
 ) -> Bool {
   any month in 1..=12 {
-    periods.is_end(month, fee_table.filing) and is_gap_by(month, gap, fee_table, catalog, sales)
-  }
-}
-
-spec fn is_gap_by(
-  month: Int,
-  gap: Uncovered,
-  fee_table: FeeTable,
-  catalog: Catalog,
-  sales: [DatedSale],
-) -> Bool {
-  opaque
-
-  product = catalog.get(gap.product) else return false
-  units = returns.net_units(sales, gap.product, month)
-  units > 0 and entries.is_gap(gap, product, units, fee_table)
-}
-
-// Whether they're the first goods in the shipping layers of such a product.
-pub spec fn is_sold_in_shipping(
-  stray: GoodsInShipping,
-  fee_table: FeeTable,
-  catalog: Catalog,
-  sales: [DatedSale],
-) -> Bool {
-  product = catalog.get(stray.product) else return false
-  goods.paths_in(product.shipping).first() == stray.path and any month in 1..=12 {
-    periods.is_end(month, fee_table.filing) and returns.net_units(sales, stray.product, month) > 0
-  }
-}
-
-// Whether it's the first repeated battery in such a product.
-pub spec fn is_sold_repeated(
-  repeat: RepeatedBattery,
-  fee_table: FeeTable,
-  catalog: Catalog,
-  sales: [DatedSale],
-) -> Bool {
-  product = catalog.get(repeat.product) else return false
-  spares.is_first_repeat(repeat.path, product.items) and any month in 1..=12 {
-    periods.is_end(month, fee_table.filing) and returns.net_units(sales, repeat.product, month) > 0
+    periods.is_end(month, fee_table.filing)
+      and slips.is_sold_with(
+        slip,
+        returns.net_units(sales, slip.product(), month),
+        fee_table,
+        catalog,
+      )
   }
 }
 
@@ -214,10 +178,7 @@ pub fn file(fee_table: FeeTable, catalog: Catalog, sales: [DatedSale], year: Yea
     not catalog.has(product.name) and any sale in sales { sale.product == product.name }
   }
 
-  claim if fails Uncovered(gap) { is_sold_uncovered(gap, fee_table, catalog, sales) }
-
-  claim if fails GoodsInShipping(stray) { is_sold_in_shipping(stray, fee_table, catalog, sales) }
-  claim if fails RepeatedBattery(repeat) { is_sold_repeated(repeat, fee_table, catalog, sales) }
+  claim if fails Slip(slip) { is_slip_in_year(slip, fee_table, catalog, sales) }
 
   fee_table.validate()
   names = traded_products(catalog, sales)
@@ -371,7 +332,10 @@ fn year_to_date(
     every figure: Figure { result.figures.amount(figure) >= 0 }
   }
 
-  claim if fails Uncovered(gap) { is_gap_by(period.last_month, gap, fee_table, catalog, sales) }
+  claim if fails Slip(slip) {
+    units = returns.net_units(sales, slip.product(), period.last_month)
+    slips.is_sold_with(slip, units, fee_table, catalog)
+  }
 
   products = returns.units_to_date(names, sales, period.last_month)
   plain = as_sales(fee_table.market, products)
