@@ -36,6 +36,12 @@ pub data UnitFee is Json { product: Text, units: Units, fee: Price }
 
 pub data UnknownProduct { name: Text }
 
+// A product that the market has units of.
+data Sold { name: Text, product: read Product, units: Units }
+
+// The audit trail, and what each product's part of it costs for one unit.
+data Itemized { entries: List<Entry>, unit_fees: List<UnitFee> }
+
 spec fn units_of(sales: [Sale], market: Text, product: Text) -> Int {
   claim result >= 0
 
@@ -47,11 +53,16 @@ spec fn sent_milligrams(market: Text, catalog: Catalog, sales: [Sale]) -> Int {
     .sum(listed => shipping.shipped_milligrams(listed.value, units_of(sales, market, listed.key)))
 }
 
+// Whether the catalog has every product that's in the market's sales.
+spec fn are_known(market: Text, catalog: Catalog, sales: [Sale]) -> Bool {
+  every sale in sales {
+    if sale.market == market { catalog.has(sale.product) }
+  }
+}
+
 // Whether the lines and the exemptions weigh just what was sent to the market.
 pub spec fn is_complete(declaration: Declaration, catalog: Catalog, sales: [Sale]) -> Bool {
-  (every sale in sales {
-    if sale.market == declaration.market { catalog.has(sale.product) }
-  })
+  are_known(declaration.market, catalog, sales)
     and declaration.lines.sum(line => line.grams.units)
         + declaration.exemptions.sum(exemption => exemption.grams.units)
       == sent_milligrams(declaration.market, catalog, sales)
@@ -143,47 +154,23 @@ spec fn is_unit_fee(fee: Price, own: [Entry], units: Int, fee_table: FeeTable) -
 }
 
 // Whether just the products that were sold have a fee per unit, and it's what their entries cost.
-pub spec fn has_unit_fees(
-  declaration: Declaration,
+spec fn are_unit_fees(
+  unit_fees: [UnitFee],
+  found: [Entry],
   fee_table: FeeTable,
   catalog: Catalog,
   sales: [Sale],
 ) -> Bool {
-  declaration.unit_fees.map(row => row.product)
-      == names_sold(catalog.entry_list(), sales, fee_table.market)
-    and every row in declaration.unit_fees {
+  unit_fees.map(row => row.product) == names_sold(fee_table.market, catalog, sales)
+    and every row in unit_fees {
       row.units == units_of(sales, fee_table.market, row.product)
-        and is_unit_fee(
-          row.fee,
-          entries_for(declaration.entries, row.product),
-          row.units,
-          fee_table,
-        )
+        and is_unit_fee(row.fee, entries_for(found, row.product), row.units, fee_table)
     }
 }
 
-spec fn names_sold(listing: [MapEntry<Text, Product>], sales: [Sale], market: Text) -> List<Text> {
-  listed_sold(listing, sales, market).map(listed => listed.key)
-}
-
-spec fn listed_sold(
-  listing: [MapEntry<Text, Product>],
-  sales: [Sale],
-  market: Text,
-) -> List<MapEntry<Text, Product>> {
-  listing.filter(listed => units_of(sales, market, listed.key) > 0)
-}
-
-// The products that weren't sold add nothing to a declaration.
-proof fn just_sold_count(catalog: Catalog, sales: [Sale], market: Text, sold: Set<Text>) {
-  require every name: Text { sold.has(name) == (units_of(sales, market, name) > 0) }
-
-  spec listing = listed_sold(catalog.entry_list(), sales, market)
-  claim listing.all_distinct(listed => listed.key)
-  claim listing.map(listed => listed.key) == catalog.keys().filter(name => sold.has(name))
-  claim sent_milligrams(market, catalog, sales) == listing.sum(
-    listed => shipping.shipped_milligrams(listed.value, units_of(sales, market, listed.key))
-  )
+// The products that the market has units of, in the catalog's order.
+spec fn names_sold(market: Text, catalog: Catalog, sales: [Sale]) -> List<Text> {
+  catalog.keys().filter(name => units_of(sales, market, name) > 0)
 }
 
 // All that's promised of a declaration of these sales.
@@ -203,7 +190,7 @@ pub spec fn is_declared(
     and is_billed(declaration, fee_table, tops_up)
     and is_payable(declaration, fee_table)
     and is_traced(declaration, fee_table)
-    and has_unit_fees(declaration, fee_table, catalog, sales)
+    and are_unit_fees(declaration.unit_fees, declaration.entries, fee_table, catalog, sales)
 }
 
 pub spec fn is_unknown(name: Text, market: Text, catalog: Catalog, sales: [Sale]) -> Bool {
@@ -238,102 +225,30 @@ pub fn declare_validated(
 ) -> Declaration {
   proved require tables.is_usable(fee_table)
 
-  claim if succeeds { result.market == fee_table.market }
-  claim if succeeds { is_complete(result, catalog, sales) }
-  claim if succeeds { is_itemized(result.entries, fee_table, catalog, sales) }
-  claim if succeeds { has_no_battery_twice(result.entries, catalog) }
-  claim if succeeds { is_billed(result, fee_table, tops_up) }
-  claim if succeeds { is_payable(result, fee_table) }
-  claim if succeeds { is_traced(result, fee_table) }
-  claim if succeeds { has_unit_fees(result, fee_table, catalog, sales) }
   claim if succeeds { is_declared(result, fee_table, catalog, sales, tops_up) }
+
+  // The proofs about a year's filings need these three as well.
   claim if succeeds { result.bills.all_distinct(bill => bill.scheme) }
   claim if succeeds {
     result.lines.all(line => line.grams >= 0 and line.pieces >= 0)
   }
 
   claim if succeeds { result.exemptions.all(exemption => exemption.grams >= 0) }
+
   claim if fails UnknownProduct(product) {
     is_unknown(product.name, fee_table.market, catalog, sales)
   }
 
   claim if fails Slip(slip) { is_slip_in_sales(slip, fee_table, catalog, sales) }
 
-  sold = units_sold(fee_table.market, catalog, sales)
-
-  var found = List<Entry>(), unit_fees = List<UnitFee>()
-  sold_names = Set.of(sold.keys())
-  names = selection.in_order(catalog, sold_names)
-  spec listing = listed_sold(catalog.entry_list(), sales, fee_table.market)
-  prove every name: Text { sold_names.has(name) == sold.has(name) }
-  prove every name: Text {
-    sold_names.has(name) == (units_of(sales, fee_table.market, name) > 0)
-  }
-
-  proof just_sold_count(catalog, sales, fee_table.market, sold_names)
-  prove names == listing.map(listed => listed.key)
-  for at, name in names {
-    // The proof is found without these, but only by a long search.
-    invariant found.sum(entry => entry.grams.units) == listing[..at].sum(
-      done => shipping.shipped_milligrams(done.value, units_of(sales, fee_table.market, done.key))
-    )
-    invariant every entry in found { entries.has_rule(entry, fee_table) }
-    invariant every entry in found { entry.grams >= 0 and entry.pieces >= 0 }
-    invariant every entry in found { entries.is_classified(entry, fee_table) }
-    invariant every entry in found {
-      any done in listing[..at] { done.key == entry.product }
-    }
-
-    invariant every done in listing[..at] {
-      is_product_itemized(
-        entries_for(found, done.key),
-        done.value,
-        units_of(sales, fee_table.market, done.key),
-        fee_table,
-      )
-    }
-
-    invariant unit_fees.map(row => row.product) == names[..at]
-    invariant every row in unit_fees {
-      any done in listing[..at] { done.key == row.product }
-    }
-
-    invariant every row in unit_fees {
-      row.units == units_of(sales, fee_table.market, row.product)
-        and is_unit_fee(row.fee, entries_for(found, row.product), row.units, fee_table)
-    }
-
-    prove listing[at].key == name and identical(listing[at].value, catalog[name])
-    prove every done in listing[..at] { done.key != name }
-    prove every entry in found { entry.product != name }
-    prove entries_for(found, name).is_empty()
-    units = sold[name]
-    assigned = entries.assign(name, catalog[name], units, fee_table)
-    unit_fees.push(UnitFee { product: name, units, fee: unit_fee(assigned, units, fee_table) })
-
-    prove identical(entries_for(assigned, name), assigned)
-    prove every done in listing[..at] { entries_for(assigned, done.key).is_empty() }
-    prove every done in listing[..at] {
-      identical(entries_for(found + assigned, done.key), entries_for(found, done.key))
-    }
-
-    prove identical(entries_for(found + assigned, name), assigned)
-    found.append(assigned)
-  }
-
+  Itemized { entries: found, unit_fees } = itemize(fee_table, catalog, sales)
   lines = totals.lines(found, fee_table)
   bills = totals.bills(lines, fee_table, tops_up)
-  var total = Money(0)
   prove every bill in bills { totals.is_payable(bill, fee_table.currency_decimals) } by {
     totals.settled_is_payable(bill, lines, fee_table, tops_up)
   }
 
-  for bill in bills {
-    invariant tables.is_payable(total, fee_table.currency_decimals)
-
-    total = amounts.add(total, bill.due)
-  }
-
+  total = totals.total_due(bills)
   Declaration {
     market: fee_table.market,
     currency: fee_table.currency,
@@ -348,6 +263,131 @@ pub fn declare_validated(
   }
 }
 
+// Each product is priced before the next is assigned, so a refusal is for the first with any fault.
+fn itemize(fee_table: FeeTable, catalog: Catalog, sales: [Sale]) -> Itemized {
+  spec market = fee_table.market
+
+  proved require tables.is_usable(fee_table)
+
+  claim if succeeds { are_known(market, catalog, sales) }
+  claim if succeeds {
+    result.entries.sum(entry => entry.grams.units) == sent_milligrams(market, catalog, sales)
+  }
+
+  claim if succeeds { is_itemized(result.entries, fee_table, catalog, sales) }
+  claim if succeeds { has_no_battery_twice(result.entries, catalog) }
+  claim if succeeds {
+    every entry in result.entries { entries.has_rule(entry, fee_table) }
+  }
+
+  claim if succeeds {
+    every entry in result.entries { entries.is_classified(entry, fee_table) }
+  }
+
+  claim if succeeds {
+    every entry in result.entries { entry.grams >= 0 and entry.pieces >= 0 }
+  }
+
+  claim if succeeds {
+    are_unit_fees(result.unit_fees, result.entries, fee_table, catalog, sales)
+  }
+
+  claim if fails UnknownProduct(product) { is_unknown(product.name, market, catalog, sales) }
+  claim if fails Slip(slip) { is_slip_in_sales(slip, fee_table, catalog, sales) }
+
+  var found = List<Entry>(), unit_fees = List<UnitFee>()
+  sold = products_sold(fee_table.market, catalog, sales)
+  for at, next in sold {
+    invariant found.sum(entry => entry.grams.units)
+      == sold[..at].sum(done => shipping.shipped_milligrams(done.product, done.units))
+    invariant every entry in found { entries.has_rule(entry, fee_table) }
+    invariant every entry in found { entry.grams >= 0 and entry.pieces >= 0 }
+    invariant every entry in found { entries.is_classified(entry, fee_table) }
+    invariant every entry in found {
+      any done in sold[..at] { done.name == entry.product }
+    }
+
+    invariant every done in sold[..at] {
+      is_product_itemized(entries_for(found, done.name), done.product, done.units, fee_table)
+    }
+
+    invariant unit_fees.map(row => row.product) == sold[..at].map(done => done.name)
+    invariant every row in unit_fees {
+      any done in sold[..at] { done.name == row.product }
+    }
+
+    invariant every row in unit_fees {
+      row.units == units_of(sales, market, row.product)
+        and is_unit_fee(row.fee, entries_for(found, row.product), row.units, fee_table)
+    }
+
+    prove every done in sold[..at] { done.name != next.name }
+    prove every entry in found { entry.product != next.name }
+    prove entries_for(found, next.name).is_empty()
+    assigned = entries.assign(next.name, next.product, next.units, fee_table)
+    fee = unit_fee(assigned, next.units, fee_table)
+    unit_fees.push(UnitFee { product: next.name, units: next.units, fee })
+
+    prove identical(entries_for(assigned, next.name), assigned)
+    prove every done in sold[..at] { entries_for(assigned, done.name).is_empty() }
+    prove every done in sold[..at] {
+      identical(entries_for(found + assigned, done.name), entries_for(found, done.name))
+    }
+
+    prove identical(entries_for(found + assigned, next.name), assigned)
+    found.append(assigned)
+  }
+
+  Itemized { entries: found, unit_fees }
+}
+
+// Returns them in the catalog's order.
+fn products_sold(market: Text, catalog: Catalog, sales: [Sale]) -> List<Sold> {
+  claim if succeeds { are_known(market, catalog, sales) }
+  claim if succeeds {
+    result.map(sold => sold.name) == names_sold(market, catalog, sales)
+  }
+
+  claim if succeeds { result.all_distinct(sold => sold.name) }
+  claim if succeeds {
+    every sold in result {
+      catalog.get(sold.name) is some(product)
+        and identical(sold.product, product)
+        and sold.units == units_of(sales, market, sold.name)
+        and sold.units > 0
+    }
+  }
+
+  claim if succeeds {
+    result.sum(sold => shipping.shipped_milligrams(sold.product, sold.units))
+      == sent_milligrams(market, catalog, sales)
+  }
+
+  claim if fails UnknownProduct(product) { is_unknown(product.name, market, catalog, sales) }
+
+  units = units_sold(market, catalog, sales)
+  wanted = Set.of(units.keys())
+  prove every name: Text { wanted.has(name) == units.has(name) }
+  proof just_sold_count(market, catalog, sales, wanted)
+  selection.in_order(catalog, wanted)
+    .map(name => Sold { name, product: catalog[name], units: units[name] })
+}
+
+// The products that weren't sold add nothing to a declaration.
+proof fn just_sold_count(market: Text, catalog: Catalog, sales: [Sale], sold: Set<Text>) {
+  require every name: Text { sold.has(name) == (units_of(sales, market, name) > 0) }
+
+  spec names = names_sold(market, catalog, sales)
+  claim names == catalog.keys().filter(name => sold.has(name))
+  claim names.all_distinct(name => name)
+  claim sent_milligrams(market, catalog, sales)
+    == names.sum(name => if catalog.get(name) is some(product) {
+      shipping.shipped_milligrams(product, units_of(sales, market, name))
+    } else {
+      0
+    })
+}
+
 // Rows are added up before any carton is apportioned, so that splitting one changes nothing. A
 // product with no units is left out.
 fn units_sold(market: Text, catalog: Catalog, sales: [Sale]) -> Map<Text, Units> {
@@ -359,12 +399,7 @@ fn units_sold(market: Text, catalog: Catalog, sales: [Sale]) -> Map<Text, Units>
     every _, units in result { units > 0 }
   }
 
-  claim if succeeds {
-    every sale in sales {
-      if sale.market == market { catalog.has(sale.product) }
-    }
-  }
-
+  claim if succeeds { are_known(market, catalog, sales) }
   claim if fails UnknownProduct(product) { is_unknown(product.name, market, catalog, sales) }
 
   var sold = Map<Text, Units>()

@@ -325,3 +325,27 @@ fn is_within(limit: WeightLimit, scheme: Text, priced: [Line]) -> Bool {
   // Together, the lines may weigh more than Grams can hold.
   priced.sum(line => if line.scheme == scheme { i128(line.grams.units) } else { 0 }) <= limit.units
 }
+
+pub fn total_due(billed: [Bill]) -> Money {
+  claim if succeeds { result.units == billed.sum(bill => bill.due.units) }
+  claim if succeeds {
+    every decimals: CurrencyDecimals {
+      if every bill in billed { tables.is_payable(bill.due, decimals) } {
+        tables.is_payable(result, decimals)
+      }
+    }
+  }
+
+  var total = Money(0)
+  for at, bill in billed {
+    invariant every decimals: CurrencyDecimals {
+      if every done in billed[..at] { tables.is_payable(done.due, decimals) } {
+        tables.is_payable(total, decimals)
+      }
+    }
+
+    total = amounts.add(total, bill.due)
+  }
+
+  total
+}

@@ -205,6 +205,7 @@ pub fn file(fee_table: FeeTable, catalog: Catalog, sales: [DatedSale], year: Yea
     latest = declared
   }
 
+  prove latest is not none  // This rules out the panic below.
   FiledYear {
     market: fee_table.market,
     filings: filed,
