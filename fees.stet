@@ -247,7 +247,7 @@ pub fn file_year(
   claim if succeeds { result.size == fee_tables.size }
   claim if succeeds {
     every filed in result {
-      years.adds_up(filed) and years.never_overcredits(filed.filings)
+      years.agrees_with_declaration(filed) and years.never_overcredits(filed.filings)
     }
   }
 

@@ -37,11 +37,11 @@ internal spec fn Filing.amount(self, figure: Figure) -> Int {
     + @exemptions.sum(exemption => exemption.amount(figure))
     + @bills.sum(bill => bill.amount(figure))
     + (if figure is :total { @total.units } else { 0 })
-    + units_in(@products, figure)
+    + (if figure is :units(product) { units_in(@products, product) } else { 0 })
 }
 
-pub spec fn units_in(products: [ProductUnits], figure: Figure) -> Int {
-  products.sum(row => if figure == :units(row.product) { row.units } else { 0 })
+pub spec fn units_in(products: [ProductUnits], product: Text) -> Int {
+  products.sum(row => if row.product == product { row.units } else { 0 })
 }
 
 pub spec fn uncredited(products: [ProductUnits], product: Text) -> Int {
@@ -187,8 +187,8 @@ fn changed_rows<K: Key + Ordered + Copy, R: Row<K> + Equal + Copy + Owned>(
 fn changed_products(now: [ProductUnits], before: [ProductUnits]) -> List<ProductUnits> {
   proved require now.map(row => row.product) == before.map(row => row.product)
   claim if succeeds {
-    every figure: Figure {
-      units_in(result, figure) == units_in(now, figure) - units_in(before, figure)
+    every name: Text {
+      units_in(result, name) == units_in(now, name) - units_in(before, name)
     }
   }
 
@@ -198,8 +198,8 @@ fn changed_products(now: [ProductUnits], before: [ProductUnits]) -> List<Product
 
   var changes = List<ProductUnits>()
   for at, row in now {
-    invariant every figure: Figure {
-      units_in(changes, figure) == units_in(now[..at], figure) - units_in(before[..at], figure)
+    invariant every name: Text {
+      units_in(changes, name) == units_in(now[..at], name) - units_in(before[..at], name)
     }
 
     units = row.units.checked_sub(before[at].units) else fail TooLarge {}

@@ -38,14 +38,14 @@ proof fn december_is_plain(
   claim if year_to_date(
     FeeTable { ..fee_table, filing },
     catalog,
-    traded(catalog, sales),
+    traded_names(catalog, sales),
     sales,
     last,
   ) returns to_date and declaration.declare(fee_table, catalog, plain) returns declared {
     identical(to_date.declaration, declared)
   }
 
-  if returns.units_to_date(traded(catalog, sales), sales, 12) returns products
+  if returns.units_to_date(traded_names(catalog, sales), sales, 12) returns products
       and as_sales(fee_table.market, products) returns own {
     traded_rows_suffice(products, catalog, sales, 12)
     prove are_sales_to_date(own, fee_table.market, catalog, sales, 12)
@@ -74,31 +74,39 @@ pub proof fn ignores_later_rows(
 
   if file(fee_table, catalog, sales, year) returns one
       and file(fee_table, catalog, others, year) returns other {
-    prove every done in 0..=at { agree(one.filings[..done + 1], other.filings[..done + 1]) } by {
+    prove every done in 0..=at {
+      have_same_sums(one.filings[..done + 1], other.filings[..done + 1])
+    } by {
       spec period = calendar[done]
       same_to_date(fee_table, catalog, sales, others, period, calendar[at].last_month)
 
-      // Both reach the first run's year to date.
-      prove year_to_date(fee_table, catalog, traded(catalog, sales), sales, period) returns to_date
-        and reach(one.filings[..done + 1], to_date.figures)
-        and reach(other.filings[..done + 1], to_date.figures)
+      // Both add up to the first run's year to date.
+      prove year_to_date(
+        fee_table,
+        catalog,
+        traded_names(catalog, sales),
+        sales,
+        period,
+      ) returns to_date
+        and add_up_to(one.filings[..done + 1], to_date.figures)
+        and add_up_to(other.filings[..done + 1], to_date.figures)
     }
 
     same_last_filing(one.filings, other.filings, at)
   }
 }
 
-spec fn have_same_figures(one: Filing, other: Filing) -> Bool { reach([one], other) }
+spec fn have_same_figures(one: Filing, other: Filing) -> Bool { add_up_to([one], other) }
 
-// Whether both lists of filings reach the same year to date.
-spec fn agree(one: [Filing], other: [Filing]) -> Bool {
-  any to_date: Filing { reach(one, to_date) and reach(other, to_date) }
+// Whether both lists of filings add up to the same year to date.
+spec fn have_same_sums(one: [Filing], other: [Filing]) -> Bool {
+  any to_date: Filing { add_up_to(one, to_date) and add_up_to(other, to_date) }
 }
 
 proof fn same_last_filing(one: [Filing], other: [Filing], at: Int) {
   require 0 <= at < min(one.size, other.size)
-  require agree(one[..at + 1], other[..at + 1])
-  require if at > 0 { agree(one[..at], other[..at]) }
+  require have_same_sums(one[..at + 1], other[..at + 1])
+  require if at > 0 { have_same_sums(one[..at], other[..at]) }
 
   claim have_same_figures(one[at], other[at])
 }
@@ -115,14 +123,24 @@ proof fn same_to_date(
   require period.last_month <= cutoff
     and returns.up_to(sales, cutoff) == returns.up_to(others, cutoff)
 
-  claim if year_to_date(fee_table, catalog, traded(catalog, sales), sales, period) returns one
-      and year_to_date(fee_table, catalog, traded(catalog, others), others, period) returns other {
+  claim if year_to_date(fee_table, catalog, traded_names(catalog, sales), sales, period) returns one
+      and year_to_date(
+        fee_table,
+        catalog,
+        traded_names(catalog, others),
+        others,
+        period,
+      ) returns other {
     have_same_figures(one.figures, other.figures)
   }
 
   returns.same_net_units(sales, others, period.last_month, cutoff)
-  if returns.units_to_date(traded(catalog, sales), sales, period.last_month) returns own
-      and returns.units_to_date(traded(catalog, others), others, period.last_month) returns theirs
+  if returns.units_to_date(traded_names(catalog, sales), sales, period.last_month) returns own
+      and returns.units_to_date(
+        traded_names(catalog, others),
+        others,
+        period.last_month,
+      ) returns theirs
       and as_sales(fee_table.market, own) returns plain
       and as_sales(fee_table.market, theirs) returns other_plain {
     traded_rows_suffice(own, catalog, sales, period.last_month)

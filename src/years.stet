@@ -32,7 +32,7 @@ spec fn declared_amount(declared: Declaration, figure: Figure) -> Int {
 }
 
 // Whether the filings add up to the declaration in every weight, piece count and amount.
-pub spec fn adds_up(filed: FiledYear) -> Bool {
+pub spec fn agrees_with_declaration(filed: FiledYear) -> Bool {
   every figure: Figure {
     figure is :units(_)
       or sum_of(filed.filings, figure) == declared_amount(filed.declaration, figure)
@@ -47,7 +47,7 @@ pub spec fn never_overcredits(filed: [Filing]) -> Bool {
 }
 
 // Whether these filings add up to that year to date, and the last has its name and its balances.
-spec fn reach(filed: [Filing], to_date: Filing) -> Bool {
+spec fn add_up_to(filed: [Filing], to_date: Filing) -> Bool {
   last = filed.last() else return false
   last.period == to_date.period
     and (every figure: Figure { sum_of(filed, figure) == to_date.amount(figure) })
@@ -57,43 +57,32 @@ spec fn reach(filed: [Filing], to_date: Filing) -> Bool {
 }
 
 // The products that have any sales or returns, in the catalog's order.
-spec fn traded(catalog: Catalog, sales: [DatedSale]) -> List<Text> {
-  catalog.keys().filter(name => is_traded(name, sales))
+spec fn traded_names(catalog: Catalog, sales: [DatedSale]) -> List<Text> {
+  catalog.keys().filter(name => has_sale_or_return(name, sales))
 }
 
-spec fn is_traded(name: Text, sales: [DatedSale]) -> Bool {
+spec fn has_sale_or_return(name: Text, sales: [DatedSale]) -> Bool {
   any sale in sales { sale.product == name and sale.units != 0 }
 }
 
-// In these two, only `returns _` tells the lemmas that the call comes to an end.
-spec fn reach_end_of(
+// Whether these filings add up to what `year_to_date` gives for the period. If that's the year's
+// last, it also has to give this declaration.
+spec fn is_filed_through(
   period: Period,
   filed: [Filing],
-  fee_table: FeeTable,
-  catalog: Catalog,
-  sales: [DatedSale],
-) -> Bool {
-  tables.is_usable(fee_table)
-    and traded_products(catalog, sales) returns _
-    and traded_products(catalog, sales) returns names
-    and year_to_date(fee_table, catalog, names, sales, period) returns _
-    and year_to_date(fee_table, catalog, names, sales, period) returns to_date
-    and reach(filed, to_date.figures)
-}
-
-spec fn is_declaration_at(
-  period: Period,
   declared: Declaration,
   fee_table: FeeTable,
   catalog: Catalog,
   sales: [DatedSale],
 ) -> Bool {
+  // Only `returns _` tells the lemmas that a call comes to an end.
   tables.is_usable(fee_table)
-    and traded_products(catalog, sales) returns _
-    and traded_products(catalog, sales) returns names
+    and products_to_file(catalog, sales) returns _
+    and products_to_file(catalog, sales) returns names
     and year_to_date(fee_table, catalog, names, sales, period) returns _
     and year_to_date(fee_table, catalog, names, sales, period) returns to_date
-    and identical(declared, to_date.declaration)
+    and add_up_to(filed, to_date.figures)
+    and if period.last_month == 12 { identical(declared, to_date.declaration) }
 }
 
 // Whether `plain` has one sale for each product that has units to date, of those units.
@@ -145,7 +134,10 @@ pub spec fn is_slip_in_year(
 
 // The sales have to be for this table's market, and in this year.
 pub fn file(fee_table: FeeTable, catalog: Catalog, sales: [DatedSale], year: Year) -> FiledYear {
-  claim if succeeds { result.market == fee_table.market and adds_up(result) }
+  claim if succeeds {
+    result.market == fee_table.market and agrees_with_declaration(result)
+  }
+
   claim if succeeds {
     is_declared_to_date(result.declaration, fee_table, catalog, sales, 12)
   }
@@ -164,13 +156,9 @@ pub fn file(fee_table: FeeTable, catalog: Catalog, sales: [DatedSale], year: Yea
 
   claim if succeeds {
     every at, period in periods.of_year(year, fee_table.filing) {
-      reach_end_of(period, result.filings[..at + 1], fee_table, catalog, sales)
+      so_far = result.filings[..at + 1]
+      is_filed_through(period, so_far, result.declaration, fee_table, catalog, sales)
     }
-  }
-
-  claim if succeeds {
-    periods.of_year(year, fee_table.filing).last() is some(last)
-      and is_declaration_at(last, result.declaration, fee_table, catalog, sales)
   }
 
   claim if fails tables.TableError(fault) { tables.has_fault(fee_table, fault) }
@@ -181,21 +169,21 @@ pub fn file(fee_table: FeeTable, catalog: Catalog, sales: [DatedSale], year: Yea
   claim if fails Slip(slip) { is_slip_in_year(slip, fee_table, catalog, sales) }
 
   fee_table.validate()
-  names = traded_products(catalog, sales)
+  names = products_to_file(catalog, sales)
   calendar = periods.of_year(year, fee_table.filing)
   var filed = List<Filing>(), before = opening(names), latest: Declaration? = none
   for at, period in calendar {
     invariant before.products.map(row => row.product) == names
     invariant every figure: Figure { sum_of(filed, figure) == before.amount(figure) }
     invariant every done in 0..at {
-      reach_end_of(calendar[done], filed[..done + 1], fee_table, catalog, sales)
+      latest is some(declared)
+        and is_filed_through(calendar[done], filed[..done + 1], declared, fee_table, catalog, sales)
     }
 
     invariant if at > 0 {
       latest is some(declared)
         and is_declared_to_date(declared, fee_table, catalog, sales, calendar[at - 1].last_month)
         and has_figures_of(before, declared)
-        and is_declaration_at(calendar[at - 1], declared, fee_table, catalog, sales)
     }
 
     YearToDate { declaration: declared, figures } =
@@ -214,8 +202,8 @@ pub fn file(fee_table: FeeTable, catalog: Catalog, sales: [DatedSale], year: Yea
 }
 
 // Only these need a row in each year to date, however large the catalog is.
-fn traded_products(catalog: Catalog, sales: [DatedSale]) -> List<Text> {
-  claim if succeeds { result == traded(catalog, sales) }
+fn products_to_file(catalog: Catalog, sales: [DatedSale]) -> List<Text> {
+  claim if succeeds { result == traded_names(catalog, sales) }
   claim if succeeds {
     every sale in sales { catalog.has(sale.product) }
   }
@@ -226,7 +214,7 @@ fn traded_products(catalog: Catalog, sales: [DatedSale]) -> List<Text> {
 
   var names = Set<Text>()
   for at, sale in sales {
-    invariant every name: Text { names.has(name) == is_traded(name, sales[..at]) }
+    invariant every name: Text { names.has(name) == has_sale_or_return(name, sales[..at]) }
 
     if not catalog.has(sale.product) { fail UnknownProduct { name: sale.product } }
     if sale.units != 0 { names.add(sale.product) }
@@ -258,7 +246,7 @@ spec fn has_units_to_date(
 ) -> Bool {
   every name: Text {
     net = if catalog.has(name) { returns.net_units(sales, name, last_month) } else { 0 }
-    filings.units_in(products, :units(name)) == max(net, 0)
+    filings.units_in(products, name) == max(net, 0)
       and filings.uncredited(products, name) == max(-net, 0)
   }
 }
@@ -270,7 +258,7 @@ proof fn traded_rows_suffice(
   sales: [DatedSale],
   last_month: Int,
 ) {
-  require products.map(row => row.product) == traded(catalog, sales)
+  require products.map(row => row.product) == traded_names(catalog, sales)
   require every row in products { returns.is_to_date(row, sales, last_month) }
 
   claim has_units_to_date(products, catalog, sales, last_month)
@@ -278,28 +266,29 @@ proof fn traded_rows_suffice(
     == catalog.keys().filter(name => returns.net_units(sales, name, last_month) > 0)
 
   prove every name: Text {
-    is_traded(name, sales) or returns.net_units(sales, name, last_month) == 0
+    has_sale_or_return(name, sales) or returns.net_units(sales, name, last_month) == 0
   }
 
-  prove traded(catalog, sales).all_distinct(name => name)
+  prove traded_names(catalog, sales).all_distinct(name => name)
   prove products.all_distinct(row => row.product)
   prove every name: Text {
-    (any row in products { row.product == name }) == (catalog.has(name) and is_traded(name, sales))
+    (any row in products { row.product == name })
+      == (catalog.has(name) and has_sale_or_return(name, sales))
   }
 
   prove products.filter(row => row.units > 0).map(row => row.product)
-    == traded(catalog, sales).filter(name => returns.net_units(sales, name, last_month) > 0)
+    == traded_names(catalog, sales).filter(name => returns.net_units(sales, name, last_month) > 0)
 
   just_traded_have_units(catalog.keys(), sales, last_month)
 }
 
 proof fn just_traded_have_units(names: [Text], sales: [DatedSale], last_month: Int) {
   require every name: Text {
-    is_traded(name, sales) or returns.net_units(sales, name, last_month) == 0
+    has_sale_or_return(name, sales) or returns.net_units(sales, name, last_month) == 0
   }
 
   claim names
-      .filter(name => is_traded(name, sales))
+      .filter(name => has_sale_or_return(name, sales))
       .filter(name => returns.net_units(sales, name, last_month) > 0)
     == names.filter(name => returns.net_units(sales, name, last_month) > 0)
 }
@@ -312,7 +301,7 @@ fn year_to_date(
   period: Period,
 ) -> YearToDate {
   proved require tables.is_usable(fee_table)
-  proved require names == traded(catalog, sales)
+  proved require names == traded_names(catalog, sales)
 
   claim if succeeds {
     is_declared_to_date(result.declaration, fee_table, catalog, sales, period.last_month)
@@ -333,6 +322,7 @@ fn year_to_date(
     every figure: Figure { result.figures.amount(figure) >= 0 }
   }
 
+  claim never fails UnknownProduct(_)
   claim if fails Slip(slip) {
     units = returns.net_units(sales, slip.product(), period.last_month)
     slips.is_sold_with(slip, units, fee_table, catalog)
