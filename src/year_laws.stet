@@ -1,4 +1,4 @@
-// The rules about a year that compare two calls.
+// The rules about a year that compare two calls, and the lemmas that a year's proofs use.
 part of years
 
 // The year's declaration is what a plain run on its final units to date gives, however often
@@ -150,4 +150,46 @@ proof fn same_to_date(
     prove plain.map(sale => sale.product) == other_plain.map(sale => sale.product)
     prove identical(plain, other_plain)
   }
+}
+
+// A product that wasn't traded has nothing to date, so it needs no row.
+proof fn traded_rows_suffice(
+  products: [ProductUnits],
+  catalog: Catalog,
+  sales: [DatedSale],
+  last_month: Int,
+) {
+  require products.map(row => row.product) == traded_names(catalog, sales)
+  require every row in products { returns.is_to_date(row, sales, last_month) }
+
+  claim has_units_to_date(products, catalog, sales, last_month)
+  claim products.filter(row => row.units > 0).map(row => row.product)
+    == catalog.keys().filter(name => returns.net_units(sales, name, last_month) > 0)
+
+  prove every name: Text {
+    has_sale_or_return(name, sales) or returns.net_units(sales, name, last_month) == 0
+  }
+
+  prove traded_names(catalog, sales).all_distinct(name => name)
+  prove products.all_distinct(row => row.product)
+  prove every name: Text {
+    (any row in products { row.product == name })
+      == (catalog.has(name) and has_sale_or_return(name, sales))
+  }
+
+  prove products.filter(row => row.units > 0).map(row => row.product)
+    == traded_names(catalog, sales).filter(name => returns.net_units(sales, name, last_month) > 0)
+
+  just_traded_have_units(catalog.keys(), sales, last_month)
+}
+
+proof fn just_traded_have_units(names: [Text], sales: [DatedSale], last_month: Int) {
+  require every name: Text {
+    has_sale_or_return(name, sales) or returns.net_units(sales, name, last_month) == 0
+  }
+
+  claim names
+      .filter(name => has_sale_or_return(name, sales))
+      .filter(name => returns.net_units(sales, name, last_month) > 0)
+    == names.filter(name => returns.net_units(sales, name, last_month) > 0)
 }
