@@ -1,6 +1,7 @@
 // Assigns each share of a product to a fee category or an exemption.
 import json { Json }
 import ./amounts { Grams }
+import ./matching
 import ./pricing
 import ./products { Product }
 import ./shipping { Pieces, Share, Units }
@@ -57,11 +58,12 @@ pub fn assign(name: Str, product: Product, units: Units, fee_table: FeeTable) ->
   for at, share in shares {
     invariant identical(assigned.map(entry => entry.share()), shares[..at])
 
-    destination = fee_table.destination(share.subject) else fail Slip.uncovered(Uncovered {
-      product: name,
-      path: share.path,
-      subject: share.subject,
-    })
+    destination = matching.destination(fee_table.rules, share.subject)
+      else fail Slip.uncovered(Uncovered {
+        product: name,
+        path: share.path,
+        subject: share.subject,
+      })
 
     adjustment_percent: Adjustment = match destination {
       :category(category) =>
@@ -85,17 +87,18 @@ pub fn assign(name: Str, product: Product, units: Units, fee_table: FeeTable) ->
 
 pub spec fn has_rule(entry: Entry, fee_table: FeeTable) -> Bool {
   any rule in fee_table.rules {
-    rule.then == entry.destination and tables.is_for(rule, entry.subject.what)
+    rule.then == entry.destination and matching.is_for(rule, entry.subject.what)
   }
 }
 
 // Whether the entry is where its first rule sends it, with the adjustment for its own features.
 pub spec fn is_classified(entry: Entry, fee_table: FeeTable) -> Bool {
-  tables.is_sent_to(entry.destination, entry.subject, fee_table.rules) and match entry.destination {
-    :category(name) => fee_table.categories.get(name) is some(category)
-      and entry.adjustment_percent.units == pricing.basis_points(category, entry.subject.features)
-    :exempt(_) => entry.adjustment_percent == 0
-  }
+  matching.is_sent_to(entry.destination, entry.subject, fee_table.rules)
+    and match entry.destination {
+      :category(name) => fee_table.categories.get(name) is some(category)
+        and entry.adjustment_percent.units == pricing.basis_points(category, entry.subject.features)
+      :exempt(_) => entry.adjustment_percent == 0
+    }
 }
 
 spec fn Entry.share(self) -> Share {
@@ -120,7 +123,7 @@ pub spec fn are_entries_of(
 
 // Whether it's one of the product's shares, and meets the conditions of no rule.
 pub spec fn is_gap(gap: Uncovered, product: Product, units: Int, fee_table: FeeTable) -> Bool {
-  tables.is_uncovered(gap.subject, fee_table.rules) and any shares: List<Share> {
+  matching.is_uncovered(gap.subject, fee_table.rules) and any shares: List<Share> {
     shipping.are_shares_of(shares, product.items, product.shipping, units, fee_table)
       and any share in shares {
         share.path == gap.path and identical(share.subject, gap.subject)

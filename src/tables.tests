@@ -1,6 +1,7 @@
+import ./matching
 import ./portions
 
-const source = `
+pub const source = `
   {
     "market": "north", "currency": "EUR",
     "bonded": {"otherwise": "composite"}, "built_in_batteries": "as_batteries",
@@ -20,62 +21,10 @@ const source = `
   }
   `
 
-fn read(text: Str) -> FeeTable {
+pub fn read(text: Str) -> FeeTable {
   fee_table = json.decode_strict<FeeTable>(text)
   fee_table.validate()
   fee_table
-}
-
-fn subject(what: What, kind: Str) -> Subject {
-  Subject { what, kind, level: :sales, features: Set(), grams_each: 50 }
-}
-
-test "the first rule whose conditions all hold decides" {
-  north = read(source)
-  box = subject(:packaging, "paper")
-  reusable = Subject { ..box, features: Set<Text>.of(["reusable"]) }
-  expect north.destination(Subject { ..reusable, level: :transport }) == :exempt("reused")
-  expect north.destination(Subject { ..box, level: :transport }) == :category("paper")
-  expect north.destination(reusable) == :category("paper")
-  expect north.destination(subject(:packaging, "glass")) is none
-}
-
-test "a weight band includes its upper end" {
-  north = read(source)
-  cell = subject(:battery, "nimh")
-  expect north.destination(cell) == :category("light")
-  expect north.destination(Subject { ..cell, grams_each: 50.001 }) == :category("heavy")
-  expect north.destination(Subject { ..cell, is_built_in: true }) == :exempt("built in")
-}
-
-test "a rule for paper doesn't match a composite that's mostly paper" {
-  expect read(source).destination(subject(:composite, "paper")) is none
-}
-
-test "an exemption for packaging takes a composite, with or without a main ingredient" {
-  north = read(source)
-  crate = Subject {
-    ..subject(:composite, "wood"),
-    level: :transport,
-    features: Set<Text>.of(["reusable"]),
-  }
-
-  expect north.destination(crate) == :exempt("reused")
-  expect north.destination(Subject { ..crate, kind: none }) == :exempt("reused")
-  expect north.destination(Subject { ..crate, what: each(What.battery, What.device, What.other) })
-    != :exempt("reused")
-}
-
-test "only an exemption for packaging of any material takes something of another sort" {
-  var north = read(source)
-  when = Condition { what: each(What.all), kind: if each(false, true) { "wood" } else { none } }
-  then = each(Destination.exempt("free"), Destination.category("paper"))
-  north.rules = [Rule { when, then }]
-
-  what = each(What.all)
-  is_wide = north.rules[0] == Rule { when: Condition { what: :packaging }, then: :exempt("free") }
-  is_taken = what == when.what or (what is :composite and is_wide)
-  expect north.destination(subject(what, "wood")) == if is_taken { then } else { none }
 }
 
 test "a table that contradicts itself is refused" {
@@ -144,7 +93,7 @@ test "a rule is accepted just when some part could meet it" {
     name => json.decode_strict<List<products.Item>>(every_part.replace("NAME", name))
   )
   divided = portions.divide(items, :sales, fee_table)
-  if divided.any(portion => fee_table.destination(portion.subject) is not none) {
+  if divided.any(portion => matching.destination(fee_table.rules, portion.subject) is not none) {
     fee_table.validate()
   } else {
     expect fee_table.validate() fails _
