@@ -17,6 +17,7 @@ import ./src/slips { Slip }
 import ./src/spares
 import ./src/tables
 import ./src/totals
+import ./src/validation
 import ./src/years
 
 // Products and sales.
@@ -75,7 +76,7 @@ pub type Subject = tables.Subject
 pub type Pieces = shipping.Pieces
 pub type Money = tables.Money
 pub type Price = tables.Price
-pub type TableError = tables.TableError
+pub type TableError = validation.TableError
 pub type Uncovered = entries.Uncovered
 pub type GoodsInShipping = goods.GoodsInShipping
 pub type RepeatedBattery = spares.RepeatedBattery
@@ -152,7 +153,7 @@ spec fn is_justified(
     :no_table => table_count == 0 and any sale in sales { sale.market == market }
     :two_tables => table_count > 1
     :bad_table(fault) => any fee_table in fee_tables {
-      fee_table.market == market and tables.has_fault(fee_table, fault)
+      fee_table.market == market and validation.is_justified(fault, fee_table)
     }
     :unknown_product(name) => declaration.is_unknown(name, market, catalog, sales)
     :another_year(_, _) => false  // These sales have no months.
@@ -180,7 +181,7 @@ pub fn declare_all(fee_tables: [FeeTable], catalog: Catalog, sales: [Sale]) -> L
   }
 
   claim if succeeds {
-    every fee_table in fee_tables { tables.has_no_slip(fee_table) }
+    every fee_table in fee_tables { validation.has_nothing_misleading(fee_table) }
   }
 
   claim if fails Refusal(refusal) { is_justified(refusal, fee_tables, catalog, sales) }

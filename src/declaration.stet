@@ -12,6 +12,7 @@ import ./slips { Slip }
 import ./spares
 import ./tables { FeeTable, Money, Price }
 import ./totals { Bill, Exemption, Line }
+import ./validation { TableError }
 
 // Products, by name.
 pub type Catalog = Map<Text, Product>
@@ -209,10 +210,10 @@ pub spec fn is_slip_in_sales(
 
 // Declares the sales that are for this table's market, and ignores the others.
 pub fn declare(fee_table: FeeTable, catalog: Catalog, sales: [Sale]) -> Declaration {
-  claim if succeeds { tables.has_no_slip(fee_table) }
-  claim if fails tables.TableError(fault) { tables.has_fault(fee_table, fault) }
+  claim if succeeds { validation.has_nothing_misleading(fee_table) }
+  claim if fails TableError(fault) { validation.is_justified(fault, fee_table) }
 
-  fee_table.validate()
+  validation.validate(fee_table)
   declare_validated(fee_table, catalog, sales, tops_up: true)
 }
 
@@ -223,7 +224,7 @@ pub fn declare_validated(
   sales: [Sale],
   tops_up: Bool,
 ) -> Declaration {
-  proved require tables.is_usable(fee_table)
+  proved require validation.is_billable(fee_table)
 
   claim if succeeds { is_declared(result, fee_table, catalog, sales, tops_up) }
 
@@ -267,7 +268,7 @@ pub fn declare_validated(
 fn itemize(fee_table: FeeTable, catalog: Catalog, sales: [Sale]) -> Itemized {
   spec market = fee_table.market
 
-  proved require tables.is_usable(fee_table)
+  proved require validation.is_billable(fee_table)
 
   claim if succeeds { are_known(market, catalog, sales) }
   claim if succeeds {

@@ -1,7 +1,8 @@
 // Finds a rule that's never used, because one earlier rule takes all that it could match.
 import ./matching { is_met, takes }
 import ./products { Features }
-import ./tables { Condition, Rule, Subject, TableError }
+import ./tables { Condition, Rule, Subject }
+import ./validation { TableError }
 
 pub fn check(rules: [Rule]) {
   proved require every rule in rules { rule.when.what is :battery or rule.when.is_built_in != true }

@@ -1,8 +1,8 @@
 // One market's fee table: its schemes, its categories and the rules that sort things into them.
+// validation.stet checks a table, and matching.stet applies its rules.
 import json { Json }
 import ./amounts { Kilograms }
 import ./bonded { Percent }
-import ./hidden_rules
 import ./periods { Frequency }
 import ./products { Features, Level, Weight }
 
@@ -84,67 +84,12 @@ pub fn Subject.describe(self) -> Text {
   words.join(", ")
 }
 
-pub type TableError =
-  | unknown_category(Text)
-  | unknown_scheme(Text)
-  | minimum_too_fine(scheme: Text)
-  | renamed_material(Text)  // This may be a chemistry, or any other kind, too.
-  | never_built_in(What)
-  | hidden_rule(place: Int, hidden_by: Int)  // Places in the list of rules, counted from 1.
-  | fractional_threshold(Percent)
-
 // The currency's smallest coin, in Money's units.
 pub table coin_units(decimals: CurrencyDecimals) -> Int {
   0 => 1000
   1 => 100
   2 => 10
   3 => 1
-}
-
-pub spec fn is_consistent(fee_table: FeeTable) -> Bool {
-  (every rule in fee_table.rules {
-    if rule.then is :category(name) { fee_table.categories.has(name) }
-  }) and every _, category in fee_table.categories { fee_table.schemes.has(category.scheme) }
-}
-
-// What declaring needs of a table.
-pub spec fn is_usable(fee_table: FeeTable) -> Bool {
-  is_consistent(fee_table) and every _, scheme in fee_table.schemes {
-    is_payable(scheme.minimum, fee_table.currency_decimals)
-  }
-}
-
-// Whether some kind, as a product could give it, has this name in the market.
-spec fn is_market_name(name: Text, fee_table: FeeTable) -> Bool {
-  any kind: Text { (fee_table.counts_as.get(kind) else kind) == name }
-}
-
-// Whether the table is free of the slips that would send a part to another rule than was meant.
-pub spec fn has_no_slip(fee_table: FeeTable) -> Bool {
-  hidden_rules.are_none_hidden(fee_table.rules)
-    and (if fee_table.bonded.threshold_percent is some(percent) { percent == 0 or percent > 1 })
-    and every rule in fee_table.rules {
-      if rule.when.kind is some(name) { is_market_name(name, fee_table) }
-    }
-}
-
-pub spec fn has_fault(fee_table: FeeTable, fault: TableError) -> Bool {
-  match fault {
-    :unknown_category(name) => not fee_table.categories.has(name)
-      and any rule in fee_table.rules { rule.then == :category(name) }
-    :unknown_scheme(name) => not fee_table.schemes.has(name)
-      and any _, category in fee_table.categories { category.scheme == name }
-    :minimum_too_fine(name) => fee_table.schemes.get(name) is some(scheme)
-      and not is_payable(scheme.minimum, fee_table.currency_decimals)
-    :renamed_material(name) => not is_market_name(name, fee_table)
-      and any rule in fee_table.rules { rule.when.kind == name }
-    :never_built_in(what) => what is not :battery
-      and any rule in fee_table.rules { rule.when.what == what and rule.when.is_built_in == true }
-    :hidden_rule(place, hidden_by) =>
-      hidden_rules.is_first_hidden(fee_table.rules, place - 1, hidden_by - 1)
-    :fractional_threshold(percent) =>
-      fee_table.bonded.threshold_percent == percent and 0 < percent <= 1
-  }
 }
 
 // Whether it's a whole number of the currency's smallest coin, and isn't negative.
@@ -157,52 +102,7 @@ pub spec fn is_payable(amount: Money, decimals: CurrencyDecimals) -> Bool {
   }
 }
 
-// Fails if the table names something that it doesn't define, has a minimum that can't be paid, or
-// has a rule that no part can meet or an earlier one hides. What that rule was meant for would get
-// another rule's rate. It also fails for a threshold such as 0.95, which nearly anything would
-// meet.
-internal fn FeeTable.validate(self) {
-  claim if succeeds { is_usable(self) }
-  claim if succeeds { has_no_slip(self) }
-  claim if fails TableError(fault) { has_fault(self, fault) }
-
-  for rule in @rules {
-    if rule.then is :category(name) and not @categories.has(name) {
-      fail TableError.unknown_category(name)
-    }
-
-    when = rule.when
-    if when.kind is some(kind) and not @has_name(kind) { fail TableError.renamed_material(kind) }
-
-    if when.what is not :battery and when.is_built_in == true {
-      fail TableError.never_built_in(when.what)
-    }
-  }
-
-  for _, category in @categories {
-    if not @schemes.has(category.scheme) { fail TableError.unknown_scheme(category.scheme) }
-  }
-
-  for name, scheme in @schemes {
-    if scheme.minimum.units % coin_units(@currency_decimals) != 0 {
-      fail TableError.minimum_too_fine(name)
-    }
-  }
-
-  hidden_rules.check(@rules)
-  if @bonded.threshold_percent is some(percent) and 0 < percent <= 1 {
-    fail TableError.fractional_threshold(percent)
-  }
-}
-
 internal fn FeeTable.name_for(self, kind: Text) -> Text { @counts_as.get(kind) else kind }
-
-// Whether any kind goes by this name in the market.
-fn FeeTable.has_name(self, name: Text) -> Bool {
-  claim result == is_market_name(name, self)
-
-  not @counts_as.has(name) or @counts_as.any((_, local_name) => local_name == name)
-}
 
 internal fn FeeTable.mentions(self, feature: Str) -> Bool {
   @rules.any(rule => rule.when.feature == feature)

@@ -1,5 +1,4 @@
-import ./matching
-import ./portions
+import ./validation
 
 pub const source = `
   {
@@ -23,79 +22,11 @@ pub const source = `
 
 pub fn read(text: Str) -> FeeTable {
   fee_table = json.decode_strict<FeeTable>(text)
-  fee_table.validate()
+  validation.validate(fee_table)
   fee_table
-}
-
-test "a table that contradicts itself is refused" {
-  expect read(source.replace(`"heavy": `, `"big": `)) fails TableError.unknown_category("heavy")
-  expect read(source.replace(`{"Loop"`, `{"Ring"`)) fails TableError.unknown_scheme("Loop")
-  expect read(source.replace("12.5", "12.505")) fails TableError.minimum_too_fine("Loop")
-}
-
-test "a table with several faults is refused for the first, in a fixed order" {
-  var north = read(source)
-  north.counts_as["pet"] = "plastic"
-  north.bonded.threshold_percent = 0.95
-  north.schemes["Loop"].minimum = 0.001
-  north.categories["light"].scheme = "Ring"
-  north.rules.swap(3, 4)
-  when = Condition { what: :device, kind: "pet", is_built_in: true }
-  north.rules += [Rule { when, then: :category("lamps") }, Rule { when, then: :category("toys") }]
-
-  // One rule's faults come before the next rule's.
-  expect north.validate() fails TableError.unknown_category("lamps")
-  north.rules[5].then = :exempt("free")
-  expect north.validate() fails TableError.renamed_material("pet")
-  north.rules[5].when.kind = none
-  expect north.validate() fails TableError.never_built_in(:device)
-  north.rules.truncate(5)
-
-  expect north.validate() fails TableError.unknown_scheme("Ring")
-  north.categories["light"].scheme = "Loop"
-  expect north.validate() fails TableError.minimum_too_fine("Loop")
-  north.schemes["Loop"].minimum = 0
-  expect north.validate() fails TableError.hidden_rule(5, 4)
-  north.rules.swap(3, 4)
-  expect north.validate() fails TableError.fractional_threshold(0.95)
 }
 
 test "a number that's out of range, or a misspelled field, is refused" {
   (good, bad) = each(("0.2", "-0.2"), ("12.5", "-1"), ("-100", "-100.01"), ("per_kg", "per_kilo"))
   expect read(source.replace(good, bad)) fails json.Error { .. }
-}
-
-// One of every sort of part, where NAME is its material, chemistry or kind.
-const every_part = `
-  [
-    {"type": "packaging", "name": "sheet", "materials": {"NAME": 1}},
-    {"type": "packaging", "name": "laminate", "materials": {"NAME": 2, "glue": 1}},
-    {"type": "device", "name": "lamp", "kind": "NAME", "grams": 2,
-     "batteries": [{"name": "cell", "chemistry": "NAME", "grams": 1}]},
-    {"type": "battery", "name": "spare", "chemistry": "NAME", "grams": 1},
-    {"type": "other", "name": "manual", "kind": "NAME", "grams": 1}
-  ]
-  `
-
-test "a rule is accepted just when some part could meet it" {
-  names: List<Text> = ["pet", "plastic"]
-  var fee_table = read(source)
-  for name in names {
-    if each(false, true) { fee_table.counts_as[name] = each(names) }
-  }
-
-  var when = Condition { what: each(What.all) }
-  if each(false, true) { when.kind = each(names) }
-  if each(false, true) { when.is_built_in = each(false, true) }
-  fee_table.rules = [Rule { when, then: :exempt("met") }]
-
-  items = names.flat_map(
-    name => json.decode_strict<List<products.Item>>(every_part.replace("NAME", name))
-  )
-  divided = portions.divide(items, :sales, fee_table)
-  if divided.any(portion => matching.destination(fee_table.rules, portion.subject) is not none) {
-    fee_table.validate()
-  } else {
-    expect fee_table.validate() fails _
-  }
 }

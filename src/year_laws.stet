@@ -32,7 +32,7 @@ proof fn december_is_plain(
   last: Period,
   plain: [Sale],
 ) {
-  require tables.is_usable(fee_table)
+  require validation.is_billable(fee_table)
   require last.last_month == 12 and are_sales_to_date(plain, fee_table.market, catalog, sales, 12)
 
   claim if year_to_date(
@@ -119,7 +119,7 @@ proof fn same_to_date(
   period: Period,
   cutoff: Int,
 ) {
-  require tables.is_usable(fee_table)
+  require validation.is_billable(fee_table)
   require period.last_month <= cutoff
     and returns.up_to(sales, cutoff) == returns.up_to(others, cutoff)
 

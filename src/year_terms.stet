@@ -74,7 +74,7 @@ spec fn is_filed_through(
   sales: [DatedSale],
 ) -> Bool {
   // Only `returns _` tells the lemmas that a call comes to an end.
-  tables.is_usable(fee_table)
+  validation.is_billable(fee_table)
     and products_to_file(catalog, sales) returns _
     and products_to_file(catalog, sales) returns names
     and year_to_date(fee_table, catalog, names, sales, period) returns _

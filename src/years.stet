@@ -11,6 +11,7 @@ import ./returns { DatedSale, ProductUnits }
 import ./selection
 import ./slips { Slip }
 import ./tables { FeeTable }
+import ./validation { TableError }
 
 // The filings add up to the declaration, which is for the whole year.
 pub data FiledYear is Json { market: Text, filings: List<Filing>, declaration: Declaration }
@@ -29,8 +30,8 @@ pub fn file(fee_table: FeeTable, catalog: Catalog, sales: [DatedSale], year: Yea
   }
 
   claim if succeeds { never_overcredits(result.filings) }
-  claim if succeeds { tables.is_usable(fee_table) }
-  claim if succeeds { tables.has_no_slip(fee_table) }
+  claim if succeeds { validation.is_billable(fee_table) }
+  claim if succeeds { validation.has_nothing_misleading(fee_table) }
   claim if succeeds {
     every sale in sales { catalog.has(sale.product) }
   }
@@ -46,14 +47,14 @@ pub fn file(fee_table: FeeTable, catalog: Catalog, sales: [DatedSale], year: Yea
     }
   }
 
-  claim if fails tables.TableError(fault) { tables.has_fault(fee_table, fault) }
+  claim if fails TableError(fault) { validation.is_justified(fault, fee_table) }
   claim if fails UnknownProduct(product) {
     not catalog.has(product.name) and any sale in sales { sale.product == product.name }
   }
 
   claim if fails Slip(slip) { is_slip_in_year(slip, fee_table, catalog, sales) }
 
-  fee_table.validate()
+  validation.validate(fee_table)
   names = products_to_file(catalog, sales)
   calendar = periods.of_year(year, fee_table.filing)
   var filed = List<Filing>(), before = opening(names), latest: Declaration? = none
@@ -124,7 +125,7 @@ fn year_to_date(
   sales: [DatedSale],
   period: Period,
 ) -> YearToDate {
-  proved require tables.is_usable(fee_table)
+  proved require validation.is_billable(fee_table)
   proved require names == traded_names(catalog, sales)
 
   claim if succeeds {
