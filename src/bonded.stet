@@ -1,6 +1,7 @@
 // Decides how packaging that has several materials is counted.
 import json { Json }
 import ./amounts { Grams }
+import ./market_names { name_for }
 import ./products { Materials, Weight, total_milligrams }
 
 pub type Percent = Decimal(2)
@@ -62,7 +63,7 @@ pub fn regroup(materials: Materials, counts_as: Map<Text, Text>) -> Materials {
       (groups.get(name) else Grams(0)).units == group_milligrams(ingredients[..at], counts_as, name)
     }
 
-    group = counts_as.get(ingredient.key) else ingredient.key
+    group = name_for(ingredient.key, counts_as)
     groups[group] = amounts.add(Grams(ingredient.value), groups.get(group) else Grams(0))
   }
 

@@ -3,6 +3,7 @@ import ./amounts { Grams }
 import ./bonded { Policy }
 import ./division
 import ./goods
+import ./market_names { name_for }
 import ./products { Battery, Count, Device, Item, Level, Materials, Packaging, Part, Weight }
 import ./tables { FeeTable, Subject, What }
 
@@ -70,7 +71,7 @@ fn divide_part(part: Part, level: Level, fee_table: FeeTable) -> List<Portion> {
     :other(other) => {
       subject = Subject {
         what: :other,
-        kind: fee_table.name_for(other.kind),
+        kind: name_for(other.kind, fee_table.counts_as),
         level,
         features: other.features,
         grams_each: other.grams,
@@ -244,7 +245,7 @@ fn divide_device(part: Part, device: Device, level: Level, fee_table: FeeTable) 
 
   subject = Subject {
     what: :device,
-    kind: fee_table.name_for(device.kind),
+    kind: name_for(device.kind, fee_table.counts_as),
     level,
     features: device.features,
     grams_each: Grams(device.grams) - products.battery_weight(taken_out),
@@ -277,7 +278,7 @@ fn battery_subject(
 ) -> Subject {
   Subject {
     what: :battery,
-    kind: fee_table.name_for(battery.chemistry),
+    kind: name_for(battery.chemistry, fee_table.counts_as),
     level,
     features: battery.features,
     is_built_in,

@@ -102,8 +102,6 @@ pub spec fn is_payable(amount: Money, decimals: CurrencyDecimals) -> Bool {
   }
 }
 
-internal fn FeeTable.name_for(self, kind: Text) -> Text { @counts_as.get(kind) else kind }
-
 internal fn FeeTable.mentions(self, feature: Str) -> Bool {
   @rules.any(rule => rule.when.feature == feature)
     or @categories.any((_, category) => category.adjustments.has(feature))

@@ -1,6 +1,7 @@
 // Checks a fee table before anything is declared by it.
 import ./bonded { Percent }
 import ./hidden_rules
+import ./market_names { has_name, is_market_name }
 import ./tables { FeeTable, Rule, What, is_payable }
 
 pub type TableError =
@@ -33,21 +34,13 @@ fn check_rule(rule: Rule, fee_table: FeeTable) {
 
   // If no part can meet a rule, what it was meant for would get another rule's rate.
   when = rule.when
-  if when.kind is some(kind) and not has_name(fee_table, kind) {
+  if when.kind is some(kind) and not has_name(kind, fee_table.counts_as) {
     fail TableError.renamed_material(kind)
   }
 
   if when.what is not :battery and when.is_built_in == true {
     fail TableError.never_built_in(when.what)
   }
-}
-
-// Whether any kind goes by this name in the market.
-fn has_name(fee_table: FeeTable, name: Text) -> Bool {
-  claim result == is_market_name(name, fee_table)
-
-  counts_as = fee_table.counts_as
-  not counts_as.has(name) or counts_as.any((_, local_name) => local_name == name)
 }
 
 fn check_categories(fee_table: FeeTable) {
@@ -91,7 +84,7 @@ pub spec fn has_nothing_misleading(fee_table: FeeTable) -> Bool {
   hidden_rules.are_none_hidden(fee_table.rules)
     and (if fee_table.bonded.threshold_percent is some(percent) { percent == 0 or percent > 1 })
     and every rule in fee_table.rules {
-      if rule.when.kind is some(name) { is_market_name(name, fee_table) }
+      if rule.when.kind is some(name) { is_market_name(name, fee_table.counts_as) }
     }
 }
 
@@ -104,7 +97,7 @@ pub spec fn is_justified(fault: TableError, fee_table: FeeTable) -> Bool {
       and any _, category in fee_table.categories { category.scheme == name }
     :minimum_too_fine(name) => fee_table.schemes.get(name) is some(scheme)
       and not is_payable(scheme.minimum, fee_table.currency_decimals)
-    :renamed_material(name) => not is_market_name(name, fee_table)
+    :renamed_material(name) => not is_market_name(name, fee_table.counts_as)
       and any rule in fee_table.rules { rule.when.kind == name }
     :never_built_in(what) => what is not :battery
       and any rule in fee_table.rules { rule.when.what == what and rule.when.is_built_in == true }
@@ -113,9 +106,4 @@ pub spec fn is_justified(fault: TableError, fee_table: FeeTable) -> Bool {
     :fractional_threshold(percent) =>
       fee_table.bonded.threshold_percent == percent and 0 < percent <= 1
   }
-}
-
-// Whether some kind, as a product could give it, has this name in the market.
-spec fn is_market_name(name: Text, fee_table: FeeTable) -> Bool {
-  any kind: Text { (fee_table.counts_as.get(kind) else kind) == name }
 }
