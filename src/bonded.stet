@@ -47,14 +47,10 @@ pub spec fn is_regrouped(
 // Renames materials as a market does, and adds up those that it takes for one. Where "pe" and "pet"
 // both count as "plastic", a laminate of the two is a single material.
 pub fn regroup(materials: Materials, counts_as: Map<Text, Text>) -> Materials {
-  claim if succeeds { total_milligrams(result) == total_milligrams(materials) }
-  claim if succeeds {
-    every group, grams in result {
-      grams.units == group_milligrams(materials.entry_list(), counts_as, group)
-    }
-  }
-
   claim if succeeds { is_regrouped(result, materials, counts_as) }
+
+  // This follows from that, but the proof that no gram is lost needs it spelled out.
+  claim if succeeds { total_milligrams(result) == total_milligrams(materials) }
 
   var groups = Map<Text, Weight>()
   ingredients = materials.entry_list()

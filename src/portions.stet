@@ -46,11 +46,8 @@ pub fn divide(items: [Item], level: Level, fee_table: FeeTable) -> List<Portion>
   portions
 }
 
+// Its claim covers each portion's level, and that no gram is lost, for the functions below too.
 fn divide_part(part: Part, level: Level, fee_table: FeeTable) -> List<Portion> {
-  claim if succeeds {
-    result.sum(portion => milligrams(portion)) == part.count * products.own_milligrams(part.item)
-  }
-
   claim if succeeds {
     division.is_part_divided(result, part.unpacked(), level, fee_table)
   }
@@ -91,10 +88,11 @@ fn divide_packaging(
   policy: Policy,
 ) -> List<Portion> {
   claim if succeeds {
-    result.sum(portion => milligrams(portion)) == part.count * products.total_milligrams(materials)
+    division.is_packaging_divided(result, part.unpacked(), packaging, materials, policy)
   }
 
-  // A material is never declared with more than its own weight, unless it meets the threshold.
+  // The next two follow from that, but state SPEC.md's rule on the threshold in its own words. A
+  // material is never declared with more than its own weight, unless it meets the threshold.
   claim if succeeds {
     every portion in result {
       portion.subject.what is :composite
@@ -112,15 +110,6 @@ fn divide_packaging(
         portion.subject.kind is some(name) and bonded.reaches(materials, name, policy)
       }
     }
-  }
-
-  claim if succeeds { division.is_one_piece(result) }
-  claim if succeeds {
-    every portion in result { portion.subject.level == level }
-  }
-
-  claim if succeeds {
-    division.is_packaging_divided(result, part.unpacked(), packaging, materials, policy)
   }
 
   whole = Subject {
@@ -151,20 +140,12 @@ fn split_by_material(
   materials: Materials,
   is_bonded: Bool,
 ) -> List<Portion> {
+  proved require whole.what is :packaging
   proved require whole.grams_each.units == products.total_milligrams(materials)
 
-  claim result.sum(portion => milligrams(portion))
-    == part.count * products.total_milligrams(materials)
-  claim every portion in result {
-    portion.subject.kind is some(name) and materials.get(name) == portion.subject.grams_each
-  }
-
+  // Together, these three are what `division.is_packaging_divided` asks of a split.
+  claim division.is_split(result, materials)
   claim division.is_one_piece(result)
-  claim if is_bonded and materials.size > 1 {
-    every portion in result { not division.is_whole_piece(portion) }
-  }
-
-  claim if whole.what is :packaging { division.is_split(result, materials) }
   claim every at, portion in result {
     portion.path == part.path
       and portion.count == part.count
@@ -173,6 +154,10 @@ fn split_by_material(
       and portion.subject.is_built_in == whole.is_built_in
       and identical(portion.subject.features, whole.features)
   }
+
+  // This follows from `is_split`, but the proof that no gram is lost needs it spelled out.
+  claim result.sum(portion => milligrams(portion))
+    == part.count * products.total_milligrams(materials)
 
   var portions = List<Portion>()
   ingredients = materials.entry_list().sorted_by(entry => (-entry.value, entry.key[..]))
@@ -219,23 +204,19 @@ fn divide_device(part: Part, device: Device, level: Level, fee_table: FeeTable) 
   spec built_in = fee_table.built_in_batteries
   spec whole = part.count * device.grams.units
   spec cells = part.count * device.batteries.sum(battery => battery.count * battery.grams.units)
-  claim if succeeds { result.sum(portion => milligrams(portion)) == whole }
 
-  // A built-in battery counts as a battery or as a part of its device, and never as both.
+  claim if succeeds {
+    division.is_device_divided(result, part.unpacked(), device, fee_table)
+  }
+
+  // The next two follow from that, but state SPEC.md's rule in its own words: a built-in battery
+  // counts as a battery or as a part of its device, and never as both.
   claim if succeeds and built_in is :as_batteries {
     milligrams_of(result, :battery) == cells and milligrams_of(result, :device) == whole - cells
   }
 
   claim if succeeds and built_in is :with_device {
     every portion in result { portion.subject.what is :device }
-  }
-
-  claim if succeeds {
-    every portion in result { portion.subject.level == level }
-  }
-
-  claim if succeeds {
-    division.is_device_divided(result, part.unpacked(), device, fee_table)
   }
 
   taken_out = match fee_table.built_in_batteries {

@@ -272,7 +272,7 @@ proof fn fees_are_payable(priced: [Line], scheme: Text, decimals: CurrencyDecima
 }
 
 // Returns a bill for each scheme that has a line.
-pub fn bills(priced: [Line], fee_table: FeeTable, tops_up: Bool = true) -> List<Bill> {
+pub fn bills(priced: [Line], fee_table: FeeTable, tops_up: Bool) -> List<Bill> {
   proved require every line in priced { line.fee >= 0 and fee_table.schemes.has(line.scheme) }
 
   claim if succeeds {

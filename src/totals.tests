@@ -36,7 +36,7 @@ test "entries are added up by category and adjustment before they're priced" {
     == [Exemption { reason: "crate", grams: 1 }, Exemption { reason: "manual", grams: 9 }]
 }
 
-fn billed(found: [Entry]) -> List<Bill> { bills(lines(found, market()), market()) }
+fn billed(found: [Entry]) -> List<Bill> { bills(lines(found, market()), market(), tops_up: true) }
 
 test "a minimum applies to all of a scheme's lines together" {
   paper = entry(:category("paper"), 4000)
@@ -57,7 +57,7 @@ test "each scheme has its own minimum, which is owed only if something is declar
 fn billed_with_limit(limit: WeightLimit, found: [Entry]) -> List<Bill> {
   var fee_table = market()
   fee_table.schemes["Loop"].free_up_to_kg = limit
-  bills(lines(found, fee_table), fee_table)
+  bills(lines(found, fee_table), fee_table, tops_up: true)
 }
 
 test "a small-producer limit counts all of its own scheme's lines, and nothing else" {
