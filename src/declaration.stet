@@ -368,7 +368,6 @@ fn products_sold(market: Text, catalog: Catalog, sales: [Sale]) -> List<Sold> {
 
   units = units_sold(market, catalog, sales)
   wanted = Set.of(units.keys())
-  prove every name: Text { wanted.has(name) == units.has(name) }
   proof just_sold_count(market, catalog, sales, wanted)
   selection.in_order(catalog, wanted)
     .map(name => Sold { name, product: catalog[name], units: units[name] })

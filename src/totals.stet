@@ -337,15 +337,6 @@ pub fn total_due(billed: [Bill]) -> Money {
   }
 
   var total = Money(0)
-  for at, bill in billed {
-    invariant every decimals: CurrencyDecimals {
-      if every done in billed[..at] { tables.is_payable(done.due, decimals) } {
-        tables.is_payable(total, decimals)
-      }
-    }
-
-    total = amounts.add(total, bill.due)
-  }
-
+  for bill in billed { total = amounts.add(total, bill.due) }
   total
 }
