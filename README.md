@@ -13,7 +13,7 @@ It comes with no real rates. The two markets in example/ are made up.
     stet build
     tmp/main --products example/products.json --sales example/sales.csv example/*land.json
 
-That starts with:
+Its output starts like this:
 
     Northland: 2,970.76 EUR due
 
@@ -29,11 +29,14 @@ can't be read, and with 3 if the output couldn't be written. A closed pipe ends 
 
 ## Filing a year
 
-    tmp/main --products example/products.json --sales example/returns.csv --year 2026 example/*land.json
+Add `--year` to get each market's filings for a calendar year, and then its declaration for the whole
+year. A table's `filing` says how often its market files. This command uses a copy of Northland's
+table in which that's `quarterly`, and prints example/filed.txt:
 
-That prints each market's filings for the calendar year, and then its declaration for the whole year.
-example/filed.txt shows it with Northland's `filing` set to `quarterly`. Periods are named like
-2026-03, 2026-Q1 and 2026, and each gets a filing, even without sales.
+    tmp/main --products example/products.json --sales example/returns.csv --year 2026 \
+      example/northland-quarterly.json example/southland.json
+
+Periods are named like 2026-03, 2026-Q1 and 2026, and each gets a filing, even without sales.
 
 - **Units to date** are the sum of a product's rows in a market, from January to the period's end.
   Returns are negative units. A negative sum counts as 0, and its size is shown as uncredited

@@ -1,5 +1,6 @@
 #!/bin/sh
-# Adds the library to a new project, as a user would, and calls it from there.
+# Adds the library to a new project, as a user would, and calls it from there. Then it
+# runs README.md's example in the same way.
 set -eu
 library="$(cd "$(dirname "$0")/.." && pwd)"
 
@@ -36,3 +37,16 @@ diff - printed <<'TEXT'
 market Northland: it has sales, but no fee table
 [{"product":"radio","units":0,"uncredited_returns":5}]
 TEXT
+
+sed -n '/^```stet$/,/^```$/p' "$library/README.md" | grep -v '^```' > src/readme.stet
+cp "$library/example/products.json" src/
+cat > src/main.stet <<'STET'
+import ./readme
+
+const products_json: Str = embed "products.json"
+const table_json: Str = embed "northland.json"
+
+fn main() { Console.print("{readme.due_on_speakers(products_json, table_json)}") }
+STET
+
+test "$(stet run)" = 2875.880
