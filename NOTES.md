@@ -45,8 +45,8 @@ Runs and refusals
 - A sale or a return of an unknown product, or in a market that has no table, is refused, as are two
   tables for one market. If any market is refused, none is printed.
 - Only the first fault is reported. In one market, the table's come before an unknown product, and
-  that comes before a slip in a product. Goods in shipping come before a repeated battery, so a
-  battery in a shipping layer is refused as goods even if it repeats a built-in one.
+  that comes before a slip in a product. In one product, goods in shipping come before a repeated
+  battery, so a battery in a shipping layer is refused as goods even if it repeats a built-in one.
 - Input is too large if any weight passes about 9 billion tonnes, any pieces or fee per unit 9
   trillion, any other money 9 quadrillion, or any count 2^63. That includes what one whole carton
   weighs and holds, however small a share of it was sold.
